@@ -1,0 +1,32 @@
+# Notes
+
+## Open questions
+The brief doesn't settle these. Each says what the app does today.
+
+- **Can a plan be undone?** Yes. A product manager can reopen or decline a planned request. That ends the freeze, and each vote is again worth what its last renewal makes it.
+- **Does declining freeze a score too?** No. Voting closes, and the votes go on fading.
+- **May product managers vote?** Yes, with one vote for each request, like anyone else.
+- **Does someone who lets go of a vote count among "everyone who ever voted"?** Yes, once, however often they come back.
+
+## Rules that must always hold
+### Votes
+- A vote is worth six points, less one for each full thirty days since its last renewal, and never less than zero.
+- Renewing twice never makes a vote worth more than six. Nobody has two votes for one request.
+- Nobody can cast, renew or let go of another person's vote. That includes an admin.
+- A renewal counts from the moment that the server saves it. Nobody can choose its date.
+- Votes can only change while their request is open.
+- Nobody who has voted drops out of "everyone who ever voted".
+
+### Requests
+- Planning a request freezes its score, for as long as it's planned or shipped.
+- Only a product manager can plan, ship, decline or reopen a request.
+- Nobody can post a request or a comment in another person's name.
+- Only its author can reword a request, and only while it's open and nobody else has voted for it.
+- A request can only be deleted by its author, while they could still reword it, or by a product manager, once it's declined.
+- A comment can't be changed. Only its author or a product manager can delete it, unless its request is deleted.
+
+### Who sees and does what
+- A **visitor** can join and sign in, and sees nothing of the board.
+- A **customer** sees every request, with its author, its totals and its comments. They post, vote and comment. They see their own votes, and aren't shown whose the others are.
+- A **product manager** also decides on requests, sees who backs each, and invites or disables customers.
+- An **admin** is a product manager who also gives out roles.
