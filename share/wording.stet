@@ -1,0 +1,10 @@
+// What people write. A form shows the message that follows each `where`.
+import unicode
+
+pub type Title = Text
+  where not unicode.trim(it).is_empty() and it.char_count() <= 100,
+    "Say what you need, in up to 100 characters."
+
+pub type Details = Text where it.char_count() <= 4_000, "Keep the details to 4,000 characters."
+
+pub data Wording { title: Title, details: Details }

@@ -1,0 +1,46 @@
+// The screen that posts a request.
+import editing { Draft }
+import router
+import widgets/toasts
+import ../../share/wording { Wording }
+import ../../src/requests
+import ./layout { Field, NarrowShell }
+
+view NewRequestScreen() at "/new" in NarrowShell {
+  var draft = Draft<Wording>.blank()
+
+  <title>"New request"</title>
+  <h1>"New request"</h1>
+  <form
+    class="card"
+    edits={edit @draft}
+    key={1}
+    on.submit={
+      _ = await Server.requests.post(form)
+      form.reset()
+      toasts.show("Your request is posted.", kind: :success)
+      router.push("/")
+    }
+  >
+    <WordingFields wording={edit @draft}/>
+    <footer>
+      <button class="primary">"Post request"</button>
+      <button type="button" on.click={router.push("/")}>"Cancel"</button>
+    </footer>
+  </form>
+}
+
+view WordingFields(edit wording: Draft<Wording>) {
+  <Field
+    label="What do you need?"
+    value={edit @wording.title}
+    required
+    autofocus
+    autocomplete="off"
+  />
+  <div>
+    <label>
+      "Why does it matter to you?" <textarea rows="5" value={edit @wording.details}></textarea>
+    </label>
+  </div>
+}

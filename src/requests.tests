@@ -1,0 +1,37 @@
+import test_tabs
+import server/scenarios { TestClient, anonymous, kill, start }
+import ./account { joined }
+import ./main { play }
+
+with scenarios
+
+pub fn posted(author: TestClient, title: Str, details: Str = "") -> Text {
+  author.send(Server.requests.post(Wording { title, details }))
+}
+
+test "a request is posted once, even if it's sent again after the server is killed" {
+  play(() => {
+    same_call = joined("ann").with_header("idempotency-key", "first-post")
+    id = posted(same_call, "Dark mode")
+    kill()
+    start([])
+    expect posted(same_call, "Dark mode") == id
+  })
+}
+
+test "a visitor can't post" {
+  play(() => {
+    expect posted(anonymous(), "Dark mode") fails e and e.kind is :signed_out
+  })
+}
+
+test "a blank title is explained, and what was typed stays" with test_tabs {
+  play(() => {
+    tab = joined("ann").open_tab("/new")
+    tab.type("What do you need?", each(" ", "\u{3000}"))
+    tab.type("Why does it matter to you?", "My eyes hurt.")
+    tab.click("Post request")
+    expect tab.is_visible("Say what you need, in up to 100 characters.")
+    expect tab.value("Why does it matter to you?") == "My eyes hurt."
+  })
+}
