@@ -30,3 +30,9 @@ The brief doesn't settle these. Each says what the app does today.
 - A **customer** sees every request, with its author, its totals and its comments. They post, vote and comment. They see their own votes, and aren't shown whose the others are.
 - A **product manager** also decides on requests, sees who backs each, and invites or disables customers.
 - An **admin** is a product manager who also gives out roles.
+
+## Other rules
+- Posting a request votes for it.
+- A vote can be renewed at any time, even at full strength or at zero, and its thirty days then start again.
+- A vote can be let go, and is then worth nothing until its owner backs the request again.
+- A sign-in lasts for a year, or 210 days without a visit, so that it outlasts a vote.

@@ -9,7 +9,7 @@ pub State is saved_state.Stored {
 
   fn rules(before: State, after: State, edit tx: Tx) {
     // A new table won't compile until it's listed here.
-    State { names, requests } = after
+    State { names, requests, votes } = after
     is_manager = tx.role >= Role.manager.rank()
 
     only_own_name = names.all_changes(before.names, (member_id, _, _) => member_id == tx.user_id)
@@ -24,5 +24,28 @@ pub State is saved_state.Stored {
       ),
     )
     proved require kept_authors
+
+    kept_own_votes = tx.keeps_rule(
+      "nobody changes another's vote",
+      votes.all_changes(before.votes, ((_, voter_id), _, _) => voter_id == tx.user_id),
+    )
+    proved require kept_own_votes
+
+    kept_renewal_dates = tx.keeps_rule(
+      "a renewal is dated now",
+      votes.all_changes(before.votes, (_, _, vote) => {
+        if vote is some(:held(renewed_at)) { renewed_at == tx.now } else { true }
+      }),
+    )
+    proved require kept_renewal_dates
+
+    kept_voters = tx.keeps_rule(
+      "a request remembers everyone who voted",
+      votes.all_changes(
+        before.votes,
+        ((id, _), _, vote) => vote is not none or not requests.has(id),
+      ),
+    )
+    proved require kept_voters
   }
 }

@@ -1,10 +1,15 @@
 // What the server saves. Rows are held in memory, and each change is synced to a log on disk before
 // the reply is sent.
+part access
 part rules
+part voting
 
+import calls
+import server/backend { User }
 import server/members
 import server/saved_state { Tx }
 import server/store
+import ../share/fading { Vote }
 import ../share/wording { Wording }
 import ./roles { Role }
 
@@ -13,10 +18,20 @@ pub type UserName = Text
 
 pub data Request { author_id: Text, wording: Wording, posted_at: Moment }
 
+pub data VoteIndexes { voter: store.Index<Text> }
+
+pub VoteIndexes is store.Indexes<(Text, Text), Vote> {
+  fn add_keys(edit self, key: (Text, Text), _vote: Vote) { @voter.add(key.1) }
+}
+
 pub type State {
   // By user id. Others are shown these, and not email addresses.
   pub names: store.Table<Text, UserName> = store.Table(),
   pub requests: store.Table<Text, Request> = store.Table(),  // by id, which sorts by age
+
+  // By request id and voter id, so nobody can have two votes for one request. It's private to this
+  // module, since who voted for what is the board's main secret.
+  votes: store.Table<(Text, Text), Vote, store.InMemory, VoteIndexes> = store.Table(),
 }
 
 pub State is store.Tables
@@ -28,6 +43,10 @@ pub const store_options: saved_state.Options = saved_state.Options {
   members: members.Options {
     token_transport: :cookie,
     names: :confirmed_emails,
+
+    // People come back every few months to renew, and should find themselves still signed in.
+    lifetime: fading.day * 365,
+    idle_timeout: fading.day * 210,
     top_role: Role.admin.rank(),  // So that an admin who leaves can be removed by another.
   },
 }

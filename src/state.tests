@@ -8,10 +8,11 @@ fn request_by(author_id: Str) -> Request {
   Request { author_id, wording: Wording { title: "Dark mode", details: "" }, posted_at: long_ago }
 }
 
-// Ann has posted a request.
+// Ann has posted a request, and voted for it.
 fn sample_state() -> State {
   var sample = State {}
   sample.requests.insert("open", request_by("ann"))
+  sample.votes.insert(("open", "ann"), :held(long_ago))
   sample
 }
 
@@ -35,4 +36,21 @@ test "nobody posts a request in another's name" {
   expect broken_rule("bo", db => db.requests.put("new", request_by("bo"))) is none
   expect broken_rule(each("bo", "pat"), db => db.requests.put("new", request_by("ann")))
     == "nobody posts a request in another's name"
+}
+
+test "nobody changes another's vote" {
+  vote = each(Vote.held(today), Vote.let_go)
+  expect broken_rule("ann", db => db.votes.put(("open", "ann"), vote)) is none
+  expect broken_rule(each("bo", "pat", ""), db => db.votes.put(("open", each("ann", "cy")), vote))
+    == "nobody changes another's vote"
+}
+
+test "a renewal is dated now" {
+  vote = Vote.held(each(today - 1ms, today + 1ms))
+  expect broken_rule("ann", db => db.votes.put(("open", "ann"), vote)) == "a renewal is dated now"
+}
+
+test "a request remembers everyone who voted" {
+  expect broken_rule("ann", db => db.votes.remove(("open", "ann")))
+    == "a request remembers everyone who voted"
 }

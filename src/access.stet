@@ -1,0 +1,23 @@
+// Who may see and do what. Queries and mutations get their rows from these functions, and don't
+// test the user themselves.
+part of state
+
+// ## Requests
+// Everyone who is signed in may read every request.
+
+pub fn State.request(self, id: Str) -> Request {
+  @requests.get(id)
+    else fail calls.not_found("That request isn't on the board. It may have been deleted.")
+}
+
+// ## Votes
+// A customer sees their own votes, and only the totals of the rest.
+
+pub fn State.own_vote(self, user: User, request_id: Str) -> Vote? {
+  @votes.get((request_id, user.id))
+}
+
+// By request id.
+pub fn State.own_votes(self, user: User) -> List<(Text, Vote)> {
+  @votes.all_with_key(it => it.voter, user.id).map(row => (row.key().0, row.value()))
+}

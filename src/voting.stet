@@ -1,0 +1,30 @@
+// Changing and adding up the votes, which no other module can reach.
+part of state
+
+// What everyone may know of a request's votes. `backers` counts those that are still worth
+// something.
+pub data Support { strength: Int, backers: Int, ever_voted: Int }
+
+fn State.votes_for(self, request_id: Str) -> List<Vote> { @votes.all().under(request_id).values() }
+
+pub fn State.support(self, request_id: Str, now: Moment) -> Support {
+  tally(@votes_for(request_id), now)
+}
+
+fn tally(votes: [Vote], at: Moment) -> Support {
+  claim result.strength == votes.sum(vote => Int(vote.points(at)))
+
+  // Nobody can give a request more than six points, or take any from it.
+  claim 0 <= result.strength <= 6 * result.ever_voted
+
+  Support {
+    strength: votes.sum(vote => Int(vote.points(at))),
+    backers: votes.count(vote => vote.points(at) > 0),
+    ever_voted: votes.size,
+  }
+}
+
+// The voter is whoever made the change, so there's no way to name another.
+pub fn State.save_vote(edit self, tx: Tx, request_id: Str, vote: Vote) {
+  @votes.put((request_id, tx.user_id), vote)
+}
