@@ -36,3 +36,5 @@ The brief doesn't settle these. Each says what the app does today.
 - A vote can be renewed at any time, even at full strength or at zero, and its thirty days then start again.
 - A vote can be let go, and is then worth nothing until its owner backs the request again.
 - A sign-in lasts for a year, or 210 days without a visit, so that it outlasts a vote.
+- A planned request can be marked as shipped, and keeps its frozen score. A shipped one can only go back to planned.
+- A decision can have a note, which everyone sees. Only the latest decision is kept. One is refused if the request has changed since the manager saw it, though new votes don't count as a change.

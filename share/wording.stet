@@ -8,3 +8,6 @@ pub type Title = Text
 pub type Details = Text where it.char_count() <= 4_000, "Keep the details to 4,000 characters."
 
 pub data Wording { title: Title, details: Details }
+
+// A product manager's reason for a decision.
+pub type Note = Text where it.char_count() <= 1_000, "Keep the note to 1,000 characters."

@@ -10,6 +10,13 @@ pub fn State.request(self, id: Str) -> Request {
     else fail calls.not_found("That request isn't on the board. It may have been deleted.")
 }
 
+pub fn State.check_voting_is_open(self, id: Str) {
+  status = @request(id).status
+  if status != :open {
+    fail calls.invalid("This request has been {status.name}, so voting is closed.")
+  }
+}
+
 // ## Votes
 // A customer sees their own votes, and only the totals of the rest.
 

@@ -2,8 +2,10 @@ import server/access_test { Customer }
 import server/scenarios { anonymous }
 import server/two_worlds
 import ./account { joined, signed_in }
+import ./decisions { mark }
 import ./main { play }
 import ./people { invited }
+import ./requests { posted }
 
 // This fails if a customer can see or change what's another's, or use what's only for staff. It
 // finds each export by itself, and the list has those that are meant to be shared.
@@ -12,6 +14,7 @@ test "each route keeps users apart" with scenarios {
   access_test.run(play, set_up_users, [
     :shared("/_calls/account/join"),
     :shared("/_calls/reset/*"),
+    :shared("/_calls/requests/one"),
     :shared("/_calls/votes/back"),
   ])
 }
@@ -44,10 +47,13 @@ fn set_up_users(name: Str) -> Customer {
   expect signed_out.post("/_calls/sign_out", "").status() == 204
   ((manager, _), (leaver, leaver_id)) =
     (invited("manager-{name}", :manager), invited("left-{name}", :manager))
+  shipped = posted(user, "Dark mode")
+  mark(manager, shipped, :planned)
+  mark(manager, shipped, :shipped)
   Customer {
     people: [user],
     staff: [copy admin, copy manager],  // They may see every user's data.
-    staff_only: ["/_calls/people/*"],
+    staff_only: ["/_calls/people/*", "/_calls/decisions/*"],
     refused: [(signed_out, "/_calls/account/my_name"), (manager, only_for_admins)],
     leavers: [(leaver, admin.new_call(Server.people.set_disabled(leaver_id, true)))],
   }

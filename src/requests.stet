@@ -1,7 +1,43 @@
-// Posting a request.
-import server/backend { Tx, User }
+// Posting a request, and reading one.
+import server/backend { Now, Tx, User }
+import ../share/status { Status }
 import ../share/wording { Wording }
-import ./state { Request, State }
+import ./account
+import ./state { Request, State, Support }
+
+// A request as someone saw it. Their screen may be out of date, so the page passes this back.
+pub data Version { id: Text, revision: Int }
+
+pub data ShownDecision { manager: Text, made_at: Moment, note: Text }
+
+pub data ShownRequest {
+  version: Version,
+  wording: Wording,
+  author: Text,
+  posted_at: Moment,
+  status: Status,
+  decision: ShownDecision?,
+  frozen_at: Moment?,
+  support: Support,
+}
+
+export query one(now: Now, db: State, id: Text) -> ShownRequest {
+  request = db.request(id)
+  ShownRequest {
+    version: Version { id, revision: request.revision },
+    wording: request.wording,
+    author: account.name_of(db, request.author_id),
+    posted_at: request.posted_at,
+    status: request.status,
+    decision: request.decision.map(decision => ShownDecision {
+      manager: account.name_of(db, decision.manager_id),
+      made_at: decision.made_at,
+      note: decision.note,
+    }),
+    frozen_at: request.frozen_at,
+    support: db.support(id, now),
+  }
+}
 
 // Posting a request also votes for it. Returns the new request's id.
 export mutation post(user: User, edit db: State, edit tx: Tx, wording: Wording) -> Text {

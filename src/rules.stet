@@ -25,6 +25,24 @@ pub State is saved_state.Stored {
     )
     proved require kept_authors
 
+    kept_decisions = tx.keeps_rule(
+      "only a manager decides on a request",
+      is_manager
+        or requests.all_changes(
+          before.requests,
+          (_, old_row, new_row) => not is_decided(old_row, new_row),
+        ),
+    )
+    proved require kept_decisions
+
+    kept_freeze = tx.keeps_rule(
+      "a request's clock stops when it's planned, and stays there",
+      requests.all_changes(before.requests, (_, old_row, new_row) => {
+        new_row?.frozen_at is none or new_row?.frozen_at == (old_row?.frozen_at else tx.now)
+      }),
+    )
+    proved require kept_freeze
+
     kept_own_votes = tx.keeps_rule(
       "nobody changes another's vote",
       votes.all_changes(before.votes, ((_, voter_id), _, _) => voter_id == tx.user_id),
@@ -47,5 +65,20 @@ pub State is saved_state.Stored {
       ),
     )
     proved require kept_voters
+
+    kept_closed_voting = tx.keeps_rule(
+      "votes only change while their request is open",
+      votes.all_changes(before.votes, ((id, _), _, vote) => {
+        vote is none or requests.get(id)?.status == :open
+      }),
+    )
+    proved require kept_closed_voting
   }
+}
+
+// Whether this change to a request is a decision. A row is none before it's added, and after it's
+// removed.
+fn is_decided(old_row: Request?, new_row: Request?) -> Bool {
+  request = new_row else return false
+  request.status != (old_row?.status else :open) or request.decision != old_row?.decision
 }

@@ -10,13 +10,28 @@ import server/members
 import server/saved_state { Tx }
 import server/store
 import ../share/fading { Vote }
-import ../share/wording { Wording }
+import ../share/status { Status }
+import ../share/wording { Note, Wording }
 import ./roles { Role }
 
 pub type UserName = Text
   where not it.is_blank() and it.char_count() <= 100, "Enter a name of up to 100 characters."
 
-pub data Request { author_id: Text, wording: Wording, posted_at: Moment }
+pub data Decision { manager_id: Text, made_at: Moment, note: Note }
+
+pub data Request {
+  author_id: Text,
+  wording: Wording,
+  posted_at: Moment,
+  status: Status = :open,
+  decision: Decision? = none,  // the latest one
+
+  // Planning a request stops its clock, and its votes are then counted as they were at this moment.
+  frozen_at: Moment? = none,
+
+  // This goes up with each change, so that nobody acts on a request that they haven't seen.
+  revision: Int = 1,
+} where (frozen_at is not none) == status.is_frozen()
 
 pub data VoteIndexes { voter: store.Index<Text> }
 

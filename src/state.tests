@@ -8,11 +8,17 @@ fn request_by(author_id: Str) -> Request {
   Request { author_id, wording: Wording { title: "Dark mode", details: "" }, posted_at: long_ago }
 }
 
-// Ann has posted a request, and voted for it.
+fn planned_at(frozen_at: Moment) -> Request {
+  Request { ..request_by("ann"), status: :planned, frozen_at }
+}
+
+// Ann has posted and voted for three requests, each of which has its status for an id.
 fn sample_state() -> State {
   var sample = State {}
   sample.requests.insert("open", request_by("ann"))
-  sample.votes.insert(("open", "ann"), :held(long_ago))
+  sample.requests.insert("planned", planned_at(long_ago))
+  sample.requests.insert("declined", Request { ..request_by("ann"), status: :declined })
+  for id in sample.requests.all().keys() { sample.votes.insert((id, "ann"), :held(long_ago)) }
   sample
 }
 
@@ -53,4 +59,24 @@ test "a renewal is dated now" {
 test "a request remembers everyone who voted" {
   expect broken_rule("ann", db => db.votes.remove(("open", "ann")))
     == "a request remembers everyone who voted"
+}
+
+test "votes only change while their request is open" {
+  (id, voter_id) = (each("planned", "declined", "missing"), each("ann", "bo"))
+  expect broken_rule(voter_id, db => db.votes.put((id, voter_id), each(:held(today), :let_go)))
+    == "votes only change while their request is open"
+}
+
+test "only a manager decides on a request" {
+  decision = Decision { manager_id: "pat", made_at: today, note: "Soon." }
+  decided = each(planned_at(today), Request { ..request_by("ann"), decision })
+  expect broken_rule("pat", db => db.requests.put("open", decided)) is none
+  expect broken_rule("ann", db => db.requests.put(each("open", "new"), decided))
+    == "only a manager decides on a request"
+}
+
+test "a request's clock stops when it's planned, and stays there" {
+  rule = "a request's clock stops when it's planned, and stays there"
+  expect broken_rule("pat", db => db.requests.put("open", planned_at(long_ago))) == rule
+  expect broken_rule("pat", db => db.requests.put("planned", planned_at(today))) == rule
 }

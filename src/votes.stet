@@ -25,12 +25,12 @@ export query mine(user: User, now: Now, db: State) -> List<MyVote> {
 
 // If they already have a vote for it, as from another device, this renews that one.
 export mutation back(edit db: State, edit tx: Tx, id: Text) {
-  _ = db.request(id)
+  db.check_voting_is_open(id)
   db.save_vote(tx, id, :held(tx.now))
 }
 
 export mutation renew(user: User, edit db: State, edit tx: Tx, id: Text) {
-  _ = db.request(id)
+  db.check_voting_is_open(id)
   match db.own_vote(user, id) {
     some(:held(_)) => db.save_vote(tx, id, :held(tx.now))
     some(:let_go) =>
@@ -40,7 +40,7 @@ export mutation renew(user: User, edit db: State, edit tx: Tx, id: Text) {
 }
 
 export mutation let_go(user: User, edit db: State, edit tx: Tx, id: Text) {
-  _ = db.request(id)
+  db.check_voting_is_open(id)
   if db.own_vote(user, id) is none { fail calls.invalid(no_vote) }
   db.save_vote(tx, id, :let_go)
 }

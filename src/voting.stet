@@ -8,7 +8,14 @@ pub data Support { strength: Int, backers: Int, ever_voted: Int }
 fn State.votes_for(self, request_id: Str) -> List<Vote> { @votes.all().under(request_id).values() }
 
 pub fn State.support(self, request_id: Str, now: Moment) -> Support {
-  tally(@votes_for(request_id), now)
+  frozen_at = @requests.get(request_id)?.frozen_at
+  tally(@votes_for(request_id), frozen_at else now)
+}
+
+pub proof fn time_leaves_a_planned_score_alone(db: State, id: Str, now: Moment, later: Moment) {
+  claim if db.requests.row(id) is some(request) and request.status is :planned | :shipped {
+    db.support(id, later) == db.support(id, now)
+  }
 }
 
 fn tally(votes: [Vote], at: Moment) -> Support {

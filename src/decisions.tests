@@ -1,0 +1,105 @@
+import tasks
+import server/scenarios { TestClient, day, kill, start, wait }
+import ./account { joined, signed_in }
+import ./main { play }
+import ./people { invited }
+import ./requests { posted, seen_by }
+import ./votes { vote_for }
+
+with scenarios
+
+pub fn mark(manager: TestClient, id: Str, status: Status, note: Str = "") {
+  manager.send(Server.decisions.decide(seen_by(manager, id), status, note))
+}
+
+fn strength(reader: TestClient, id: Str) -> Int {
+  reader.send(Server.requests.one(id)).support.strength
+}
+
+test "a planned score stays frozen through time, a new note, shipping and a restart" {
+  play(() => {
+    (ann, bo, (pat, _)) = (joined("ann"), joined("bo"), invited("pat", :manager))
+    id = posted(ann, "Dark mode")
+    wait(day * 35)
+    vote_for(bo, id)
+    wait(day * 35)
+    mark(pat, id, :planned)
+    expect strength(ann, id) == 4 + 5
+
+    wait(day * 100)
+    mark(pat, id, :planned, "It's taking longer than we hoped.")
+    expect strength(ann, id) == 9
+    wait(day * 100)
+    mark(pat, id, :shipped)
+    kill()
+    start([])
+    expect strength(ann, id) == 9
+  })
+}
+
+test "a request that's no longer planned counts its votes by their age again" {
+  play(() => {
+    (ann, admin) = (joined("ann"), signed_in("admin"))
+    id = posted(ann, "Dark mode")
+    mark(admin, id, :planned)
+    wait(day * 65)
+    mark(admin, id, each(:open, :declined))
+    expect strength(ann, id) == 4
+
+    wait(day * 30)
+    mark(admin, id, :planned)
+    wait(day * 30)
+    expect strength(ann, id) == 3
+  })
+}
+
+test "voting closes when a request is decided" {
+  play(() => {
+    (ann, bo, status) = (joined("ann"), joined("bo"), each(Status.planned, Status.declined))
+    id = posted(ann, "Dark mode")
+    mark(signed_in("admin"), id, status)
+    refusal = "This request has been {status.name}, so voting is closed."
+    expect vote_for(bo, id) fails e and e.message == refusal
+    expect ann.send(Server.votes.renew(id)) fails e and e.message == refusal
+    expect ann.send(Server.votes.let_go(id)) fails e and e.message == refusal
+  })
+}
+
+test "a customer can't decide, even on their own request" {
+  play(() => {
+    ann = joined("ann")
+    expect mark(ann, posted(ann, "Dark mode"), :planned) fails e and e.kind is :forbidden
+  })
+}
+
+test "a request isn't shipped before it's planned" {
+  play(() => {
+    expect mark(signed_in("admin"), posted(joined("ann"), "Dark mode"), :shipped) fails e
+      and e.message == "A request that's open can't be marked as shipped."
+  })
+}
+
+test "a manager whose screen is behind can't overwrite another's decision" {
+  play(() => {
+    (admin, (pat, _)) = (signed_in("admin"), invited("pat", :manager))
+    id = posted(joined("ann"), "Dark mode")
+    while_open = seen_by(pat, id)
+    mark(admin, id, :planned)
+    expect pat.send(Server.decisions.decide(while_open, :declined, "")) fails e
+      and e.code == "changed_elsewhere"
+  })
+}
+
+test "when votes race with a plan, the frozen score has just those that were accepted" {
+  play(() => {
+    (admin, id) = (signed_in("admin"), posted(joined("ann"), "Dark mode"))
+    seen = seen_by(admin, id)
+    var racers = ["bo", "cy", "di"].map(name => joined(name).new_call(Server.votes.back(id)))
+    racers.insert(1, admin.new_call(Server.decisions.decide(seen, :planned, "")))
+    replies = simulate(only: [], () => tasks.map_index(racers.size, i => racers[i].send()))
+    expect replies[1].status() == 200
+    accepted_votes = replies.count(reply => reply.status() == 200) - 1
+    wait(day * 200)
+    expect strength(admin, id) == 6 + 6 * accepted_votes
+  })
+}
