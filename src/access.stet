@@ -10,6 +10,11 @@ pub fn State.request(self, id: Str) -> Request {
     else fail calls.not_found("That request isn't on the board. It may have been deleted.")
 }
 
+// Oldest first.
+pub fn State.request_ids(self, status: Status) -> List<Text> {
+  @requests.all_with_key(it => it.status, status.name).keys()
+}
+
 pub fn State.check_voting_is_open(self, id: Str) {
   status = @request(id).status
   if status != :open {

@@ -33,6 +33,12 @@ pub data Request {
   revision: Int = 1,
 } where (frozen_at is not none) == status.is_frozen()
 
+pub data RequestIndexes { status: store.Index<Text> }
+
+pub RequestIndexes is store.Indexes<Text, Request> {
+  fn add_keys(edit self, _id: Text, request: Request) { @status.add(request.status.name) }
+}
+
 pub data VoteIndexes { voter: store.Index<Text> }
 
 pub VoteIndexes is store.Indexes<(Text, Text), Vote> {
@@ -42,7 +48,9 @@ pub VoteIndexes is store.Indexes<(Text, Text), Vote> {
 pub type State {
   // By user id. Others are shown these, and not email addresses.
   pub names: store.Table<Text, UserName> = store.Table(),
-  pub requests: store.Table<Text, Request> = store.Table(),  // by id, which sorts by age
+
+  // By id, which sorts by age.
+  pub requests: store.Table<Text, Request, store.InMemory, RequestIndexes> = store.Table(),
 
   // By request id and voter id, so nobody can have two votes for one request. It's private to this
   // module, since who voted for what is the board's main secret.

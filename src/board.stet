@@ -1,0 +1,82 @@
+// The board, a page at a time. Nothing here depends on who is asking, so one run of a query serves
+// every page that's following it.
+import text_search
+import server/backend { Now }
+import ../share/status { Status }
+import ../share/wording { Wording }
+import ./account
+import ./ranking { Standing }
+import ./requests { Version }
+import ./state { State }
+
+pub type Order = strongest | most_voters | newest
+
+pub data Listing {
+  version: Version,
+  title: Text,
+  author: Text,
+  posted_at: Moment,
+  standing: Standing,
+}
+
+pub data BoardPage {
+  status: Status,
+  listings: List<Listing>,
+  page: Size,
+  page_count: Size,
+
+  // The most that any request with this status has had. It sets the chart's scale, which then
+  // stays the same from page to page.
+  most_voters: Int,
+}
+
+const page_size = 20
+
+export query counts(db: State) -> List<(Status, Int)> {
+  Status.all.map(status => (status, db.request_ids(status).size))
+}
+
+// If there's no such page, this gives the nearest one.
+export query list(
+  now: Now,
+  db: State,
+  status: Status,
+  order: Order,
+  search: Text,
+  page: Int,
+) -> BoardPage {
+  all = ranking.standings(db, status, now)
+  var found = all.filter(it => search.is_blank() or matches(db.request(it.id).wording, search))
+  match order {
+    :strongest => {}
+    :most_voters => found.sort_by(it => it.headcount_rank)
+    :newest => found.sort_with((a, b) => a.id > b.id)
+  }
+
+  page_count = max(1, found.size.ceil_div(page_size))
+  shown_page = page.clamp(1, page_count)
+  shown = found[(shown_page - 1) * page_size..min(shown_page * page_size, found.size)]
+  BoardPage {
+    status,
+    listings: shown.map(standing => listing(db, standing)),
+    page: shown_page,
+    page_count,
+    most_voters: all.map(it => it.support.ever_voted).max() else 0,
+  }
+}
+
+fn matches(wording: Wording, search: Str) -> Bool {
+  text = text_search.fold("{wording.title} {wording.details}")
+  text_search.fold(search).words().all(word => text.contains(word))
+}
+
+fn listing(db: State, standing: Standing) -> Listing {
+  request = db.request(standing.id)
+  Listing {
+    version: Version { id: standing.id, revision: request.revision },
+    title: request.wording.title,
+    author: account.name_of(db, request.author_id),
+    posted_at: request.posted_at,
+    standing,
+  }
+}

@@ -1,0 +1,57 @@
+import server/scenarios { TestClient, anonymous }
+import ./account { joined, signed_in }
+import ./decisions { mark }
+import ./main { play }
+import ./requests { posted }
+
+with scenarios
+
+fn titles(
+  reader: TestClient,
+  status: Status = :open,
+  search: Str = "",
+  page: Int = 1,
+) -> List<Text> {
+  reader.send(Server.board.list(status, :strongest, search, page)).listings.map(it => copy it.title)
+}
+
+test "each request is listed and counted under its own status" {
+  play(() => {
+    ann = joined("ann")
+    for title in ["Export", "Import"] { _ = posted(ann, title) }
+    mark(signed_in("admin"), posted(ann, "Dark mode"), :planned)
+    expect titles(ann) == ["Export", "Import"] and titles(ann, :planned) == ["Dark mode"]
+    expect ann.send(Server.board.counts())
+      == [(:open, 2), (:planned, 1), (:shipped, 0), (:declined, 0)]
+  })
+}
+
+test "a search needs every word, in the title or the details, in any case" {
+  play(() => {
+    ann = joined("ann")
+    _ = posted(ann, "Export", "A résumé as a PDF")
+    _ = posted(ann, "Export to CSV")
+    expect titles(ann, search: "export") == ["Export", "Export to CSV"]
+    expect titles(ann, search: " RESUME export") == ["Export"]
+    expect titles(ann, search: "pdf csv").is_empty()
+  })
+}
+
+test "the second page starts where the first ends, and a missing page gives the nearest" {
+  play(() => {
+    ann = joined("ann")
+    for number in 1..=22 { _ = posted(ann, "{number}") }
+    first = titles(ann, page: each(1, -5))
+    expect first.size == 20 and first[19] == "20"
+    expect titles(ann, page: 2) == ["21", "22"] and titles(ann, page: 99) == ["21", "22"]
+  })
+}
+
+test "a visitor sees nothing of the board" {
+  play(() => {
+    id = posted(joined("ann"), "Dark mode")
+    expect titles(anonymous()) fails e and e.kind is :signed_out
+    expect anonymous().send(Server.board.counts()) fails e and e.kind is :signed_out
+    expect anonymous().send(Server.requests.one(id)) fails e and e.kind is :signed_out
+  })
+}
