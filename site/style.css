@@ -3,7 +3,11 @@
 /* A vote is an ember, which is orange while it's wanted and turns to ash. */
 @palette { color: #d9480f; gray: warm }
 
-:root { --radius: 0.625rem }
+:root {
+  --radius: 0.625rem;
+  --ember: light-dark(#e8590c, #ff8a3d);
+  --ash: light-dark(#e0d9d3, #4a423d);
+}
 
 .brand svg { color: var(--primary) }
 .account-name { max-width: 10rem; overflow: hidden; text-overflow: ellipsis }
