@@ -9,7 +9,6 @@
   --ash: light-dark(#e0d9d3, #4a423d);
 }
 
-.brand svg { color: var(--primary) }
 .account-name { max-width: 10rem; overflow: hidden; text-overflow: ellipsis }
 
 .sign-in { width: 100%; max-width: 24rem; margin-inline: auto }

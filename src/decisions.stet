@@ -14,14 +14,12 @@ export mutation decide(
   status: Status,
   note: Note,
 ) {
-  id = seen.value.id
-  request = db.request(id)
-  seen.check_unchanged(Version { id, revision: request.revision })
+  request = requests.as_seen(db, seen)
   if not request.status.can_become(status) {
     fail calls.invalid("A request that's {request.status.name} can't be marked as {status.name}.")
   }
 
-  db.requests.put(id, Request {
+  db.requests.put(seen.value.id, Request {
     ..request,
     status,
     decision: Decision { manager_id: staff.id, made_at: tx.now, note },

@@ -94,7 +94,7 @@ test "when votes race with a plan, the frozen score has just those that were acc
   play(() => {
     (admin, id) = (signed_in("admin"), posted(joined("ann"), "Dark mode"))
     seen = seen_by(admin, id)
-    var racers = ["bo", "cy", "di"].map(name => joined(name).new_call(Server.votes.back(id)))
+    var racers = ["bo", "cy", "di"].map(name => joined(name).new_call(Server.votes.back(seen)))
     racers.insert(1, admin.new_call(Server.decisions.decide(seen, :planned, "")))
     replies = simulate(only: [], () => tasks.map_index(racers.size, i => racers[i].send()))
     expect replies[1].status() == 200

@@ -1,4 +1,5 @@
 // Posting a request, and reading one.
+import calls { Seen }
 import server/backend { Now, Tx, User }
 import ../share/status { Status }
 import ../share/wording { Wording }
@@ -7,6 +8,13 @@ import ./state { Request, State, Support }
 
 // A request as someone saw it. Their screen may be out of date, so the page passes this back.
 pub data Version { id: Text, revision: Int }
+
+// Returns the request, unless it has changed since they saw it.
+pub fn as_seen(db: State, seen: Seen<Version>) -> Request {
+  request = db.request(seen.value.id)
+  seen.check_unchanged(Version { id: seen.value.id, revision: request.revision })
+  request
+}
 
 pub data ShownDecision { manager: Text, made_at: Moment, note: Text }
 

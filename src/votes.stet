@@ -1,31 +1,41 @@
 // A person's own votes. No export takes a voter or a date, since those are always the caller and
 // the present.
-import calls
+import calls { Seen }
 import server/backend { Now, Tx, User }
 import ../share/fading { Points, Vote }
+import ../share/status { Status }
+import ./requests { Version }
 import ./state { State }
 
+// `points` is what the vote adds to its request's score, so it's frozen when that is.
 pub data MyVote {
   key request_id: Text,
   title: Text,
+  status: Status,
   vote: Vote,
   points: Points,
   next_drop: Moment?,
 }
 
 export query mine(user: User, now: Now, db: State) -> List<MyVote> {
-  db.own_votes(user).map(((request_id, vote)) => MyVote {
-    request_id,
-    title: db.request(request_id).wording.title,
-    vote,
-    points: vote.points(now),
-    next_drop: vote.next_drop(now),
+  db.own_votes(user).map(((request_id, vote)) => {
+    request = db.request(request_id)
+    MyVote {
+      request_id,
+      title: request.wording.title,
+      status: request.status,
+      vote,
+      points: vote.points(request.frozen_at else now),
+      next_drop: if request.status.is_frozen() { none } else { vote.next_drop(now) },
+    }
   })
 }
 
 // If they already have a vote for it, as from another device, this renews that one.
-export mutation back(edit db: State, edit tx: Tx, id: Text) {
+export mutation back(edit db: State, edit tx: Tx, seen: Seen<Version>) {
+  id = seen.value.id
   db.check_voting_is_open(id)
+  _ = requests.as_seen(db, seen)
   db.save_vote(tx, id, :held(tx.now))
 }
 

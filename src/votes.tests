@@ -1,11 +1,11 @@
 import server/scenarios { TestClient, day, wait }
 import ./account { joined }
 import ./main { play }
-import ./requests { posted }
+import ./requests { posted, seen_by }
 
 with scenarios
 
-pub fn vote_for(voter: TestClient, id: Str) { voter.send(Server.votes.back(id)) }
+pub fn vote_for(voter: TestClient, id: Str) { voter.send(Server.votes.back(seen_by(voter, id))) }
 
 fn points_of(voter: TestClient) -> List<Int> {
   voter.send(Server.votes.mine()).map(it => Int(it.points))
@@ -70,6 +70,7 @@ test "a late renewal doesn't undo letting go, but backing the request again does
 
 test "nobody can vote for a request that isn't there" {
   play(() => {
-    expect vote_for(joined("ann"), "nothing") fails e and e.kind is :not_found
+    backing = Server.votes.back(Seen.of(Version { id: "nothing", revision: 1 }))
+    expect joined("ann").send(backing) fails e and e.kind is :not_found
   })
 }

@@ -22,6 +22,7 @@
 .shift { display: inline-flex; align-items: center; gap: 0.25rem }
 .shift.higher { color: var(--primary-text) }
 .bar { grid-area: bar }
+.vote { grid-area: vote }
 
 @media (width < 56rem) {
   .ranking > li { grid-template: "rank summary" ". bar" ". vote" / 1.75rem minmax(0, 1fr); column-gap: 0.6rem; padding: 0.9rem }

@@ -6,8 +6,10 @@ import widgets/tabs
 import ../../share/status { Status }
 import ../../src/board { Listing, Order }
 import ../../src/ranking { Standing }
+import ../../src/votes
 import ./layout { Shell }
 import ./strength_bar { Legend, StrengthBar }
+import ./vote_control { VoteControl }
 import ./words
 
 view BoardScreen(
@@ -18,6 +20,7 @@ view BoardScreen(
 ) at "/" in Shell {
   live found = await Server.board.list(@status, @order, @search, @page)
   live counts = await Server.board.counts()
+  live my_votes = await Server.votes.mine()
 
   <main class="flow">
     <header>
@@ -47,7 +50,14 @@ view BoardScreen(
       } else {
         <ol class="ranking">
           for listing in @found.listings key listing.version.id {
-            <RequestRow listing={listing} most_voters={@found.most_voters}/>
+            <RequestRow listing={listing} most_voters={@found.most_voters}>
+              <VoteControl
+                version={listing.version}
+                title={listing.title}
+                is_open={@found.status == :open}
+                held={vote_control.held_vote(@my_votes, listing.version.id)}
+              />
+            </RequestRow>
           }
         </ol>
       }
@@ -98,7 +108,7 @@ view Filters(edit search: Text, edit order: Order, on.change) {
   </div>
 }
 
-view RequestRow(listing: Listing, most_voters: Int) {
+view RequestRow(listing: Listing, most_voters: Int, children: view()) {
   <li>
     <span class="rank">{listing.standing.rank}</span>
     <div class="summary">
@@ -111,6 +121,7 @@ view RequestRow(listing: Listing, most_voters: Int) {
     <div class="bar">
       <StrengthBar support={listing.standing.support} most_voters={most_voters}/>
     </div>
+    <div class="vote">children()</div>
   </li>
 }
 

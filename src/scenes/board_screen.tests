@@ -1,5 +1,5 @@
 import test_tabs { css }
-import server/scenarios { day, wait }
+import server/scenarios { becomes_true, day, wait }
 import ../account { joined, signed_in }
 import ../decisions { mark }
 import ../main { play }
@@ -70,5 +70,60 @@ test "an empty board says so, and a long one has pages" {
     expect tab.texts(css(".rank")) == ["21", "22"]
     tab.type("Search requests", "request")
     expect tab.count(css(".rank")) == 20
+  })
+}
+
+test "backing and renewing reorder the board, on other people's screens too" {
+  play(() => {
+    board = sample_board()
+    (ann, cy) = (board.ann.open_tab("/"), board.cy.open_tab("/"))
+    expect ann.count(css(".ranking .lit")) == 3
+    ann.click("Renew: Fax support")
+    expect ann.texts(css(".summary a")) == ["Dark mode", "Fax support", "CSV export", "Emoji"]
+    expect ann.count(css(".ranking .lit")) == 9 and not ann.is_visible("Renew: Fax support")
+
+    ann.click("Back this: Dark mode")
+    scores: List<Text> = ["18 points", "9 points", "6 points", "0 points"]
+    expect becomes_true(5s, () => cy.texts(css(".strength strong")) == scores)
+  })
+}
+
+test "someone who backs a request again is still counted once" {
+  play(() => {
+    tab = sample_board().cy.open_tab("/?search=csv")
+    tab.set_network(each(:ok, :lost_reply(1), :repeat(5s)))
+    tab.click("Back this: CSV export")
+    wait(45s)
+    expect tab.is_visible("12 points") and tab.is_visible("3 ever voted")
+  })
+}
+
+test "a renewal that arrives just after a plan is refused, with the reason" {
+  play(() => {
+    (board, admin) = (sample_board(), signed_in("admin"))
+    tab = board.ann.open_tab("/")
+    tab.set_network(:late_request(5s))
+    tab.click("Renew: CSV export")
+    mark(admin, board.csv, :planned)
+    expect becomes_true(
+      10s,
+      () => tab.is_visible("This request has been planned, so voting is closed."),
+    )
+
+    // That answered the page's second try. The first is still on its way, and mustn't count either.
+    wait(10s)
+    expect admin.send(Server.requests.one(board.csv)).support.strength == 6
+  })
+}
+
+test "a board that's left open shows a vote losing its point" {
+  play(() => {
+    ann = joined("ann")
+    _ = posted(ann, "Dark mode")
+    wait(day * 30 - 1m)
+    tab = ann.open_tab("/")
+    expect tab.is_visible("6 points")
+    wait(70s)
+    expect tab.is_visible("5 points") and tab.is_visible("Renew: Dark mode")
   })
 }
