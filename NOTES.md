@@ -34,6 +34,7 @@ The brief doesn't settle these. Each says what the app does today.
 ## Other rules
 - Posting a request votes for it.
 - A vote can be renewed at any time, even at full strength or at zero, and its thirty days then start again.
+- There's no button that renews every vote, since each renewal is meant to be a decision.
 - A vote can be let go, and is then worth nothing until its owner backs the request again.
 - A sign-in lasts for a year, or 210 days without a visit, so that it outlasts a vote.
 - A planned request can be marked as shipped, and keeps its frozen score. A shipped one can only go back to planned.

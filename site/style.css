@@ -7,7 +7,18 @@
   --radius: 0.625rem;
   --ember: light-dark(#e8590c, #ff8a3d);
   --ash: light-dark(#e0d9d3, #4a423d);
+  --ice: light-dark(#1864ab, #74c0fc);
 }
+
+/* A planned request's embers turn to ice. */
+.frozen { --ember: var(--ice) }
+.status-planned { color: var(--ice); background: color-mix(in srgb, var(--ice) 12%, var(--card)) }
+
+/* A request's title in a list, with a line of small print. */
+.summary { display: grid; gap: 0.15rem; overflow-wrap: anywhere }
+.summary a { justify-self: start; color: inherit; font-size: 1rem; font-weight: 600; text-decoration: none }
+.summary a:hover { color: var(--primary-text); text-decoration: underline }
+.summary small { display: flex; flex-wrap: wrap; gap: 0 0.75rem; color: var(--muted-foreground) }
 
 .account-name { max-width: 10rem; overflow: hidden; text-overflow: ellipsis }
 

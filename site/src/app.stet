@@ -4,6 +4,7 @@ import site
 import ./layout { Layout }
 import ./account_screen
 import ./board_screen
+import ./my_votes_screen
 import ./people_screen
 import ./request_forms
 import ./reset_screens

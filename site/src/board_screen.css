@@ -1,3 +1,15 @@
+.nudge {
+  display: flex;
+  flex-wrap: wrap;
+  align-items: center;
+  gap: 0.25rem 0.5rem;
+  max-width: none;
+  padding: 0.65rem 1rem;
+  border-radius: var(--radius);
+  background: color-mix(in srgb, var(--ember) 11%, var(--background));
+}
+.nudge a { font-weight: 600 }
+
 .toolbar { display: flex; flex-wrap: wrap; align-items: center; justify-content: space-between; gap: 0.75rem 1.5rem }
 .filters { display: flex; flex: 0 1 28rem; gap: 0.5rem }
 .filters input { flex: 1; min-width: 0 }
@@ -15,10 +27,7 @@
 .ranking > li + li { border-top: 1px solid var(--border) }
 
 .rank { grid-area: rank; color: var(--muted-foreground); font-size: 1.25rem; font-weight: 600; font-variant-numeric: tabular-nums; text-align: center }
-.summary { grid-area: summary; display: grid; gap: 0.15rem; overflow-wrap: anywhere }
-.summary a { color: inherit; font-size: 1rem; font-weight: 600; text-decoration: none }
-.summary a:hover { color: var(--primary-text); text-decoration: underline }
-.summary small { display: flex; flex-wrap: wrap; gap: 0 0.75rem; color: var(--muted-foreground) }
+.summary { grid-area: summary }
 .shift { display: inline-flex; align-items: center; gap: 0.25rem }
 .shift.higher { color: var(--primary-text) }
 .bar { grid-area: bar }

@@ -10,6 +10,7 @@ import ../../src/votes
 import ./layout { Shell }
 import ./strength_bar { Legend, StrengthBar }
 import ./vote_control { VoteControl }
+import ./vote_stages
 import ./words
 
 view BoardScreen(
@@ -32,6 +33,7 @@ view BoardScreen(
       </hgroup>
       <a class="button primary" href="/new"><Icon name={icons.plus}/>"New request"</a>
     </header>
+    <Nudge fading_count={vote_stages.fading_count(@my_votes)}/>
     <StatusTabs
       selected={@status}
       counts={@counts}
@@ -40,7 +42,7 @@ view BoardScreen(
         @page = 1
       }
     />
-    <tabs.Panel id="statuses" class="stack">
+    <tabs.Panel id="statuses" class="stack" class.frozen={@found.status.is_frozen()}>
       <div class="toolbar">
         <Filters search={edit @search} order={edit @order} on.change={@page = 1}/>
         <Legend is_frozen={@found.status.is_frozen()}/>
@@ -74,6 +76,17 @@ table empty_message(status: Status, is_searching: Bool) -> Str {
   :planned  | _    => "Nothing is planned at the moment."
   :shipped  | _    => "Nothing has shipped yet."
   :declined | _    => "Nothing has been declined."
+}
+
+view Nudge(fading_count: Int) {
+  if fading_count > 0 {
+    verb = if fading_count == 1 { "is" } else { "are" }
+    <p class="nudge">
+      <Icon name={icons.hourglass}/>
+      <span>"{fading_count} of your votes {verb} fading."</span>
+      <a href="/votes">"Review your votes"</a>
+    </p>
+  }
 }
 
 view StatusTabs(selected: Status, counts: List<(Status, Int)>, on.select: Status) {

@@ -5,7 +5,9 @@ import router
 import widgets/menus
 import widgets/toasts
 import ../../src/account
+import ../../src/votes
 import ./sign_in { SignInAgain }
+import ./vote_stages
 
 // Goes around every screen, including a visitor's.
 pub view Layout(children: view()) {
@@ -24,27 +26,41 @@ pub view Layout(children: view()) {
 pub view Shell(children: view()) in Layout {
   live name = await Server.account.my_name()
   live is_staff = await Server.account.is_staff()
-  live section = router.segments().first() else ""
+  live my_votes = await Server.votes.mine()
 
   task live { await Server.follow_changes() }
 
   <div class="shell">
     <header>
       <a class="brand" href="/"><Icon name={icons.flame}/>"Votes That Fade"</a>
-      <nav>
-        <a href="/" aria-current={if @section == "" { "page" }}>
-          <Icon name={icons.list_ordered}/>"Board"
-        </a>
-        if @is_staff {
-          <a href="/people" aria-current={if @section == "people" { "page" }}>
-            <Icon name={icons.users}/>"People"
-          </a>
-        }
-      </nav>
+      <Navigation is_staff={@is_staff} fading_count={vote_stages.fading_count(@my_votes)}/>
       <div class="row"><AccountMenu name={@name}/></div>
     </header>
     children()
   </div>
+}
+
+view Navigation(is_staff: Bool, fading_count: Int) {
+  live section = router.segments().first() else ""
+
+  <nav>
+    <a href="/" aria-current={if @section == "" { "page" }}>
+      <Icon name={icons.list_ordered}/>"Board"
+    </a>
+    <a href="/votes" aria-current={if @section == "votes" { "page" }}>
+      <Icon name={icons.hourglass}/>"Your votes"
+      if fading_count > 0 {
+        <span class="badge primary" role="img" aria-label="{fading_count} fading">
+          {fading_count}
+        </span>
+      }
+    </a>
+    if is_staff {
+      <a href="/people" aria-current={if @section == "people" { "page" }}>
+        <Icon name={icons.users}/>"People"
+      </a>
+    }
+  </nav>
 }
 
 view AccountMenu(name: Str) {

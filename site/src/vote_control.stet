@@ -50,3 +50,16 @@ pub view RenewButton(mine: MyVote, ...button) {
     "Renew"
   </button>
 }
+
+pub view LetGoButton(mine: MyVote) {
+  <button
+    class="ghost"
+    aria-label="Let go: {mine.title}"
+    on.click={
+      await Server.votes.let_go(mine.request_id)
+      toasts.show("You no longer back “{mine.title}”.")
+    }
+  >
+    "Let go"
+  </button>
+}
