@@ -20,6 +20,9 @@
 .summary a:hover { color: var(--primary-text); text-decoration: underline }
 .summary small { display: flex; flex-wrap: wrap; gap: 0 0.75rem; color: var(--muted-foreground) }
 
+/* What someone wrote, with their line breaks. */
+.written { font-size: 0.9375rem; white-space: pre-line; overflow-wrap: anywhere }
+
 .account-name { max-width: 10rem; overflow: hidden; text-overflow: ellipsis }
 
 .sign-in { width: 100%; max-width: 24rem; margin-inline: auto }

@@ -7,6 +7,7 @@ import ./board_screen
 import ./my_votes_screen
 import ./people_screen
 import ./request_forms
+import ./request_screen
 import ./reset_screens
 import ./sign_in { SignInForm }
 

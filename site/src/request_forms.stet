@@ -16,10 +16,10 @@ view NewRequestScreen() at "/new" in NarrowShell {
     edits={edit @draft}
     key={1}
     on.submit={
-      _ = await Server.requests.post(form)
+      id = await Server.requests.post(form)
       form.reset()
-      toasts.show("Your request is posted.", kind: :success)
-      router.push("/")
+      toasts.show("Your request is posted, with your six points.", kind: :success)
+      router.replace("/requests/{id}")
     }
   >
     <WordingFields wording={edit @draft}/>

@@ -1,0 +1,1 @@
+.decisions h2 { font-size: 1rem }

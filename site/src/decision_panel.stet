@@ -1,0 +1,78 @@
+// A product manager's buttons for a request. Each opens a dialog that asks for a note.
+import calls
+import widgets/dialog
+import ../../share/status { Status }
+import ../../share/wording { Note }
+import ../../src/decisions
+import ../../src/requests { ShownRequest }
+
+pub view DecisionPanel(request: ShownRequest) {
+  live decision = calls.deciding_on(request.version)
+  var chosen: Status? = none
+
+  <div class="card stack decisions">
+    <h2>"Decide"</h2>
+    for status in choices(request) key status {
+      <button on.click={@chosen = status}>{label(request.status, status)}</button>
+    }
+  </div>
+  if @chosen is some(status) {
+    <NoteDialog
+      request={request}
+      status={status}
+      on.close={@chosen = none}
+      on.save={
+        await Server.decisions.decide(@decision.seen, status, value)
+        @chosen = none
+      }
+    />
+  }
+}
+
+// Its own status comes last, and stands for rewriting the note.
+fn choices(request: ShownRequest) -> List<Status> {
+  var statuses = Status.all.filter(it => it != request.status and request.status.can_become(it))
+  if request.decision is not none { statuses.push(request.status) }
+  statuses
+}
+
+fn label(current: Status, next: Status) -> Str {
+  if current == next { return "Rewrite the note" }
+  match next {
+    :open => "Reopen"
+    :planned => "Mark as planned"
+    :shipped => "Mark as shipped"
+    :declined => "Decline"
+  }
+}
+
+table consequence(next: Status, is_frozen: Bool) -> Str {
+  :planned or :shipped | true  => "Its score stays frozen."
+  :planned or :shipped | false => "Voting closes, and its score freezes."
+  :open                | _     => "People can vote, and each vote counts by when it was last renewed."
+  :declined            | _     => "People can't vote, and each vote fades from when it was last renewed."
+}
+
+view NoteDialog(request: ShownRequest, status: Status, on.save: Note, on.close) {
+  // An earlier note was written for the earlier status, so a new status starts with a blank one.
+  var first_note: Text = if status == request.status { request.decision?.note else "" } else { "" }
+
+  fn save(note: Note) { await on.save(note) }
+
+  <dialog.Dialog aria-label="Decide" on.close={on.close()}>
+    <form on.submit={await save(form)}>
+      <h2>{label(request.status, status)}</h2>
+      <p>{consequence(status, is_frozen: request.status.is_frozen())}</p>
+      <div>
+        <label>
+          "Note to customers (optional)"
+          <textarea name="note" rows="3" value={@first_note} autofocus></textarea>
+        </label>
+      </div>
+      <footer>
+        <button type="button" on.click={on.close()}>"Cancel"</button>
+        <button class="primary">"Save decision"</button>
+      </footer>
+    </form>
+  </dialog.Dialog>
+}

@@ -1,0 +1,15 @@
+.back { display: inline-flex; align-items: center; gap: 0.35rem; width: fit-content; color: var(--muted-foreground); text-decoration: none }
+.back:hover { color: var(--foreground) }
+
+.request { display: grid; grid-template: "description panels" auto "more panels" 1fr / minmax(0, 1fr) 19rem; align-items: start; gap: 2rem 3rem }
+article { grid-area: description; overflow-wrap: anywhere }
+aside { grid-area: panels }
+
+.byline { display: flex; flex-wrap: wrap; align-items: center; gap: 0.35rem 0.6rem; color: var(--muted-foreground) }
+
+.decision { display: grid; gap: 0.25rem; padding: 0.8rem 1rem; border-radius: var(--radius); background: var(--muted) }
+.frozen .decision { background: color-mix(in srgb, var(--ice) 9%, var(--card)) }
+
+@media (width < 56rem) {
+  .request { grid-template: "description" "panels" "more" / minmax(0, 1fr) }
+}

@@ -1,0 +1,53 @@
+// One request, with its score and the reader's own vote.
+import icons { Icon }
+import locale
+import ../../share/status { Status }
+import ../../src/account
+import ../../src/requests { ShownDecision, ShownRequest }
+import ../../src/votes
+import ./decision_panel { DecisionPanel }
+import ./layout { Shell }
+import ./score_panel { ScorePanel }
+import ./status_badge { StatusBadge }
+import ./vote_control
+import ./words
+
+view RequestScreen(id: Text) at "/requests/{id}" in Shell {
+  live request = await Server.requests.one(id)
+  live my_votes = await Server.votes.mine()
+  live is_staff = await Server.account.is_staff()
+
+  <title>{@request.wording.title}</title>
+  <main class="flow" class.frozen={@request.status.is_frozen()}>
+    <a class="back" href="/?status={@request.status.name}">
+      <Icon name={icons.arrow_left}/>"{words.status_label(@request.status)} requests"
+    </a>
+    <div class="request">
+      <article class="stack"><Description request={@request}/></article>
+      <aside class="stack">
+        <ScorePanel request={@request} held={vote_control.held_vote(@my_votes, id)}/>
+        if @is_staff { <DecisionPanel request={@request}/> }
+      </aside>
+    </div>
+  </main>
+}
+
+view Description(request: ShownRequest) {
+  <h1>{request.wording.title}</h1>
+  <p class="byline">
+    <StatusBadge status={request.status}/>
+    <span>"Posted by {request.author} on {locale.moment_date(request.posted_at)}"</span>
+  </p>
+  if not request.wording.details.is_blank() { <p class="written">{request.wording.details}</p> }
+  if request.decision is some(decision) {
+    <DecisionNote status={request.status} decision={decision}/>
+  }
+}
+
+view DecisionNote(status: Status, decision: ShownDecision) {
+  <div class="decision">
+    verb = if status == :open { "Reopened" } else { words.status_label(status) }
+    <strong>"{verb} by {decision.manager} on {locale.moment_date(decision.made_at)}"</strong>
+    if not decision.note.is_blank() { <p class="written">{decision.note}</p> }
+  </div>
+}
