@@ -14,6 +14,13 @@
 .frozen { --ember: var(--ice) }
 .status-planned { color: var(--ice); background: color-mix(in srgb, var(--ice) 12%, var(--card)) }
 
+/* What the charts share. */
+.present { --series: var(--ember) }
+.ever { --series: var(--ash) }
+.legend { display: flex; flex-wrap: wrap; gap: 0.25rem 1rem; margin: 0; padding: 0; list-style: none }
+.legend li { display: flex; align-items: center; gap: 0.4rem; margin: 0; color: var(--muted-foreground); font-size: 0.8125rem }
+.legend span { width: 0.75rem; height: 0.75rem; border-radius: 3px; background: var(--series) }
+
 /* A request's title in a list, with a line of small print. */
 .summary { display: grid; gap: 0.15rem; overflow-wrap: anywhere }
 .summary a { justify-self: start; color: inherit; font-size: 1rem; font-weight: 600; text-decoration: none }

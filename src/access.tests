@@ -16,6 +16,7 @@ test "each route keeps users apart" with scenarios {
     :shared("/_calls/reset/*"),
     :shared("/_calls/board/*"),
     :shared("/_calls/requests/one"),
+    :shared("/_calls/requests/trend"),
     :shared("/_calls/votes/back"),
   ])
 }

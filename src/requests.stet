@@ -4,7 +4,7 @@ import server/backend { Now, Tx, User }
 import ../share/status { Status }
 import ../share/wording { Wording }
 import ./account
-import ./state { Request, State, Support }
+import ./state { Request, State, Support, Trend }
 
 // A request as someone saw it. Their screen may be out of date, so the page passes this back.
 pub data Version { id: Text, revision: Int }
@@ -46,6 +46,8 @@ export query one(now: Now, db: State, id: Text) -> ShownRequest {
     support: db.support(id, now),
   }
 }
+
+export query trend(now: Now, db: State, id: Text) -> Trend { db.trend(id, now) }
 
 // Posting a request also votes for it. Returns the new request's id.
 export mutation post(user: User, edit db: State, edit tx: Tx, wording: Wording) -> Text {

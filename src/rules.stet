@@ -9,7 +9,7 @@ pub State is saved_state.Stored {
 
   fn rules(before: State, after: State, edit tx: Tx) {
     // A new table won't compile until it's listed here.
-    State { names, requests, votes } = after
+    State { names, requests, votes, history } = after
     is_manager = tx.role >= Role.manager.rank()
 
     only_own_name = names.all_changes(before.names, (member_id, _, _) => member_id == tx.user_id)
@@ -73,6 +73,15 @@ pub State is saved_state.Stored {
       }),
     )
     proved require kept_closed_voting
+
+    kept_history = tx.keeps_rule(
+      "the history only records today's votes",
+      history.all_changes(before.history, ((id, day, voter_id), _, vote) => {
+        if vote is none { return not requests.has(id) }
+        day == time.date(tx.now) and vote == votes.get((id, voter_id))
+      }),
+    )
+    proved require kept_history
   }
 }
 

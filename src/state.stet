@@ -1,10 +1,12 @@
 // What the server saves. Rows are held in memory, and each change is synced to a log on disk before
 // the reply is sent.
 part access
+part history
 part rules
 part voting
 
 import calls
+import time
 import server/backend { User }
 import server/members
 import server/saved_state { Tx }
@@ -55,6 +57,10 @@ pub type State {
   // By request id and voter id, so nobody can have two votes for one request. It's private to this
   // module, since who voted for what is the board's main secret.
   votes: store.Table<(Text, Text), Vote, store.InMemory, VoteIndexes> = store.Table(),
+
+  // Each vote as it was left on each day that it changed, by request id, day and voter id. Renewing
+  // over and over therefore adds at most one row a day.
+  history: store.Table<(Text, time.Date, Text), Vote> = store.Table(),
 }
 
 pub State is store.Tables

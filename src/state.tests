@@ -80,3 +80,12 @@ test "a request's clock stops when it's planned, and stays there" {
   expect broken_rule("pat", db => db.requests.put("open", planned_at(long_ago))) == rule
   expect broken_rule("pat", db => db.requests.put("planned", planned_at(today))) == rule
 }
+
+test "the history only records today's votes" {
+  rule = "the history only records today's votes"
+  expect broken_rule("ann", db => db.history.put(("open", time.date(today), "ann"), :let_go))
+    == rule
+  yesterday = time.date(today - 24h)
+  expect broken_rule("ann", db => db.history.put(("open", yesterday, "ann"), :held(long_ago)))
+    == rule
+}

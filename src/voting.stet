@@ -34,4 +34,5 @@ fn tally(votes: [Vote], at: Moment) -> Support {
 // The voter is whoever made the change, so there's no way to name another.
 pub fn State.save_vote(edit self, tx: Tx, request_id: Str, vote: Vote) {
   @votes.put((request_id, tx.user_id), vote)
+  @history.put((request_id, time.date(tx.now), tx.user_id), vote)
 }

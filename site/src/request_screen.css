@@ -4,6 +4,7 @@
 .request { display: grid; grid-template: "description panels" auto "more panels" 1fr / minmax(0, 1fr) 19rem; align-items: start; gap: 2rem 3rem }
 article { grid-area: description; overflow-wrap: anywhere }
 aside { grid-area: panels }
+.more { grid-area: more; display: grid; grid-template-columns: minmax(0, 1fr); gap: 2.5rem }
 
 .byline { display: flex; flex-wrap: wrap; align-items: center; gap: 0.35rem 0.6rem; color: var(--muted-foreground) }
 

@@ -9,11 +9,13 @@ import ./decision_panel { DecisionPanel }
 import ./layout { Shell }
 import ./score_panel { ScorePanel }
 import ./status_badge { StatusBadge }
+import ./trend_chart { TrendChart }
 import ./vote_control
 import ./words
 
 view RequestScreen(id: Text) at "/requests/{id}" in Shell {
   live request = await Server.requests.one(id)
+  live trend = await Server.requests.trend(id)
   live my_votes = await Server.votes.mine()
   live is_staff = await Server.account.is_staff()
 
@@ -28,6 +30,9 @@ view RequestScreen(id: Text) at "/requests/{id}" in Shell {
         <ScorePanel request={@request} held={vote_control.held_vote(@my_votes, id)}/>
         if @is_staff { <DecisionPanel request={@request}/> }
       </aside>
+      <div class="more">
+        <TrendChart trend={@trend}/>
+      </div>
     </div>
   </main>
 }

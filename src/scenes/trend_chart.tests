@@ -1,0 +1,65 @@
+import test_tabs { BrowserTab, css }
+import server/scenarios { day, wait }
+import ../account { joined, signed_in }
+import ../decisions { mark }
+import ../main { play }
+import ../requests { posted }
+import ./sample_board { sample_board }
+
+with scenarios, test_tabs
+
+fn tip_for(tab: BrowserTab, day_number: Int) -> Text? {
+  tab.attribute(css(".trend rect[x='{day_number}']"), "data-tip")
+}
+
+fn outline(tab: BrowserTab, series: Str) -> Text? {
+  tab.attribute(css(".trend path.{series}"), "d")
+}
+
+// Three people voted on the first day, and one let go on day 90. V is measured down from 18 points.
+test "the chart draws a request's past, and what follows if nobody renews" {
+  play(() => {
+    board = sample_board()
+    tab = board.ann.open_tab("/requests/{board.csv}")
+    expect outline(tab, "present") == "M0 18 H0 V0 H30 V3 H60 V6 H90 V12 H96 V18 Z"
+    expect outline(tab, "forecast") == "M96 18 H96 V12 H120 V14 H150 V16 H180 V18 H181 V18 Z"
+    expect outline(tab, "ever") == "M0 18 H0 V0 H181 V18 Z"
+    expect tab.texts(css(".plot span")) == ["18", "0", "Jun 9, 2027", "Dec 6, 2027"]
+    expect tip_for(tab, 120) == "Oct 7, 2027: 4 points, if nobody renews"
+  })
+}
+
+test "a renewal or a new voter raises the chart from that day, and leaves its past alone" {
+  play(() => {
+    board = sample_board()
+    tab = joined("ed").open_tab("/requests/{board.fax}")
+    tab.click("Back this: Fax support")
+
+    // At 195 days old, it has a sample for every second day.
+    expect tip_for(tab, 98) == "Jun 7, 2027: 12 points, and 4 had voted"
+    expect tip_for(tab, 100) == "Jun 9, 2027: 15 points, and 4 had voted"
+    expect tip_for(tab, 194) == "Sep 11, 2027: 3 points, and 4 had voted"
+    expect tip_for(tab, 195) == "Sep 12, 2027: 9 points, and 5 had voted"
+  })
+}
+
+test "a planned request's chart ends on the day that it froze" {
+  play(() => {
+    board = sample_board()
+    mark(signed_in("admin"), board.csv, :planned)
+    wait(day * 60)
+    tab = board.ann.open_tab("/requests/{board.csv}")
+    expect tab.texts(css(".dates span")) == ["Jun 9, 2027", "Sep 12, 2027"]
+    expect not tab.is_visible("If nobody renews")
+  })
+}
+
+test "a request that's years old has no more samples than a young one" {
+  play(() => {
+    id = posted(joined("ann"), "Dark mode")
+    wait(day * 1_800)
+    past = signed_in("ann").send(Server.requests.trend(id)).past
+    expect past.size == 181
+    expect past[..4].map(it => it.support.strength) == [6, 6, 6, 5]
+  })
+}
