@@ -23,7 +23,7 @@ pub view DecisionPanel(request: ShownRequest) {
       on.close={@chosen = none}
       on.save={
         await Server.decisions.decide(@decision.seen, status, value)
-        @chosen = none
+        if @chosen == status { @chosen = none }
       }
     />
   }
@@ -60,6 +60,7 @@ view NoteDialog(request: ShownRequest, status: Status, on.save: Note, on.close) 
   fn save(note: Note) { await on.save(note) }
 
   <dialog.Dialog aria-label="Decide" on.close={on.close()}>
+    // allow(unchecked-edit): the decision carries a revision, which any change to the note raises.
     <form on.submit={await save(form)}>
       <h2>{label(request.status, status)}</h2>
       <p>{consequence(status, is_frozen: request.status.is_frozen())}</p>
