@@ -33,3 +33,8 @@ pub fn State.own_vote(self, user: User, request_id: Str) -> Vote? {
 pub fn State.own_votes(self, user: User) -> List<(Text, Vote)> {
   @votes.all_with_key(it => it.voter, user.id).map(row => (row.key().0, row.value()))
 }
+
+// By voter id. Only an export that refuses customers has a Staff to pass.
+pub fn State.voters(self, _manager: Staff, request_id: Str) -> List<(Text, Vote)> {
+  @votes.all().under(request_id).map(row => (row.key().1, row.value()))
+}

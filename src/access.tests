@@ -5,7 +5,8 @@ import ./account { joined, signed_in }
 import ./decisions { mark }
 import ./main { play }
 import ./people { invited }
-import ./requests { posted }
+import ./requests { posted, seen_by }
+import ./votes
 
 // This fails if a customer can see or change what's another's, or use what's only for staff. It
 // finds each export by itself, and the list has those that are meant to be shared.
@@ -32,6 +33,20 @@ test "only staff can tell what a member's email address is" with scenarios {
       outsiders: [bo, anonymous()],
       () => admin.post_call(Server.people.invite("Ann", "ann@example.com", :customer)),
       () => admin.post_call(Server.people.invite("Ann", "amy@example.com", :customer)),
+    )
+  })
+}
+
+test "a customer can't tell which of two others has voted" with scenarios {
+  set_time_limit(5m)
+  two_worlds.run(play, worlds => {
+    (ann, bo, cy) = (joined("ann"), joined("bo"), joined("cy"))
+    backing = Server.votes.back(seen_by(ann, posted(ann, "Dark mode")))
+    _ = worlds.secretly_either(
+      owner: signed_in("admin"),
+      outsiders: [ann, anonymous()],
+      () => bo.post_call(backing),
+      () => cy.post_call(backing),
     )
   })
 }

@@ -1,10 +1,27 @@
 // What a product manager does with a request.
 import calls { Seen }
-import server/backend { Staff, Tx }
+import fields
+import server/backend { Now, Staff, Tx }
 import ../share/status { Status }
 import ../share/wording { Note }
+import ./account
 import ./requests { Version }
 import ./state { Decision, Request, State }
+
+// `renewed_at` is none for someone who has let go.
+pub data Voter { key id: Text, name: Text, points: Int, renewed_at: Moment? }
+
+pub Voter is fields.Fields
+
+export query voters(staff: Staff, now: Now, db: State, id: Text) -> List<Voter> {
+  at = db.request(id).clock(now)
+  db.voters(staff, id).map(((voter_id, vote)) => Voter {
+    id: voter_id,
+    name: account.name_of(db, voter_id),
+    points: vote.points(at),
+    renewed_at: if vote is :held(renewed_at) { renewed_at } else { none },
+  })
+}
 
 export mutation decide(
   staff: Staff,
@@ -23,7 +40,7 @@ export mutation decide(
     ..request,
     status,
     decision: Decision { manager_id: staff.id, made_at: tx.now, note },
-    frozen_at: if status.is_frozen() { request.frozen_at else tx.now } else { none },
+    frozen_at: if status.is_frozen() { request.clock(tx.now) } else { none },
     revision: request.revision + 1,
   })
 }

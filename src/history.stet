@@ -13,7 +13,7 @@ const max_past_samples = 180
 
 pub fn State.trend(self, request_id: Str, now: Moment) -> Trend {
   request = @request(request_id)
-  last_day = time.date(request.frozen_at else now)
+  last_day = time.date(request.clock(now))
   var past = @replay(request_id, days_to_sample(time.date(request.posted_at), last_day))
   past.push(Sample { day: last_day, support: @support(request_id, now) })
   if request.status.is_frozen() { return Trend { past, forecast: [] } }

@@ -7,7 +7,7 @@ part voting
 
 import calls
 import time
-import server/backend { User }
+import server/backend { Staff, User }
 import server/members
 import server/saved_state { Tx }
 import server/store
@@ -34,6 +34,9 @@ pub data Request {
   // This goes up with each change, so that nobody acts on a request that they haven't seen.
   revision: Int = 1,
 } where (frozen_at is not none) == status.is_frozen()
+
+// The moment at which the request's votes are valued.
+pub fn Request.clock(self, now: Moment) -> Moment { @frozen_at else now }
 
 pub data RequestIndexes { status: store.Index<Text> }
 

@@ -25,7 +25,7 @@ export query mine(user: User, now: Now, db: State) -> List<MyVote> {
       title: request.wording.title,
       status: request.status,
       vote,
-      points: vote.points(request.frozen_at else now),
+      points: vote.points(request.clock(now)),
       next_drop: if request.status.is_frozen() { none } else { vote.next_drop(now) },
     }
   })

@@ -8,8 +8,7 @@ pub data Support { strength: Int, backers: Int, ever_voted: Int }
 fn State.votes_for(self, request_id: Str) -> List<Vote> { @votes.all().under(request_id).values() }
 
 pub fn State.support(self, request_id: Str, now: Moment) -> Support {
-  frozen_at = @requests.get(request_id)?.frozen_at
-  tally(@votes_for(request_id), frozen_at else now)
+  tally(@votes_for(request_id), @requests.get(request_id)?.clock(now) else now)
 }
 
 pub proof fn time_leaves_a_planned_score_alone(db: State, id: Str, now: Moment, later: Moment) {

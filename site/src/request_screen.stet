@@ -11,6 +11,7 @@ import ./score_panel { ScorePanel }
 import ./status_badge { StatusBadge }
 import ./trend_chart { TrendChart }
 import ./vote_control
+import ./voters_table { VotersTable }
 import ./words
 
 view RequestScreen(id: Text) at "/requests/{id}" in Shell {
@@ -32,6 +33,7 @@ view RequestScreen(id: Text) at "/requests/{id}" in Shell {
       </aside>
       <div class="more">
         <TrendChart trend={@trend}/>
+        if @is_staff { <VotersTable request_id={id}/> }
       </div>
     </div>
   </main>

@@ -5,6 +5,7 @@ import ../decisions { mark }
 import ../main { play }
 import ../people { invited }
 import ../requests { posted }
+import ../votes
 import ./sample_board { sample_board }
 
 with scenarios, test_tabs
@@ -83,5 +84,21 @@ test "a link to a missing request says so" {
   play(() => {
     tab = joined("ann").open_tab("/requests/nothing")
     expect tab.is_visible("That request isn't on the board. It may have been deleted.")
+  })
+}
+
+test "a manager sees who voted, and a customer doesn't" {
+  play(() => {
+    (board, admin) = (sample_board(), signed_in("admin"))
+    board.bo.send(Server.votes.renew(board.csv))
+    mark(admin, board.csv, :planned)
+    wait(day * 60)
+    tab = admin.open_tab("/requests/{board.csv}")
+    expect tab.texts(css("tbody tr > :nth-child(1)")) == ["bo", "ann", "cy"]
+    expect tab.texts(css("tbody tr > :nth-child(2)")) == ["Sep 12, 2027", "Jun 9, 2027", "Let go"]
+    expect tab.count(css("tbody .lit")) == 6 + 3
+
+    expect not board.ann.open_tab("/requests/{board.csv}").is_visible("Who voted")
+    expect board.ann.send(Server.decisions.voters(board.csv)) fails e and e.kind is :forbidden
   })
 }
