@@ -48,6 +48,9 @@ test "a customer can't tell which of two others has voted" with scenarios {
       () => bo.post_call(backing),
       () => cy.post_call(backing),
     )
+
+    // The test can't make up a mailed code, so this has an outsider set a password with a real one.
+    _ = invited("di")
   })
 }
 
