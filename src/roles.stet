@@ -18,3 +18,6 @@ pub fn with_rank(rank: Int) -> Role {
 pub fn check_at_least(rank: Int, least: Role) {
   if rank < least.rank() { fail calls.forbidden("You aren't allowed to do that.") }
 }
+
+// An admin counts as a product manager too.
+pub fn is_manager(rank: Int) -> Bool { rank >= Role.manager.rank() }

@@ -2,7 +2,9 @@
 // the reply is sent.
 part access
 part history
+part request_rules
 part rules
+part vote_rules
 part voting
 
 import calls
@@ -14,7 +16,7 @@ import server/store
 import ../share/fading { Vote }
 import ../share/status { Status }
 import ../share/wording { Note, Wording }
-import ./roles { Role }
+import ./roles { Role, is_manager }
 
 pub type UserName = Text
   where not it.is_blank() and it.char_count() <= 100, "Enter a name of up to 100 characters."

@@ -1,0 +1,20 @@
+// What rules.stet asks of a change to the requests. A row is none before it's added, and after it's
+// removed.
+part of state
+
+fn posts_as_self(before: State, after: State, tx: Tx) -> Bool {
+  after.requests.all_new_values(before.requests, it => it.author_id, id => id == tx.user_id)
+}
+
+fn decides_nothing(before: State, after: State) -> Bool {
+  after.requests.all_changes(before.requests, (_, old_row, new_row) => {
+    request = new_row else return true
+    request.status == (old_row?.status else :open) and request.decision == old_row?.decision
+  })
+}
+
+fn keeps_clocks_stopped(before: State, after: State, tx: Tx) -> Bool {
+  after.requests.all_changes(before.requests, (_, old_row, new_row) => {
+    new_row?.frozen_at is none or new_row?.frozen_at == (old_row?.frozen_at else tx.now)
+  })
+}

@@ -1,0 +1,31 @@
+// What rules.stet asks of a change to the votes. A vote is none once it's removed.
+part of state
+
+fn votes_as_self(before: State, after: State, tx: Tx) -> Bool {
+  after.votes.all_changes(before.votes, ((_, voter_id), _, _) => voter_id == tx.user_id)
+}
+
+fn dates_renewals_now(before: State, after: State, tx: Tx) -> Bool {
+  after.votes.all_changes(before.votes, (_, _, vote) => {
+    if vote is some(:held(renewed_at)) { renewed_at == tx.now } else { true }
+  })
+}
+
+fn keeps_voters(before: State, after: State) -> Bool {
+  after.votes.all_changes(before.votes, ((id, _), _, vote) => {
+    vote is not none or not after.requests.has(id)
+  })
+}
+
+fn votes_while_open(before: State, after: State) -> Bool {
+  after.votes.all_changes(before.votes, ((id, _), _, vote) => {
+    vote is none or after.requests.get(id)?.status == :open
+  })
+}
+
+fn keeps_history(before: State, after: State, tx: Tx) -> Bool {
+  after.history.all_changes(before.history, ((id, day, voter_id), _, vote) => {
+    if vote is none { return not after.requests.has(id) }
+    day == time.date(tx.now) and vote == after.votes.get((id, voter_id))
+  })
+}
