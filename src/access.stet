@@ -22,6 +22,28 @@ pub fn State.check_voting_is_open(self, id: Str) {
   }
 }
 
+// Returns why the user may not reword this request, or none if they may. The page asks this too, so
+// it offers only what the server would allow.
+pub fn State.why_not_reword(self, user: User, id: Str) -> Text? {
+  request = @request(id)
+  if request.author_id != user.id { return "Only its author can change a request." }
+  if request.status != :open {
+    return "This request has been {request.status.name}, so it can't be changed."
+  }
+
+  // One of the votes is its author's.
+  if @votes.count_under(id) > 1 {
+    return "Someone else has voted for this request, so it can't be changed."
+  }
+
+  none
+}
+
+pub fn State.why_not_delete(self, user: User, id: Str) -> Text? {
+  if is_manager(user.role) and @request(id).status == :declined { return none }
+  @why_not_reword(user, id)
+}
+
 // ## Votes
 // A customer sees their own votes, and only the totals of the rest.
 

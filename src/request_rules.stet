@@ -18,3 +18,26 @@ fn keeps_clocks_stopped(before: State, after: State, tx: Tx) -> Bool {
     new_row?.frozen_at is none or new_row?.frozen_at == (old_row?.frozen_at else tx.now)
   })
 }
+
+fn keeps_wording(before: State, after: State, tx: Tx) -> Bool {
+  after.requests.all_changes(before.requests, (id, old_row, new_row) => {
+    request = old_row else return true
+    new_row is none
+      or new_row?.wording == request.wording
+      or is_theirs_alone(before, tx, id, request)
+  })
+}
+
+fn keeps_requests(before: State, after: State, tx: Tx) -> Bool {
+  after.requests.all_changes(before.requests, (id, old_row, new_row) => {
+    request = old_row else return true
+    new_row is not none
+      or is_theirs_alone(before, tx, id, request)
+      or (is_manager(tx.role) and request.status == :declined)
+  })
+}
+
+// An author's vote stays for as long as their request does, so a second one is someone else's.
+fn is_theirs_alone(db: State, tx: Tx, id: Str, request: Request) -> Bool {
+  request.author_id == tx.user_id and request.status == :open and db.votes.count_under(id) <= 1
+}

@@ -1,5 +1,5 @@
-// Posting a request, and reading one.
-import calls { Seen }
+// Reading, posting, rewording and deleting a request.
+import calls { Edit, Seen }
 import server/backend { Now, Tx, User }
 import ../share/status { Status }
 import ../share/wording { Wording }
@@ -27,9 +27,11 @@ pub data ShownRequest {
   decision: ShownDecision?,
   frozen_at: Moment?,
   support: Support,
+  may_reword: Bool,
+  may_delete: Bool,
 }
 
-export query one(now: Now, db: State, id: Text) -> ShownRequest {
+export query one(user: User, now: Now, db: State, id: Text) -> ShownRequest {
   request = db.request(id)
   ShownRequest {
     version: Version { id, revision: request.revision },
@@ -44,6 +46,8 @@ export query one(now: Now, db: State, id: Text) -> ShownRequest {
     }),
     frozen_at: request.frozen_at,
     support: db.support(id, now),
+    may_reword: db.why_not_reword(user, id) is none,
+    may_delete: db.why_not_delete(user, id) is none,
   }
 }
 
@@ -55,4 +59,22 @@ export mutation post(user: User, edit db: State, edit tx: Tx, wording: Wording) 
   db.requests.insert(id, Request { author_id: user.id, wording, posted_at: tx.now })
   db.save_vote(tx, id, :held(tx.now))
   id
+}
+
+export mutation reword(user: User, edit db: State, id: Text, change: Edit<Wording>) -> Wording {
+  if db.why_not_reword(user, id) is some(reason) { fail calls.forbidden(reason) }
+  request = db.request(id)
+  reworded = change.over(request.wording)
+  if reworded != request.wording {
+    db.requests.put(id, Request { ..request, wording: reworded, revision: request.revision + 1 })
+  }
+
+  reworded
+}
+
+export mutation delete(user: User, edit db: State, seen: Seen<Version>) {
+  id = seen.value.id
+  if db.why_not_delete(user, id) is some(reason) { fail calls.forbidden(reason) }
+  _ = as_seen(db, seen)
+  db.remove_request(id)
 }

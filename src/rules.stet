@@ -34,6 +34,18 @@ pub State is saved_state.Stored {
     )
     proved require freeze
 
+    rewording = tx.keeps_rule(
+      "only its author rewords a request, before anyone else acts on it",
+      keeps_wording(before, after, tx),
+    )
+    proved require rewording
+
+    deleting = tx.keeps_rule(
+      "a request that others want isn't deleted unless it's declined",
+      keeps_requests(before, after, tx),
+    )
+    proved require deleting
+
     // And these in vote_rules.stet.
     own_votes = tx.keeps_rule("nobody changes another's vote", votes_as_self(before, after, tx))
     proved require own_votes

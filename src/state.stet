@@ -84,3 +84,9 @@ pub const store_options: saved_state.Options = saved_state.Options {
     top_role: Role.admin.rank(),  // So that an admin who leaves can be removed by another.
   },
 }
+
+pub fn State.remove_request(edit self, id: Str) {
+  @requests.remove(id)
+  _ = @votes.remove_range(:under(id))
+  _ = @history.remove_range(:under(id))
+}

@@ -12,12 +12,14 @@ fn planned_at(frozen_at: Moment) -> Request {
   Request { ..request_by("ann"), status: :planned, frozen_at }
 }
 
-// Ann has posted and voted for three requests, each of which has its status for an id.
+// Ann has posted and voted for four requests, whose ids say where they stand.
 fn sample_state() -> State {
   var sample = State {}
   sample.requests.insert("open", request_by("ann"))
   sample.requests.insert("planned", planned_at(long_ago))
   sample.requests.insert("declined", Request { ..request_by("ann"), status: :declined })
+  sample.requests.insert("backed", request_by("ann"))
+  sample.votes.insert(("backed", "bo"), :held(long_ago))
   for id in sample.requests.all().keys() { sample.votes.insert((id, "ann"), :held(long_ago)) }
   sample
 }
@@ -88,4 +90,26 @@ test "the history only records today's votes" {
   yesterday = time.date(today - 24h)
   expect broken_rule("ann", db => db.history.put(("open", yesterday, "ann"), :held(long_ago)))
     == rule
+}
+
+fn reword(edit db: State, id: Str) {
+  _ = db.requests.update(id, request => { request.wording.title = "Light mode" })
+}
+
+test "only its author rewords a request, before anyone else acts on it" {
+  rule = "only its author rewords a request, before anyone else acts on it"
+  expect broken_rule("ann", db => reword(edit db, "open")) is none
+  expect broken_rule(each("bo", "pat"), db => reword(edit db, "open")) == rule
+  expect broken_rule("ann", db => reword(edit db, each("backed", "planned", "declined"))) == rule
+}
+
+test "a request that others want isn't deleted unless it's declined" {
+  rule = "a request that others want isn't deleted unless it's declined"
+  (user_id, id) = (each("ann", "bo", "pat"), each("open", "backed", "planned", "declined"))
+  broken = broken_rule(user_id, db => db.remove_request(id))
+  expect if (user_id, id) is ("ann", "open") | ("pat", "declined") {
+    broken is none
+  } else {
+    broken == rule
+  }
 }

@@ -1,8 +1,11 @@
 // What rules.stet asks of a change to the votes. A vote is none once it's removed.
 part of state
 
+// `keeps_voters` says when a vote may be removed.
 fn votes_as_self(before: State, after: State, tx: Tx) -> Bool {
-  after.votes.all_changes(before.votes, ((_, voter_id), _, _) => voter_id == tx.user_id)
+  after.votes.all_changes(before.votes, ((_, voter_id), _, vote) => {
+    vote is none or voter_id == tx.user_id
+  })
 }
 
 fn dates_renewals_now(before: State, after: State, tx: Tx) -> Bool {

@@ -1,4 +1,4 @@
-// The screen that posts a request.
+// The screens that post a request and reword one.
 import editing { Draft }
 import router
 import widgets/toasts
@@ -26,6 +26,32 @@ view NewRequestScreen() at "/new" in NarrowShell {
     <footer>
       <button class="primary">"Post request"</button>
       <button type="button" on.click={router.push("/")}>"Cancel"</button>
+    </footer>
+  </form>
+}
+
+view RewordScreen(id: Text) at "/requests/{id}/edit" in NarrowShell {
+  live request = await Server.requests.one(id)
+  var draft = Draft.of(@request.wording)
+
+  <title>"Edit your request"</title>
+  <hgroup>
+    <h1>"Edit your request"</h1>
+    <p>"You can change it until someone else votes for it."</p>
+  </hgroup>
+  <form
+    class="card"
+    edits={edit @draft}
+    key={id}
+    on.submit={
+      await Server.requests.reword(id, form)
+      router.return_to("/requests/{id}")
+    }
+  >
+    <WordingFields wording={edit @draft}/>
+    <footer>
+      <button class="primary">"Save"</button>
+      <button type="button" on.click={router.return_to("/requests/{id}")}>"Cancel"</button>
     </footer>
   </form>
 }

@@ -1,9 +1,12 @@
 // One request, with its score and the reader's own vote.
+import calls
 import icons { Icon }
 import locale
+import router
+import widgets/dialog
 import ../../share/status { Status }
 import ../../src/account
-import ../../src/requests { ShownDecision, ShownRequest }
+import ../../src/requests { ShownDecision, ShownRequest, Version }
 import ../../src/votes
 import ./decision_panel { DecisionPanel }
 import ./layout { Shell }
@@ -44,6 +47,12 @@ view Description(request: ShownRequest) {
   <p class="byline">
     <StatusBadge status={request.status}/>
     <span>"Posted by {request.author} on {locale.moment_date(request.posted_at)}"</span>
+    if request.may_reword {
+      <a class="button small ghost" href="/requests/{request.version.id}/edit">
+        <Icon name={icons.pencil}/>"Edit"
+      </a>
+    }
+    if request.may_delete { <DeleteButton version={request.version}/> }
   </p>
   if not request.wording.details.is_blank() { <p class="written">{request.wording.details}</p> }
   if request.decision is some(decision) {
@@ -57,4 +66,23 @@ view DecisionNote(status: Status, decision: ShownDecision) {
     <strong>"{verb} by {decision.manager} on {locale.moment_date(decision.made_at)}"</strong>
     if not decision.note.is_blank() { <p class="written">{decision.note}</p> }
   </div>
+}
+
+view DeleteButton(version: Version) {
+  live decision = calls.deciding_on(version)
+
+  fn delete() {
+    detail = "Everything that belongs to it goes too, and it can't be brought back."
+    if await dialog.confirm(
+      "Delete this request?",
+      detail,
+      accept: "Delete it",
+      is_destructive: true,
+    ) {
+      await Server.requests.delete(@decision.seen)
+      router.replace("/")
+    }
+  }
+
+  <button class="small ghost" on.click={await delete()}><Icon name={icons.trash}/>"Delete"</button>
 }
