@@ -44,6 +44,18 @@ pub fn State.why_not_delete(self, user: User, id: Str) -> Text? {
   @why_not_reword(user, id)
 }
 
+// ## Comments
+// Everyone who is signed in may read and add to every discussion.
+
+// By comment id.
+pub fn State.comments_on(self, request_id: Str) -> List<(Text, Comment)> {
+  @comments.all().under(request_id).map(row => (row.key().1, row.value()))
+}
+
+pub fn Comment.may_be_deleted_by(self, user: User) -> Bool {
+  @author_id == user.id or is_manager(user.role)
+}
+
 // ## Votes
 // A customer sees their own votes, and only the totals of the rest.
 

@@ -16,6 +16,8 @@ test "each route keeps users apart" with scenarios {
     :shared("/_calls/account/join"),
     :shared("/_calls/reset/*"),
     :shared("/_calls/board/*"),
+    :shared("/_calls/comments/add"),
+    :shared("/_calls/comments/list"),
     :shared("/_calls/requests/one"),
     :shared("/_calls/requests/trend"),
     :shared("/_calls/votes/back"),

@@ -1,5 +1,5 @@
-// What rules.stet asks of a change to the requests. A row is none before it's added, and after it's
-// removed.
+// What rules.stet asks of a change to the requests and their comments. A row is none before it's
+// added, and after it's removed.
 part of state
 
 fn posts_as_self(before: State, after: State, tx: Tx) -> Bool {
@@ -40,4 +40,22 @@ fn keeps_requests(before: State, after: State, tx: Tx) -> Bool {
 // An author's vote stays for as long as their request does, so a second one is someone else's.
 fn is_theirs_alone(db: State, tx: Tx, id: Str, request: Request) -> Bool {
   request.author_id == tx.user_id and request.status == :open and db.votes.count_under(id) <= 1
+}
+
+fn comments_as_self(before: State, after: State, tx: Tx) -> Bool {
+  after.comments.all_changes(before.comments, (_, old_row, new_row) => {
+    comment = new_row else return true
+    old_row is none
+      and comment.author_id == tx.user_id
+      and comment.is_from_manager == is_manager(tx.role)
+  })
+}
+
+fn keeps_comments(before: State, after: State, tx: Tx) -> Bool {
+  after.comments.all_changes(before.comments, ((request_id, _), old_row, new_row) => {
+    new_row is not none
+      or old_row?.author_id == tx.user_id
+      or is_manager(tx.role)
+      or not after.requests.has(request_id)
+  })
 }

@@ -9,7 +9,7 @@ pub State is saved_state.Stored {
 
   fn rules(before: State, after: State, edit tx: Tx) {
     // A new table won't compile until it's listed here, as a reminder to give it a rule.
-    State { names, requests: _, votes: _, history: _ } = after
+    State { names, requests: _, comments: _, votes: _, history: _ } = after
 
     only_own_name = names.all_changes(before.names, (member_id, _, _) => member_id == tx.user_id)
     tx.guard_rule(
@@ -45,6 +45,16 @@ pub State is saved_state.Stored {
       keeps_requests(before, after, tx),
     )
     proved require deleting
+
+    comments =
+      tx.keeps_rule("nobody puts words in another's mouth", comments_as_self(before, after, tx))
+    proved require comments
+
+    moderation = tx.keeps_rule(
+      "only its author or a manager deletes a comment",
+      keeps_comments(before, after, tx),
+    )
+    proved require moderation
 
     // And these in vote_rules.stet.
     own_votes = tx.keeps_rule("nobody changes another's vote", votes_as_self(before, after, tx))

@@ -15,7 +15,7 @@ import server/saved_state { Tx }
 import server/store
 import ../share/fading { Vote }
 import ../share/status { Status }
-import ../share/wording { Note, Wording }
+import ../share/wording { CommentText, Note, Wording }
 import ./roles { Role, is_manager }
 
 pub type UserName = Text
@@ -52,12 +52,18 @@ pub VoteIndexes is store.Indexes<(Text, Text), Vote> {
   fn add_keys(edit self, key: (Text, Text), _vote: Vote) { @voter.add(key.1) }
 }
 
+// `is_from_manager` goes by its author's role when they wrote it.
+pub data Comment { author_id: Text, is_from_manager: Bool, posted_at: Moment, text: CommentText }
+
 pub type State {
   // By user id. Others are shown these, and not email addresses.
   pub names: store.Table<Text, UserName> = store.Table(),
 
   // By id, which sorts by age.
   pub requests: store.Table<Text, Request, store.InMemory, RequestIndexes> = store.Table(),
+
+  // By request id and comment id.
+  pub comments: store.Table<(Text, Text), Comment> = store.Table(),
 
   // By request id and voter id, so nobody can have two votes for one request. It's private to this
   // module, since who voted for what is the board's main secret.
@@ -87,6 +93,7 @@ pub const store_options: saved_state.Options = saved_state.Options {
 
 pub fn State.remove_request(edit self, id: Str) {
   @requests.remove(id)
+  _ = @comments.remove_range(:under(id))
   _ = @votes.remove_range(:under(id))
   _ = @history.remove_range(:under(id))
 }

@@ -12,6 +12,10 @@ fn planned_at(frozen_at: Moment) -> Request {
   Request { ..request_by("ann"), status: :planned, frozen_at }
 }
 
+fn comment_by(author_id: Str, is_from_manager: Bool = false) -> Comment {
+  Comment { author_id, is_from_manager, posted_at: long_ago, text: "Yes, please." }
+}
+
 // Ann has posted and voted for four requests, whose ids say where they stand.
 fn sample_state() -> State {
   var sample = State {}
@@ -20,6 +24,7 @@ fn sample_state() -> State {
   sample.requests.insert("declined", Request { ..request_by("ann"), status: :declined })
   sample.requests.insert("backed", request_by("ann"))
   sample.votes.insert(("backed", "bo"), :held(long_ago))
+  sample.comments.insert(("open", "first"), comment_by("bo"))
   for id in sample.requests.all().keys() { sample.votes.insert((id, "ann"), :held(long_ago)) }
   sample
 }
@@ -112,4 +117,18 @@ test "a request that others want isn't deleted unless it's declined" {
   } else {
     broken == rule
   }
+}
+
+test "nobody puts words in another's mouth" {
+  rule = "nobody puts words in another's mouth"
+  expect broken_rule("ann", db => db.comments.put(("open", "new"), comment_by("ann"))) is none
+  forged = each(comment_by("bo"), comment_by("ann", is_from_manager: true))
+  expect broken_rule("ann", db => db.comments.put(("open", "new"), forged)) == rule
+  expect broken_rule("ann", db => db.comments.put(("open", "first"), comment_by("ann"))) == rule
+}
+
+test "only its author or a manager deletes a comment" {
+  expect broken_rule(each("bo", "pat"), db => db.comments.remove(("open", "first"))) is none
+  expect broken_rule("ann", db => db.comments.remove(("open", "first")))
+    == "only its author or a manager deletes a comment"
 }

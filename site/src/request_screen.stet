@@ -6,9 +6,11 @@ import router
 import widgets/dialog
 import ../../share/status { Status }
 import ../../src/account
+import ../../src/comments
 import ../../src/requests { ShownDecision, ShownRequest, Version }
 import ../../src/votes
 import ./decision_panel { DecisionPanel }
+import ./discussion { Discussion }
 import ./layout { Shell }
 import ./score_panel { ScorePanel }
 import ./status_badge { StatusBadge }
@@ -20,6 +22,7 @@ import ./words
 view RequestScreen(id: Text) at "/requests/{id}" in Shell {
   live request = await Server.requests.one(id)
   live trend = await Server.requests.trend(id)
+  live thread = await Server.comments.list(id)
   live my_votes = await Server.votes.mine()
   live is_staff = await Server.account.is_staff()
 
@@ -36,6 +39,7 @@ view RequestScreen(id: Text) at "/requests/{id}" in Shell {
       </aside>
       <div class="more">
         <TrendChart trend={@trend}/>
+        <Discussion request_id={id} thread={@thread}/>
         if @is_staff { <VotersTable request_id={id}/> }
       </div>
     </div>

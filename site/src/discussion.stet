@@ -1,0 +1,69 @@
+// The comments on a request, and the form that adds one.
+import avatar { Avatar }
+import widgets/dialog
+import widgets/relative_time { RelativeTime }
+import ../../src/comments { ShownComment }
+
+pub view Discussion(request_id: Text, thread: List<ShownComment>) {
+  <section class="stack discussion">
+    <h2>"Discussion"</h2>
+    if thread.is_empty() {
+      <p class="muted">"Nobody has commented yet. How would you use this?"</p>
+    } else {
+      <ol>
+        for comment in thread { <CommentRow request_id={request_id} comment={comment}/> }
+      </ol>
+    }
+    <form
+      on.submit={
+        await Server.comments.add(request_id, form)
+        form.reset()
+      }
+    >
+      <div>
+        <textarea
+          name="text"
+          rows="2"
+          aria-label="Your comment"
+          placeholder="Add a comment"
+          required
+        ></textarea>
+      </div>
+      <button>"Comment"</button>
+    </form>
+  </section>
+}
+
+view CommentRow(request_id: Text, comment: ShownComment) {
+  fn delete() {
+    if await dialog.confirm(
+      "Delete this comment?",
+      comment.text,
+      accept: "Delete it",
+      is_destructive: true,
+    ) {
+      await Server.comments.delete(request_id, comment.id)
+    }
+  }
+
+  <li>
+    <Avatar name={comment.author}/>
+    <div>
+      <p class="heading">
+        <strong>{comment.author}</strong>
+        if comment.is_from_manager { <span class="badge primary">"Product team"</span> }
+        <small class="muted"><RelativeTime at={comment.posted_at} is_past={true}/></small>
+        if comment.may_delete {
+          <button
+            class="small ghost end"
+            aria-label="Delete {comment.author}'s comment"
+            on.click={await delete()}
+          >
+            "Delete"
+          </button>
+        }
+      </p>
+      <p class="written">{comment.text}</p>
+    </div>
+  </li>
+}

@@ -1,0 +1,53 @@
+import test_tabs { css }
+import server/scenarios { becomes_true }
+import ../account { joined, signed_in }
+import ../comments
+import ../main { play }
+import ../requests { posted, seen_by }
+
+with scenarios, test_tabs
+
+test "comments appear in order under their own request, and a manager's are marked" {
+  play(() => {
+    ann = joined("ann")
+    id = posted(ann, "Dark mode")
+    ann.send(Server.comments.add(posted(ann, "CSV export"), "This is elsewhere."))
+    tab = ann.open_tab("/requests/{id}")
+    tab.type("Your comment", "Any news?")
+    tab.click("Comment")
+    expect tab.value("Your comment") == ""
+
+    signed_in("admin").send(Server.comments.add(id, "Soon."))
+    expect becomes_true(5s, () => tab.texts(css(".discussion .written")) == ["Any news?", "Soon."])
+    expect tab.texts(css(".discussion strong")) == ["ann", "Admin"]
+    expect tab.texts(css(".discussion li:first-child .badge")).is_empty()
+    expect tab.texts(css(".discussion li:last-child .badge")) == ["Product team"]
+  })
+}
+
+test "only its author or a manager deletes a comment" {
+  play(() => {
+    (ann, bo) = (joined("ann"), joined("bo"))
+    id = posted(ann, "Dark mode")
+    bo.send(Server.comments.add(id, "Me too."))
+    deleting = Server.comments.delete(id, bo.send(Server.comments.list(id))[0].id)
+    expect not ann.open_tab("/requests/{id}").is_visible("Delete bo's comment")
+    expect ann.send(deleting) fails e and e.message == "That isn't your comment."
+
+    tab = signed_in(each("bo", "admin")).open_tab("/requests/{id}")
+    tab.click("Delete bo's comment")
+    tab.click("Delete it")
+    expect bo.send(Server.comments.list(id)).is_empty()
+  })
+}
+
+test "a deleted request keeps no comments, and takes no more" {
+  play(() => {
+    ann = joined("ann")
+    id = posted(ann, "Dark mode")
+    ann.send(Server.comments.add(id, "Never mind."))
+    ann.send(Server.requests.delete(seen_by(ann, id)))
+    expect ann.send(Server.comments.list(id)).is_empty()
+    expect ann.send(Server.comments.add(id, "Wait!")) fails e and e.kind is :not_found
+  })
+}
