@@ -20,6 +20,7 @@ test "each route keeps users apart" with scenarios {
     :shared("/_calls/comments/list"),
     :shared("/_calls/requests/one"),
     :shared("/_calls/requests/trend"),
+    :shared("/_calls/similar/to_title"),
     :shared("/_calls/votes/back"),
   ])
 }

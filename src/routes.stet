@@ -9,6 +9,7 @@ import ./decisions
 import ./people
 import ./requests
 import ./reset
+import ./similar
 import ./state { database }
 import ./votes
 
@@ -28,6 +29,7 @@ pub fn add(edit router: backend.Router) {
   people.add_routes(edit router)
   requests.add_routes(edit router)
   reset.add_routes(edit router)
+  similar.add_routes(edit router)
   votes.add_routes(edit router)
   backend.add_sign_out(edit router, database)
   router.background(() => account_mail.send_codes(database))

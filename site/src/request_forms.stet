@@ -5,6 +5,7 @@ import widgets/toasts
 import ../../share/wording { Wording }
 import ../../src/requests
 import ./layout { Field, NarrowShell }
+import ./lookalikes { Lookalikes }
 
 view NewRequestScreen() at "/new" in NarrowShell {
   var draft = Draft<Wording>.blank()
@@ -23,6 +24,7 @@ view NewRequestScreen() at "/new" in NarrowShell {
     }
   >
     <WordingFields wording={edit @draft}/>
+    <Lookalikes title={@draft.title.text()}/>
     <footer>
       <button class="primary">"Post request"</button>
       <button type="button" on.click={router.push("/")}>"Cancel"</button>
