@@ -7,6 +7,8 @@ import ./board
 import ./comments
 import ./decisions
 import ./people
+import ./reminder_mail
+import ./reminders
 import ./requests
 import ./reset
 import ./similar
@@ -27,6 +29,7 @@ pub fn add(edit router: backend.Router) {
   comments.add_routes(edit router)
   decisions.add_routes(edit router)
   people.add_routes(edit router)
+  reminders.add_routes(edit router)
   requests.add_routes(edit router)
   reset.add_routes(edit router)
   similar.add_routes(edit router)
@@ -34,6 +37,7 @@ pub fn add(edit router: backend.Router) {
   backend.add_sign_out(edit router, database)
   router.background(() => account_mail.send_codes(database))
   router.background(() => account_mail.send_links(database))
+  reminder_mail.add_jobs(edit router)
 }
 
 // Says who sent each request.

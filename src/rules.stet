@@ -9,13 +9,26 @@ pub State is saved_state.Stored {
 
   fn rules(before: State, after: State, edit tx: Tx) {
     // A new table won't compile until it's listed here, as a reminder to give it a rule.
-    State { names, requests: _, comments: _, votes: _, history: _ } = after
+    State {
+      names,
+      requests: _,
+      comments: _,
+      votes: _,
+      history: _,
+      reminder_choices,
+      reminded_at: _,
+    } = after
 
     only_own_name = names.all_changes(before.names, (member_id, _, _) => member_id == tx.user_id)
     tx.guard_rule(
       "only a manager can set someone else's name",
       only_own_name or is_manager(tx.role),
     )
+
+    only_own_choice =
+      reminder_choices.all_changes(before.reminder_choices, (id, _, _) => id == tx.user_id)
+    reminders = tx.keeps_rule("nobody turns another's reminders on or off", only_own_choice)
+    proved require reminders
 
     // These are spelled out in request_rules.stet.
     authors =

@@ -72,6 +72,9 @@ pub type State {
   // Each vote as it was left on each day that it changed, by request id, day and voter id. Renewing
   // over and over therefore adds at most one row a day.
   history: store.Table<(Text, time.Date, Text), Vote> = store.Table(),
+
+  pub reminder_choices: store.Table<Text, Bool> = store.Table(),  // by user id
+  pub reminded_at: store.Table<Text, Moment> = store.Table(),     // by user id
 }
 
 pub State is store.Tables

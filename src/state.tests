@@ -132,3 +132,9 @@ test "only its author or a manager deletes a comment" {
   expect broken_rule("ann", db => db.comments.remove(("open", "first")))
     == "only its author or a manager deletes a comment"
 }
+
+test "nobody turns another's reminders on or off" {
+  expect broken_rule("ann", db => db.reminder_choices.put("ann", false)) is none
+  expect broken_rule("pat", db => db.reminder_choices.put("ann", false))
+    == "nobody turns another's reminders on or off"
+}

@@ -1,0 +1,63 @@
+import test_tabs
+import server/scenarios { Checkpoint, checkpoint, day, kill, start, wait }
+import ./account { joined, signed_in }
+import ./decisions { mark }
+import ./main { play }
+import ./people { invited }
+import ./requests { posted }
+import ./votes
+
+with scenarios
+
+fn mail_to(name: Str, since: Checkpoint) -> List<Text> {
+  since.outgoing_calls("MAIL {name}@example.com").map(call => copy call.body)
+}
+
+test "one email lists a person's weak votes, and comes at most once in thirty days" {
+  play(() => {
+    (ann, bo) = (joined("ann"), joined("bo"))
+    ids = ["Dark mode", "CSV export", "Renewed", "Dropped", "Planned"].map(
+      title => posted(ann, title)
+    )
+    _ = posted(bo, "Fax support")
+    since = checkpoint()
+    wait(day * 119)
+    expect mail_to("ann", since).is_empty()
+
+    wait(day)
+    ann.send(Server.votes.renew(ids[2]))
+    ann.send(Server.votes.let_go(ids[3]))
+    mark(signed_in("admin"), ids[4], :planned)
+    wait(day * 2)
+    [first] = mail_to("ann", since) else panic("there should be one email")
+    expect first.lines().filter(line => line.starts_with("- "))
+      == ["- Dark mode (2 points left)", "- CSV export (2 points left)"]
+    expect first.contains("https://app.example/votes")
+
+    kill()
+    start([])
+    wait(day * 27)
+    expect mail_to("ann", since).size == 1
+
+    // There's one more while they're worth a point, and none once they've faded out.
+    wait(day * 70)
+    expect mail_to("ann", since).size == 2
+  })
+}
+
+test "there's no email for someone who has turned it off, or has been disabled" with test_tabs {
+  play(() => {
+    (ann, (bo, bo_id), cy) = (joined("ann"), invited("bo"), joined("cy"))
+    for author in [ann, bo, cy] { _ = posted(author, "Dark mode") }
+    tab = ann.open_tab("/account")
+    tab.click("Email me before my votes fade out")
+    tab.reload()
+    expect not tab.is_checked("Email me before my votes fade out")
+    tab.close()
+    signed_in("admin").send(Server.people.set_disabled(bo_id, true))
+
+    since = checkpoint()
+    wait(day * 125)
+    expect ["ann", "bo", "cy"].map(name => mail_to(name, since).size) == [0, 0, 1]
+  })
+}
