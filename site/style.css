@@ -30,12 +30,20 @@
 /* What someone wrote, with their line breaks. */
 .written { font-size: 0.9375rem; white-space: pre-line; overflow-wrap: anywhere }
 
+.shell nav .badge { color: var(--primary-foreground); background: var(--primary) }
+main.narrow > form { max-width: none }
 .account-name { max-width: 10rem; overflow: hidden; text-overflow: ellipsis }
 
 .sign-in { width: 100%; max-width: 24rem; margin-inline: auto }
+.sign-in button { width: 100% }
 .signed-out { visibility: hidden }
 .sign-in-again { width: 26rem; border: 0; background: none; box-shadow: none }
 .sign-in-again[open] { display: grid; gap: 1rem }
 .sign-in-again > .row { order: -1 }
 .sign-in-again::backdrop { background: var(--background) }
 fieldset[name=code] { display: contents }
+
+/* This keeps all four of the board's tabs in view on a phone. */
+@media (width < 28rem) {
+  [role=tab] .badge { min-width: 0; padding-inline: 0; background: none }
+}

@@ -11,7 +11,7 @@
 .nudge a { font-weight: 600 }
 
 .toolbar { display: flex; flex-wrap: wrap; align-items: center; justify-content: space-between; gap: 0.75rem 1.5rem }
-.filters { display: flex; flex: 0 1 28rem; gap: 0.5rem }
+.filters { display: flex; flex: 0 1 28rem; gap: 0.5rem; min-width: 0 }
 .filters input { flex: 1; min-width: 0 }
 .filters select { width: auto }
 

@@ -1,1 +1,3 @@
+.decisions { --gap: 0.6rem }
 .decisions h2 { font-size: 1rem }
+.decisions button { width: 100% }

@@ -1,4 +1,4 @@
-.group { display: grid; grid-template-columns: 15rem minmax(0, 1fr); align-items: start; gap: 0.75rem 2rem }
+.group { margin-block: 2rem 0; display: grid; grid-template-columns: 15rem minmax(0, 1fr); align-items: start; gap: 0.75rem 2rem; padding: 0; border: 0 }
 .group > * { margin: 0 }
 
 ul { padding: 0; list-style: none; border: 1px solid var(--border); border-radius: var(--radius); background: var(--card) }

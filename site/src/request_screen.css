@@ -2,7 +2,8 @@
 .back:hover { color: var(--foreground) }
 
 .request { display: grid; grid-template: "description panels" auto "more panels" 1fr / minmax(0, 1fr) 19rem; align-items: start; gap: 2rem 3rem }
-article { grid-area: description; overflow-wrap: anywhere }
+article { --gap: 0.9rem; grid-area: description; overflow-wrap: anywhere }
+article > * { margin: 0 }
 aside { grid-area: panels }
 .more { grid-area: more; display: grid; grid-template-columns: minmax(0, 1fr); gap: 2.5rem }
 

@@ -1,4 +1,4 @@
-.trend { display: grid; gap: 0.6rem }
+.trend { --ash: light-dark(#ebe6e1, #332d29); display: grid; gap: 0.6rem }
 .plot { display: grid; grid-template: "scale drawing" 11rem ". dates" / auto minmax(0, 1fr); gap: 0.35rem 0.5rem; margin-top: 0.25rem }
 .scale, .dates { display: flex; justify-content: space-between; color: var(--muted-foreground); font-size: 0.75rem; line-height: 1 }
 .scale { grid-area: scale; flex-direction: column; text-align: end }
@@ -9,3 +9,5 @@ path { fill: var(--series) }
 .forecast { --series: color-mix(in srgb, var(--ember) 42%, var(--background)) }
 rect { fill: transparent }
 rect:hover { fill: color-mix(in srgb, var(--foreground) 45%, transparent) }
+.today { stroke: var(--foreground); stroke-dasharray: 3 3; vector-effect: non-scaling-stroke }
+.legend .today { width: 0; border-inline-start: 1px dashed var(--foreground); border-radius: 0 }

@@ -21,8 +21,11 @@ pub view TrendChart(trend: Trend) {
     <h2>"Strength over time"</h2>
     <ul class="legend">
       <li><span class="present"></span>"Strength"</li>
-      if last.is_forecast { <li><span class="forecast"></span>"If nobody renews"</li> }
-      <li><span class="ever"></span>"Everyone who ever voted"</li>
+      if last.is_forecast {
+        <li><span class="today"></span>"Today"</li>
+        <li><span class="forecast"></span>"If nobody renews"</li>
+      }
+      <li><span class="ever"></span>"Everyone who ever voted, at six points each"</li>
     </ul>
     <div class="plot">
       <div class="scale"><span>{top}</span><span>"0"</span></div>
@@ -35,6 +38,9 @@ pub view TrendChart(trend: Trend) {
         <path class="ever" d={area(@columns, top, if_none_faded)}/>
         <path class="present" d={area(@past, top, strength)}/>
         <path class="forecast" d={area(@columns.filter(it => it.is_forecast), top, strength)}/>
+        if last.is_forecast {
+          <line class="today" x1={today.right} x2={today.right} y2={top}/>
+        }
         for column in @columns {
           <rect
             x={column.left}
