@@ -74,3 +74,13 @@ test "nobody can vote for a request that isn't there" {
     expect joined("ann").send(backing) fails e and e.kind is :not_found
   })
 }
+
+test "a renewal that was confirmed survives a crash or a failing disk" {
+  play(() => {
+    ann = joined("ann")
+    id = posted(ann, "Dark mode")
+    wait(day * 31)
+    is_unconfirmed = simulate(() => ann.send(Server.votes.renew(id)) fails _)
+    expect points_of(ann) == [6] or (is_unconfirmed and points_of(ann) == [5])
+  })
+}

@@ -29,6 +29,9 @@ test "the bars share one scale, on which four voters at six points fill the widt
       expect tab.attribute(css("{bars} .present"), "style") == "width: {present}%;"
       expect tab.attribute(css("{bars} .ever"), "style") == "width: {ever}%;"
     }
+
+    tab.type("Search requests", "dark")
+    expect tab.attribute(css(".ranking .ever"), "style") == "width: 50%;"
   })
 }
 
@@ -56,6 +59,7 @@ test "a planned request moves to its own tab, where its score stands still" {
     expect tab.texts(css(".strength strong")) == ["8 points", "1 point", "0 points"]
     tab.click("Planned 1")
     expect tab.texts(css(".strength strong")) == ["6 points"] and tab.is_visible("Frozen strength")
+    expect tab.count(css(".ranking .lit")) == 3 and tab.count(css(".ranking button")) == 0
   })
 }
 

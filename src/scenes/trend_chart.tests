@@ -25,6 +25,7 @@ test "the chart draws a request's past, and what follows if nobody renews" {
     expect outline(tab, "forecast") == "M96 18 H96 V12 H120 V14 H150 V16 H180 V18 H181 V18 Z"
     expect outline(tab, "ever") == "M0 18 H0 V0 H181 V18 Z"
     expect tab.texts(css(".plot span")) == ["18", "0", "Jun 9, 2027", "Dec 6, 2027"]
+    expect tab.attribute(css(".trend line.today"), "x1") == "96"
     expect tip_for(tab, 120) == "Oct 7, 2027: 4 points, if nobody renews"
   })
 }
