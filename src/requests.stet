@@ -32,6 +32,9 @@ pub data ShownRequest {
 }
 
 export query one(user: User, now: Now, db: State, id: Text) -> ShownRequest {
+  claim succeeds == db.requests.has(id)
+  claim if succeeds { db.has_support(id, now, result.support) }
+
   request = db.request(id)
   ShownRequest {
     version: Version { id, revision: request.revision },

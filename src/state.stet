@@ -4,6 +4,7 @@ part access
 part history
 part request_rules
 part rules
+part score_spec
 part vote_rules
 part voting
 
@@ -38,7 +39,14 @@ pub data Request {
 } where (frozen_at is not none) == status.is_frozen()
 
 // The moment at which the request's votes are valued.
-pub fn Request.clock(self, now: Moment) -> Moment { @frozen_at else now }
+pub fn Request.clock(self, now: Moment) -> Moment {
+  claim match @status {
+    :open | :declined => result == now
+    :planned | :shipped => @frozen_at == result
+  }
+
+  @frozen_at else now
+}
 
 pub data RequestIndexes { status: store.Index<Text> }
 

@@ -5,9 +5,28 @@ part of state
 // something.
 pub data Support { strength: Int, backers: Int, ever_voted: Int }
 
-fn State.votes_for(self, request_id: Str) -> List<Vote> { @votes.all().under(request_id).values() }
+fn State.votes_for(self, request_id: Str) -> List<Vote> {
+  claim result == @saved_votes(request_id)
+
+  spec rows = @vote_rows(request_id)
+  var found = List<Vote>()
+  for row in @votes.all().under(request_id) {
+    invariant found.size <= rows.size
+    invariant every i in 0..rows.size { _rest.rows_left().has(rows[i].0) == (i >= found.size) }
+    invariant every i in 0..found.size { found[i] == rows[i].1 }
+
+    prove rows.has((row.key(), row.value()))
+    prove found.size < rows.size
+    prove rows[found.size].0 == row.key()
+    found.push(row.value())
+  }
+
+  found
+}
 
 pub fn State.support(self, request_id: Str, now: Moment) -> Support {
+  claim if @requests.has(request_id) { @has_support(request_id, now, result) }
+
   tally(@votes_for(request_id), @requests.get(request_id)?.clock(now) else now)
 }
 
@@ -19,6 +38,8 @@ pub proof fn time_leaves_a_planned_score_alone(db: State, id: Str, now: Moment, 
 
 fn tally(votes: [Vote], at: Moment) -> Support {
   claim result.strength == votes.sum(vote => Int(vote.points(at)))
+  claim result.backers == votes.count(vote => vote.points(at) > 0)
+  claim result.ever_voted == votes.size
 
   // Nobody can give a request more than six points, or take any from it.
   claim 0 <= result.strength <= 6 * result.ever_voted
