@@ -88,5 +88,11 @@ pub State is saved_state.Stored {
     history =
       tx.keeps_rule("the history only records today's votes", keeps_history(before, after, tx))
     proved require history
+
+    // This is what the rules on clocks and on voting are for. It's only proved, and never runs.
+    if not tx.skips_proof {
+      proof other_votes_make_no_difference(before, after)
+      proved require keeps_frozen_scores(before, after, tx.now)
+    }
   }
 }
