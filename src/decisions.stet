@@ -24,7 +24,7 @@ export query voters(staff: Staff, now: Now, db: State, id: Text) -> List<Voter> 
 }
 
 export mutation decide(
-  staff: Staff,
+  _: Staff,
   edit db: State,
   edit tx: Tx,
   seen: Seen<Version>,
@@ -39,7 +39,7 @@ export mutation decide(
   db.requests.put(seen.value.id, Request {
     ..request,
     status,
-    decision: Decision { manager_id: staff.id, made_at: tx.now, note },
+    decision: Decision { manager_id: tx.user_id, made_at: tx.now, note },
     frozen_at: if status.is_frozen() { request.clock(tx.now) } else { none },
     revision: request.revision + 1,
   })

@@ -79,6 +79,23 @@ test "a request isn't shipped before it's planned" {
   })
 }
 
+test "a shipped request can only go back to planned, and keeps its score there" {
+  play(() => {
+    (admin, id) = (signed_in("admin"), posted(joined("ann"), "Dark mode"))
+    wait(day * 35)
+    mark(admin, id, :planned)
+    mark(admin, id, :shipped)
+    wait(day * 60)
+    for status in [Status.open, :declined] {
+      expect mark(admin, id, status) fails e
+        and e.message == "A request that's shipped can't be marked as {status.name}."
+    }
+
+    mark(admin, id, :planned)
+    expect admin.send(Server.requests.one(id)).status == :planned and strength(admin, id) == 5
+  })
+}
+
 test "a manager whose screen is behind can't overwrite another's decision" {
   play(() => {
     (admin, (pat, _)) = (signed_in("admin"), invited("pat", :manager))

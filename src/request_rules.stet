@@ -9,7 +9,33 @@ fn posts_as_self(before: State, after: State, tx: Tx) -> Bool {
 fn decides_nothing(before: State, after: State) -> Bool {
   after.requests.all_changes(before.requests, (_, old_row, new_row) => {
     request = new_row else return true
-    request.status == (old_row?.status else :open) and request.decision == old_row?.decision
+    not is_decided_anew(old_row, request)
+  })
+}
+
+// A new status needs a new decision, or it would be shown under the last manager's name.
+fn decides_as_self(before: State, after: State, tx: Tx) -> Bool {
+  after.requests.all_changes(before.requests, (_, old_row, new_row) => {
+    request = new_row else return true
+    not is_decided_anew(old_row, request)
+      or (request.decision?.manager_id == tx.user_id and request.decision?.made_at == tx.now)
+  })
+}
+
+// A new request counts as having been open.
+fn is_decided_anew(old_row: Request?, request: Request) -> Bool {
+  request.status != (old_row?.status else :open) or request.decision != old_row?.decision
+}
+
+// This doesn't call `can_become`, or a slip there would change the rule along with the code.
+fn ships_in_order(before: State, after: State) -> Bool {
+  after.requests.all_changes(before.requests, (_, old_row, new_row) => {
+    request = new_row else return true
+    match (old_row?.status else :open, request.status) {
+      (:shipped, next) => next is :shipped | :planned
+      (earlier, :shipped) => earlier == :planned
+      else => true
+    }
   })
 }
 

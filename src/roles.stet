@@ -20,4 +20,11 @@ pub fn check_at_least(rank: Int, least: Role) {
 }
 
 // An admin counts as a product manager too.
-pub fn is_manager(rank: Int) -> Bool { rank >= Role.manager.rank() }
+pub fn is_manager(rank: Int) -> Bool {
+  // The rules and the code both call this, so neither would notice a mistake in it. Whoever joins
+  // has rank 0, and so does a job.
+  claim if rank == 0 or rank == Role.customer.rank() { not result }
+  claim if rank == Role.manager.rank() or rank == Role.admin.rank() { result }
+
+  rank >= Role.manager.rank()
+}

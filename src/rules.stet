@@ -47,6 +47,18 @@ pub State is saved_state.Stored {
     )
     proved require freeze
 
+    deciders = tx.keeps_rule(
+      "a decision is in its maker's name, and dated now",
+      decides_as_self(before, after, tx),
+    )
+    proved require deciders
+
+    shipping = tx.keeps_rule(
+      "only a planned request is shipped, and it only goes back to planned",
+      ships_in_order(before, after),
+    )
+    proved require shipping
+
     rewording = tx.keeps_rule(
       "only its author rewords a request, before anyone else acts on it",
       keeps_wording(before, after, tx),

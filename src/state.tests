@@ -8,6 +8,15 @@ fn request_by(author_id: Str) -> Request {
   Request { author_id, wording: Wording { title: "Dark mode", details: "" }, posted_at: long_ago }
 }
 
+const pats_decision = Decision { manager_id: "pat", made_at: today, note: "Soon." }
+
+// Gives the request this status, as Pat would.
+fn decide(edit db: State, id: Str, status: Status, decision: Decision? = pats_decision) {
+  request = db.requests.get(id) else request_by("ann")
+  frozen_at: Moment? = if status.is_frozen() { request.clock(today) } else { none }
+  db.requests.put(id, Request { ..request, status, decision, frozen_at, revision: 2 })
+}
+
 fn planned_at(frozen_at: Moment) -> Request {
   Request { ..request_by("ann"), status: :planned, frozen_at }
 }
@@ -16,11 +25,12 @@ fn comment_by(author_id: Str, is_from_manager: Bool = false) -> Comment {
   Comment { author_id, is_from_manager, posted_at: long_ago, text: "Yes, please." }
 }
 
-// Ann has posted and voted for four requests, whose ids say where they stand.
+// Ann has posted and voted for five requests, whose ids say where they stand.
 fn sample_state() -> State {
   var sample = State {}
   sample.requests.insert("open", request_by("ann"))
   sample.requests.insert("planned", planned_at(long_ago))
+  sample.requests.insert("shipped", Request { ..planned_at(long_ago), status: :shipped })
   sample.requests.insert("declined", Request { ..request_by("ann"), status: :declined })
   sample.requests.insert("backed", request_by("ann"))
   sample.votes.insert(("backed", "bo"), :held(long_ago))
@@ -75,11 +85,30 @@ test "votes only change while their request is open" {
 }
 
 test "only a manager decides on a request" {
-  decision = Decision { manager_id: "pat", made_at: today, note: "Soon." }
-  decided = each(planned_at(today), Request { ..request_by("ann"), decision })
-  expect broken_rule("pat", db => db.requests.put("open", decided)) is none
-  expect broken_rule("ann", db => db.requests.put(each("open", "new"), decided))
-    == "only a manager decides on a request"
+  rule = "only a manager decides on a request"
+  (status, id) = (each(Status.planned, Status.open), each("open", "new"))
+  expect broken_rule("pat", db => decide(edit db, "open", status)) is none
+  expect broken_rule("ann", db => decide(edit db, id, status)) == rule
+  expect broken_rule("ann", db => decide(edit db, id, :planned, none)) == rule
+}
+
+test "a decision is in its maker's name, and dated now" {
+  rule = "a decision is in its maker's name, and dated now"
+  forged = each(
+    Decision { ..pats_decision, manager_id: "sam" },
+    Decision { ..pats_decision, made_at: today - 1ms },
+  )
+
+  expect broken_rule("pat", db => decide(edit db, "open", each(:open, :planned), forged)) == rule
+  expect broken_rule("pat", db => decide(edit db, "open", :declined, none)) == rule
+}
+
+test "only a planned request is shipped, and it only goes back to planned" {
+  rule = "only a planned request is shipped, and it only goes back to planned"
+  expect broken_rule("pat", db => decide(edit db, "planned", :shipped)) is none
+  expect broken_rule("pat", db => decide(edit db, "shipped", each(:planned, :shipped))) is none
+  expect broken_rule("pat", db => decide(edit db, each("open", "declined"), :shipped)) == rule
+  expect broken_rule("pat", db => decide(edit db, "shipped", each(:open, :declined))) == rule
 }
 
 test "a request's clock stops when it's planned, and stays there" {
