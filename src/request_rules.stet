@@ -6,6 +6,23 @@ fn posts_as_self(before: State, after: State, tx: Tx) -> Bool {
   after.requests.all_new_values(before.requests, it => it.author_id, id => id == tx.user_id)
 }
 
+// Without this, someone could put their own name on another's request, and then reword it.
+fn keeps_bylines(before: State, after: State, tx: Tx) -> Bool {
+  after.requests.all_changes(before.requests, (_, old_row, new_row) => {
+    request = new_row else return true
+    earlier = old_row else return request.posted_at == tx.now
+    request.author_id == earlier.author_id and request.posted_at == earlier.posted_at
+  })
+}
+
+// A vote or a decision from a screen that's behind is only refused if the revision has moved.
+fn raises_revisions(before: State, after: State) -> Bool {
+  after.requests.all_changes(before.requests, (_, old_row, new_row) => {
+    (some(earlier), some(request)) = (old_row, new_row) else return true
+    request.revision > earlier.revision
+  })
+}
+
 fn decides_nothing(before: State, after: State) -> Bool {
   after.requests.all_changes(before.requests, (_, old_row, new_row) => {
     request = new_row else return true

@@ -9,15 +9,8 @@ pub State is saved_state.Stored {
 
   fn rules(before: State, after: State, edit tx: Tx) {
     // A new table won't compile until it's listed here, as a reminder to give it a rule.
-    State {
-      names,
-      requests: _,
-      comments: _,
-      votes: _,
-      history: _,
-      reminder_choices,
-      reminded_at: _,
-    } = after
+    State { names, requests: _, comments: _, votes: _, history: _, reminder_choices, reminded_at } =
+      after
 
     only_own_name = names.all_changes(before.names, (member_id, _, _) => member_id == tx.user_id)
     tx.guard_rule(
@@ -29,6 +22,13 @@ pub State is saved_state.Stored {
       reminder_choices.all_changes(before.reminder_choices, (id, _, _) => id == tx.user_id)
     reminders = tx.keeps_rule("nobody turns another's reminders on or off", only_own_choice)
     proved require reminders
+
+    is_spaced_out = reminded_at.all_changes(before.reminded_at, (_, last_time, new_time) => {
+      new_time == tx.now and if last_time is some(last) { tx.now - last >= 24h * 30 } else { true }
+    })
+
+    spacing = tx.keeps_rule("reminders are at least thirty days apart", is_spaced_out)
+    proved require spacing
 
     // These are spelled out in request_rules.stet.
     authors =
@@ -70,6 +70,16 @@ pub State is saved_state.Stored {
       keeps_requests(before, after, tx),
     )
     proved require deleting
+
+    bylines = tx.keeps_rule(
+      "a request keeps its author and the time that it was posted",
+      keeps_bylines(before, after, tx),
+    )
+    proved require bylines
+
+    revisions =
+      tx.keeps_rule("each change to a request raises its revision", raises_revisions(before, after))
+    proved require revisions
 
     comments =
       tx.keeps_rule("nobody puts words in another's mouth", comments_as_self(before, after, tx))

@@ -8,6 +8,10 @@ fn request_by(author_id: Str) -> Request {
   Request { author_id, wording: Wording { title: "Dark mode", details: "" }, posted_at: long_ago }
 }
 
+fn post(edit db: State, id: Str, author_id: Str) {
+  db.requests.put(id, Request { ..request_by(author_id), posted_at: today })
+}
+
 const pats_decision = Decision { manager_id: "pat", made_at: today, note: "Soon." }
 
 // Gives the request this status, as Pat would.
@@ -35,6 +39,8 @@ fn sample_state() -> State {
   sample.requests.insert("backed", request_by("ann"))
   sample.votes.insert(("backed", "bo"), :held(long_ago))
   sample.comments.insert(("open", "first"), comment_by("bo"))
+  sample.reminded_at.insert("ann", today - 24h * 30)
+  sample.reminded_at.insert("bo", today - 24h * 30 + 1ms)
   for id in sample.requests.all().keys() { sample.votes.insert((id, "ann"), :held(long_ago)) }
   sample
 }
@@ -56,8 +62,8 @@ test "only a manager can set someone else's name" {
 }
 
 test "nobody posts a request in another's name" {
-  expect broken_rule("bo", db => db.requests.put("new", request_by("bo"))) is none
-  expect broken_rule(each("bo", "pat"), db => db.requests.put("new", request_by("ann")))
+  expect broken_rule("bo", db => post(edit db, "new", "bo")) is none
+  expect broken_rule(each("bo", "pat"), db => post(edit db, "new", "ann"))
     == "nobody posts a request in another's name"
 }
 
@@ -127,7 +133,10 @@ test "the history only records today's votes" {
 }
 
 fn reword(edit db: State, id: Str) {
-  _ = db.requests.update(id, request => { request.wording.title = "Light mode" })
+  _ = db.requests.update(id, request => {
+    request.wording.title = "Light mode"
+    request.revision += 1
+  })
 }
 
 test "only its author rewords a request, before anyone else acts on it" {
@@ -148,6 +157,19 @@ test "a request that others want isn't deleted unless it's declined" {
   }
 }
 
+test "a request keeps its author and the time that it was posted" {
+  rule = "a request keeps its author and the time that it was posted"
+  expect broken_rule("bo", db => db.requests.put("backed", request_by("bo"))) == rule
+  expect broken_rule("ann", db => post(edit db, "open", "ann")) == rule
+  expect broken_rule("ann", db => db.requests.put("backdated", request_by("ann"))) == rule
+}
+
+test "each change to a request raises its revision" {
+  noted = Request { ..request_by("ann"), decision: pats_decision, revision: each(0, 1) }
+  expect broken_rule("pat", db => db.requests.put("open", noted))
+    == "each change to a request raises its revision"
+}
+
 test "nobody puts words in another's mouth" {
   rule = "nobody puts words in another's mouth"
   expect broken_rule("ann", db => db.comments.put(("open", "new"), comment_by("ann"))) is none
@@ -166,4 +188,12 @@ test "nobody turns another's reminders on or off" {
   expect broken_rule("ann", db => db.reminder_choices.put("ann", false)) is none
   expect broken_rule("pat", db => db.reminder_choices.put("ann", false))
     == "nobody turns another's reminders on or off"
+}
+
+test "reminders are at least thirty days apart" {
+  rule = "reminders are at least thirty days apart"
+  expect broken_rule("", db => db.reminded_at.put(each("ann", "cy"), today)) is none
+  expect broken_rule("", db => db.reminded_at.put("bo", today)) == rule
+  expect broken_rule("", db => db.reminded_at.put("cy", long_ago)) == rule
+  expect broken_rule("", db => db.reminded_at.remove("bo")) == rule
 }
