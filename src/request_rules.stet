@@ -80,9 +80,24 @@ fn keeps_requests(before: State, after: State, tx: Tx) -> Bool {
   })
 }
 
-// An author's vote stays for as long as their request does, so a second one is someone else's.
+// A request always has its author's vote (links.stet), so a lone one is theirs.
 fn is_theirs_alone(db: State, tx: Tx, id: Str, request: Request) -> Bool {
   request.author_id == tx.user_id and request.status == :open and db.votes.count_under(id) <= 1
+}
+
+// Whoever has voted for a request never finds that someone else has reworded it, or has deleted it
+// without its being declined. This doesn't count votes, as the rules do.
+spec fn keeps_what_others_backed(before: State, after: State, tx: Tx) -> Bool {
+  every id: Text, voter_id: Text {
+    if before.votes.row((id, voter_id)) is not none
+        and voter_id != tx.user_id
+        and before.requests.row(id) is some(backed) {
+      match after.requests.row(id) {
+        some(request) => request.wording == backed.wording
+        none => backed.status == :declined
+      }
+    }
+  }
 }
 
 fn comments_as_self(before: State, after: State, tx: Tx) -> Bool {

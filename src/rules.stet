@@ -111,10 +111,30 @@ pub State is saved_state.Stored {
       tx.keeps_rule("the history only records today's votes", keeps_history(before, after, tx))
     proved require history
 
-    // This is what the rules on clocks and on voting are for. It's only proved, and never runs.
+    // These are the harms that the rules above are there to prevent. They're proved, and never run.
     if not tx.skips_proof {
       proof other_votes_make_no_difference(before, after)
       proved require keeps_frozen_scores(before, after, tx.now)
+      proved require if before.is_valid() { keeps_what_others_backed(before, after, tx) }
     }
+  }
+
+  // These are spelled out in links.stet.
+  fn invariants(before: State, after: State, edit checks: saved_state.Checks) {
+    is_backed = authors_have_votes(before, after)
+    authors = checks.keeps_rule("a request has its author's vote", is_backed)
+    proved require authors
+
+    is_linked = rows_have_requests(before, after)
+    links = checks.keeps_rule("votes, history and comments belong to a request", is_linked)
+    proved require links
+
+    is_cleared = leaves_nothing_behind(before, after)
+    deleting = checks.keeps_rule("a deleted request leaves nothing behind", is_cleared)
+    proved require deleting
+
+    // This names the three results, since the proof for a start can't get them from `have_passed`.
+    spec all_hold = checks.have_passed() and is_backed and is_linked and is_cleared
+    proved require if before.is_valid() and all_hold { after.is_valid() }
   }
 }

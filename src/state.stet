@@ -2,6 +2,7 @@
 // the reply is sent.
 part access
 part history
+part links
 part request_rules
 part rules
 part score_spec

@@ -10,6 +10,12 @@ fn request_by(author_id: Str) -> Request {
 
 fn post(edit db: State, id: Str, author_id: Str) {
   db.requests.put(id, Request { ..request_by(author_id), posted_at: today })
+  cast(edit db, id, author_id, :held(today))
+}
+
+fn cast(edit db: State, id: Str, voter_id: Str, vote: Vote) {
+  db.votes.put((id, voter_id), vote)
+  db.history.put((id, time.date(today), voter_id), vote)
 }
 
 const pats_decision = Decision { manager_id: "pat", made_at: today, note: "Soon." }
@@ -42,6 +48,10 @@ fn sample_state() -> State {
   sample.reminded_at.insert("ann", today - 24h * 30)
   sample.reminded_at.insert("bo", today - 24h * 30 + 1ms)
   for id in sample.requests.all().keys() { sample.votes.insert((id, "ann"), :held(long_ago)) }
+  for (id, voter_id) in sample.votes.all().keys() {
+    sample.history.insert((id, time.date(long_ago), voter_id), :held(long_ago))
+  }
+
   sample
 }
 
@@ -196,4 +206,43 @@ test "reminders are at least thirty days apart" {
   expect broken_rule("", db => db.reminded_at.put("bo", today)) == rule
   expect broken_rule("", db => db.reminded_at.put("cy", long_ago)) == rule
   expect broken_rule("", db => db.reminded_at.remove("bo")) == rule
+}
+
+test "a request has its author's vote" {
+  unbacked = Request { ..request_by("bo"), posted_at: today }
+  expect broken_rule("bo", db => db.requests.put("new", unbacked))
+    == "a request has its author's vote"
+
+  // "A request remembers everyone who voted" would be the first rule to refuse this.
+  before = sample_state()
+  var after = copy before
+  after.votes.remove(("backed", "ann"))
+  expect not authors_have_votes(before, after)
+}
+
+test "votes, history and comments belong to a request" {
+  expect broken_rule("ann", db => db.comments.put(("missing", "new"), comment_by("ann")))
+    == "votes, history and comments belong to a request"
+
+  // Other rules refuse these in a change, but a release could still find them when it starts.
+  var found = State {}
+  if each(true, false) {
+    found.votes.put(("missing", "ann"), :let_go)
+  } else {
+    found.history.put(("missing", time.date(today), "ann"), :let_go)
+  }
+
+  expect not rows_have_requests(State {}, found)
+}
+
+test "a deleted request leaves nothing behind" {
+  left = each("votes", "history", "comments")
+  broken = broken_rule("ann", db => {
+    db.requests.remove("open")
+    if left != "votes" { _ = db.votes.remove_range(:under("open")) }
+    if left != "history" { _ = db.history.remove_range(:under("open")) }
+    if left != "comments" { _ = db.comments.remove_range(:under("open")) }
+  })
+
+  expect broken == "a deleted request leaves nothing behind"
 }

@@ -1,0 +1,49 @@
+// How the tables agree with one another. rules.stet has each change keep that, and has a release
+// test the rows that it starts on.
+part of state
+
+// A proof may rely on this, since a new board has it and the invariants are proved to keep it.
+pub spec fn State.is_valid(self) -> Bool {
+  has_authors_votes = every id: Text {
+    if @requests.row(id) is some(request) { @votes.row((id, request.author_id)) is not none }
+  }
+
+  has_no_stray_votes = every key: (Text, Text) {
+    @votes.row(key) is none or @requests.row(key.0) is not none
+  }
+
+  has_authors_votes and has_no_stray_votes
+}
+
+pub proof fn a_new_board_is_valid() { claim State {}.is_valid() }
+
+// This could be broken by a change to either table.
+fn authors_have_votes(before: State, after: State) -> Bool {
+  new_authors_vote = after.requests.all_changes(before.requests, (id, old_row, new_row) => {
+    request = new_row else return true
+    old_row?.author_id == request.author_id or after.votes.has((id, request.author_id))
+  })
+
+  their_votes_stay = after.votes.all_changes(before.votes, ((id, voter_id), _, vote) => {
+    vote is not none or after.requests.get(id)?.author_id != voter_id
+  })
+
+  new_authors_vote and their_votes_stay
+}
+
+fn rows_have_requests(before: State, after: State) -> Bool {
+  State { requests, votes, history, comments, .. } = after
+  votes.all_changes(before.votes, (key, _, row) => row is none or requests.has(key.0))
+    and history.all_changes(before.history, (key, _, row) => row is none or requests.has(key.0))
+    and comments.all_changes(before.comments, (key, _, row) => row is none or requests.has(key.0))
+}
+
+fn leaves_nothing_behind(before: State, after: State) -> Bool {
+  State { requests, votes, history, comments, .. } = after
+  requests.all_changes(before.requests, (id, _, request) => {
+    request is not none
+      or (votes.count_under(id) == 0
+        and history.count_under(id) == 0
+        and comments.count_under(id) == 0)
+  })
+}
