@@ -111,6 +111,10 @@ pub State is saved_state.Stored {
       tx.keeps_rule("the history only records today's votes", keeps_history(before, after, tx))
     proved require history
 
+    records =
+      tx.keeps_rule("each change to a vote is in the history", records_votes(before, after, tx))
+    proved require records
+
     // These are the harms that the rules above are there to prevent. They're proved, and never run.
     if not tx.skips_proof {
       proof other_votes_make_no_difference(before, after)

@@ -79,7 +79,7 @@ test "nobody posts a request in another's name" {
 
 test "nobody changes another's vote" {
   vote = each(Vote.held(today), Vote.let_go)
-  expect broken_rule("ann", db => db.votes.put(("open", "ann"), vote)) is none
+  expect broken_rule("ann", db => cast(edit db, "open", "ann", vote)) is none
   expect broken_rule(each("bo", "pat", ""), db => db.votes.put(("open", each("ann", "cy")), vote))
     == "nobody changes another's vote"
 }
@@ -140,6 +140,16 @@ test "the history only records today's votes" {
   yesterday = time.date(today - 24h)
   expect broken_rule("ann", db => db.history.put(("open", yesterday, "ann"), :held(long_ago)))
     == rule
+
+  first_row = ("open", time.date(long_ago), "ann")
+  expect broken_rule("ann", db => db.history.put(first_row, :let_go)) == rule
+  expect broken_rule("ann", db => db.history.remove(first_row)) == rule
+}
+
+test "each change to a vote is in the history" {
+  (voter_id, vote) = (each("ann", "bo"), each(Vote.held(today), Vote.let_go))
+  expect broken_rule(voter_id, db => db.votes.put(("open", voter_id), vote))
+    == "each change to a vote is in the history"
 }
 
 fn reword(edit db: State, id: Str) {

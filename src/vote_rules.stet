@@ -32,3 +32,10 @@ fn keeps_history(before: State, after: State, tx: Tx) -> Bool {
     day == time.date(tx.now) and vote == after.votes.get((id, voter_id))
   })
 }
+
+// The chart of a request's past is drawn from the history alone.
+fn records_votes(before: State, after: State, tx: Tx) -> Bool {
+  after.votes.all_changes(before.votes, ((id, voter_id), _, vote) => {
+    vote is none or after.history.get((id, time.date(tx.now), voter_id)) == vote
+  })
+}
