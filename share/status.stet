@@ -10,3 +10,9 @@ pub table Status.can_become(self, next: Status) -> Bool {
   :shipped           | :open or :declined => false
   _                  | _                  => true
 }
+
+// The way to and from shipped is through planned, and every other step is allowed.
+claim every from: Status, to: Status {
+  from.can_become(to)
+    == (from == to or from == :planned or to == :planned or (from != :shipped and to != :shipped))
+}

@@ -31,6 +31,15 @@ export mutation decide(
   status: Status,
   note: Note,
 ) {
+  claim succeeds
+    == (requests.is_current(old db, seen.value)
+      and (old db).requests.row(seen.value.id)?.status.can_become(status) == true)
+  claim if succeeds {
+    db.requests.row(seen.value.id) is some(decided)
+      and decided.status == status
+      and decided.decision?.note == note
+  }
+
   request = requests.as_seen(db, seen)
   if not request.status.can_become(status) {
     fail calls.invalid("A request that's {request.status.name} can't be marked as {status.name}.")

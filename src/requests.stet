@@ -5,9 +5,14 @@ import ../share/status { Status }
 import ../share/wording { Wording }
 import ./account
 import ./state { Request, State, Support, Trend }
+import ../share/fading { Vote }
 
 // A request as someone saw it. Their screen may be out of date, so the page passes this back.
 pub data Version { id: Text, revision: Int }
+
+pub spec fn is_current(db: State, version: Version) -> Bool {
+  db.requests.row(version.id)?.revision == version.revision
+}
 
 // Returns the request, unless it has changed since they saw it.
 pub fn as_seen(db: State, seen: Seen<Version>) -> Request {
@@ -58,6 +63,9 @@ export query trend(now: Now, db: State, id: Text) -> Trend { db.trend(id, now) }
 
 // Posting a request also votes for it. Returns the new request's id.
 export mutation post(user: User, edit db: State, edit tx: Tx, wording: Wording) -> Text {
+  claim succeeds and db.requests.row(result)?.wording == wording
+  claim succeeds and db.saved_vote(result, tx.user_id) == Vote.held(tx.now)
+
   id = tx.new_id()
   db.requests.insert(id, Request { author_id: user.id, wording, posted_at: tx.now })
   db.save_vote(tx, id, :held(tx.now))

@@ -12,6 +12,10 @@ spec fn State.vote_rows(self, request_id: Str) -> [((Text, Text), Vote)] {
   @votes.entries().filter(row => row.0.0 == request_id)
 }
 
+pub spec fn State.saved_vote(self, request_id: Str, voter_id: Str) -> Vote? {
+  @votes.row((request_id, voter_id))
+}
+
 // One for each person who has voted for the request, even if they've let go.
 spec fn State.saved_votes(self, request_id: Str) -> [Vote] {
   @vote_rows(request_id).map(row => row.1)

@@ -33,6 +33,11 @@ export query mine(user: User, now: Now, db: State) -> List<MyVote> {
 
 // If they already have a vote for it, as from another device, this renews that one.
 export mutation back(edit db: State, edit tx: Tx, seen: Seen<Version>) {
+  claim succeeds == (is_open(old db, seen.value.id) and requests.is_current(old db, seen.value))
+  claim if succeeds {
+    db.saved_vote(seen.value.id, tx.user_id) == Vote.held(tx.now)
+  }
+
   id = seen.value.id
   db.check_voting_is_open(id)
   _ = requests.as_seen(db, seen)
@@ -40,6 +45,9 @@ export mutation back(edit db: State, edit tx: Tx, seen: Seen<Version>) {
 }
 
 export mutation renew(user: User, edit db: State, edit tx: Tx, id: Text) {
+  claim succeeds == (is_open(old db, id) and (old db).saved_vote(id, user.id) is some(:held(_)))
+  claim if succeeds { db.saved_vote(id, tx.user_id) == Vote.held(tx.now) }
+
   db.check_voting_is_open(id)
   match db.own_vote(user, id) {
     some(:held(_)) => db.save_vote(tx, id, :held(tx.now))
@@ -50,9 +58,14 @@ export mutation renew(user: User, edit db: State, edit tx: Tx, id: Text) {
 }
 
 export mutation let_go(user: User, edit db: State, edit tx: Tx, id: Text) {
+  claim succeeds == (is_open(old db, id) and (old db).saved_vote(id, user.id) is not none)
+  claim if succeeds { db.saved_vote(id, tx.user_id) == Vote.let_go }
+
   db.check_voting_is_open(id)
   if db.own_vote(user, id) is none { fail calls.invalid(no_vote) }
   db.save_vote(tx, id, :let_go)
 }
+
+spec fn is_open(db: State, id: Str) -> Bool { db.requests.row(id)?.status == :open }
 
 const no_vote = "You haven't voted for this request."
