@@ -12,6 +12,9 @@ pub fn State.request(self, id: Str) -> Request {
 
 // Oldest first.
 pub fn State.request_ids(self, status: Status) -> List<Text> {
+  claim every id: Text { result.has(id) == (@requests.row(id)?.status == status) }
+  claim result.strictly_sorted((a, b) => a < b)
+
   @requests.all_with_key(it => it.status, status.name).keys()
 }
 

@@ -45,6 +45,21 @@ export query list(
   search: Text,
   page: Int,
 ) -> BoardPage {
+  claim succeeds
+  claim if succeeds {
+    every it in result.listings {
+      db.requests.row(it.version.id) is some(request)
+        and (request.status, request.wording.title) == (status, it.title)
+        and db.has_support(it.version.id, now, it.standing.support)
+    }
+  }
+
+  claim if succeeds and order == :strongest {
+    every i in 1..result.listings.size {
+      ranking.is_ahead(result.listings[i - 1].standing, result.listings[i].standing)
+    }
+  }
+
   all = ranking.standings(db, status, now)
   var found = all.filter(it => search.is_blank() or matches(db.request(it.id).wording, search))
   match order {
@@ -53,9 +68,12 @@ export query list(
     :newest => found.sort_with((a, b) => a.id > b.id)
   }
 
+  prove every it in found { all.has(it) }
   page_count = max(1, found.size.ceil_div(page_size))
   shown_page = page.clamp(1, page_count)
   shown = found[(shown_page - 1) * page_size..min(shown_page * page_size, found.size)]
+  prove every it in shown { all.has(it) }
+  prove if order == :strongest { shown.strictly_sorted(ranking.is_ahead) }
   BoardPage {
     status,
     listings: shown.map(standing => listing(db, standing)),
