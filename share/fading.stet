@@ -28,6 +28,13 @@ pub fn Vote.points(self, at: Moment) -> Points {
 
 // When the vote next loses a point, or none if it has nothing left to lose.
 pub fn Vote.next_drop(self, at: Moment) -> Moment? {
+  claim (result is none) == (@points(at) == 0)
+
+  // This leaves out only a drop at the last Moment, in the year 20237, which `+` can't go past.
+  claim if result is some(drop) and drop < drop + 1us {
+    at < drop and @points(drop - 1us) == @points(at) and @points(drop) == @points(at) - 1
+  }
+
   :held(renewed_at) = self else return none
   points = @points(at)
   if points == 0 { return none }

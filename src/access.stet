@@ -68,6 +68,11 @@ pub fn State.own_vote(self, user: User, request_id: Str) -> Vote? {
 
 // By request id.
 pub fn State.own_votes(self, user: User) -> List<(Text, Vote)> {
+  claim every (id, vote) in result { @saved_vote(id, user.id) == vote }
+  claim every id: Text {
+    if @saved_vote(id, user.id) is some(vote) { result.has((id, vote)) }
+  }
+
   @votes.all_with_key(it => it.voter, user.id).map(row => (row.key().0, row.value()))
 }
 

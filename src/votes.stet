@@ -18,6 +18,21 @@ pub data MyVote {
 }
 
 export query mine(user: User, now: Now, db: State) -> List<MyVote> {
+  claim if db.is_valid() { succeeds }
+  claim if succeeds {
+    every id: Text {
+      result.any(it => it.request_id == id) == (db.saved_vote(id, user.id) is not none)
+    }
+  }
+
+  claim if succeeds {
+    every it in result {
+      db.saved_vote(it.request_id, user.id) == it.vote
+        and db.requests.row(it.request_id) is some(request)
+        and it.points == it.vote.points(request.clock(now))
+    }
+  }
+
   db.own_votes(user).map(((request_id, vote)) => {
     request = db.request(request_id)
     MyVote {
