@@ -1,0 +1,117 @@
+// Each of these plays a scene twice, changing only whose the votes are, and fails if a customer or
+// a visitor is then sent anything different. access.tests does the same for one fresh vote.
+import calls { Edit }
+import server/scenarios { Reply, TestClient, anonymous, day, wait }
+import server/two_worlds
+import ../../share/status { Status }
+import ../../share/wording { Wording }
+import ../account { joined, signed_in }
+import ../comments
+import ../decisions { mark }
+import ../main { play }
+import ../people { invited }
+import ../requests { posted, seen_by }
+import ../votes { vote_for }
+
+with scenarios
+
+// Four people take turns at these parts, and the fourth part is never to vote.
+data Parts { id: Text, renewer: TestClient, forgetter: TestClient, quitter: TestClient }
+
+fn parts(id: Str, people: [TestClient], turn: Int) -> Parts {
+  Parts {
+    id,
+    renewer: people[turn % 4],
+    forgetter: people[(turn + 1) % 4],
+    quitter: people[(turn + 2) % 4],
+  }
+}
+
+// This takes 100 days.
+fn vote_and_change_minds(requests: [Parts]) -> Reply {
+  for it in requests {
+    for voter in [it.renewer, it.forgetter, it.quitter] { vote_for(voter, it.id) }
+  }
+
+  wait(day * 100)
+  for it in requests { it.renewer.send(Server.votes.renew(it.id)) }
+  replies = requests.map(it => it.quitter.post_call(Server.votes.let_go(it.id)))
+  expect replies.all(reply => reply.status() == 200)
+  replies[0]
+}
+
+// The test can't make up a write whose id and revision agree, so the scene sends those. Most are
+// refused, and it's the refusals that are compared.
+fn try_each_write(outsider: TestClient, id: Str) {
+  (seen, was) = (seen_by(outsider, id), outsider.send(Server.requests.one(id)).wording)
+  rewording = Edit.of(was, Wording { title: "Reworded", details: "" })
+  _ = outsider.post_call(Server.requests.reword(id, rewording))
+  for call in [
+    Server.requests.delete(seen),
+    Server.decisions.decide(seen, :planned, ""),
+    Server.votes.renew(id),
+    Server.votes.let_go(id),
+    Server.votes.back(seen),
+  ] {
+    _ = outsider.post_call(call)
+  }
+}
+
+test "a customer can't tell whose votes faded, were renewed or were let go, at any status" {
+  set_time_limit(10m)
+  two_worlds.run(play, worlds => {
+    (admin, ann) = (signed_in("admin"), joined("ann"))
+    people = ["bo", "cy", "di", "ed"].map(name => joined(name))
+    ids = Status.all.map(_ => posted(ann, "Export"))
+    for id in ids { people[0].send(Server.comments.add(id, "Export")) }
+
+    // In one world each person has the same part in every request. In the other, none of them has
+    // that part in any, and it varies from one request to the next.
+    _ = worlds.secretly_either(
+      owner: admin,
+      outsiders: [ann, anonymous()],
+      () => vote_and_change_minds(ids.map(id => parts(id, people, 0))),
+      () => vote_and_change_minds(List.filled_by(4, i => parts(ids[i], people, 1 + i % 3))),
+    )
+
+    // A forgotten vote freezes at two points, and elsewhere it goes on to fade out.
+    wait(day * 25)
+    [_open, planned, shipped, declined] = ids else panic("there's one for each status")
+    for id in [planned, shipped] { mark(admin, id, :planned) }
+    mark(admin, shipped, :shipped)
+    mark(admin, declined, :declined)
+    wait(day * 60)
+    for id in ids { try_each_write(ann, id) }
+
+    // The test can't make up a mailed code, so this has an outsider set a password with a real one.
+    _ = invited("flo")
+  })
+}
+
+fn renew_and_let_go(id: Str, renewer: TestClient, quitter: TestClient) -> Reply {
+  quitter.send(Server.votes.let_go(id))
+  renewer.post_call(Server.votes.renew(id))
+}
+
+// Everyone knows that its author voted for a request, but not what they did next.
+test "a customer can't tell whether it was the author who let go, even after a plan is undone" {
+  set_time_limit(10m)
+  two_worlds.run(play, worlds => {
+    (admin, ann, bo, cy) = (signed_in("admin"), joined("ann"), joined("bo"), joined("cy"))
+    id = posted(bo, "Export")
+    vote_for(cy, id)
+    wait(day * 35)
+    _ = worlds.secretly_either(
+      owner: admin,
+      outsiders: [ann, anonymous()],
+      () => renew_and_let_go(id, renewer: bo, quitter: cy),
+      () => renew_and_let_go(id, renewer: cy, quitter: bo),
+    )
+
+    mark(admin, id, :planned)
+    wait(day * 35)
+    mark(admin, id, :open)
+    try_each_write(ann, id)
+    _ = invited("di")
+  })
+}
