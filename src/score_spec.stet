@@ -55,3 +55,23 @@ proof fn other_votes_make_no_difference(before: State, after: State) {
     same_members_sorted(before.vote_rows(id), after.vote_rows(id), (a, b) => a.0 < b.0)
   }
 }
+
+// Whether the other board has the same votes for each request, though they may be other people's.
+// The history and the reminders say whose they are too, so those may differ in any way.
+pub spec fn State.differs_only_in_voters(self, other: State) -> Bool {
+  identical(@names, other.names)
+    and identical(@requests, other.requests)
+    and identical(@comments, other.comments)
+    and every id: Text {
+      is_permutation(@saved_votes(id), other.saved_votes(id))
+        and @votes.count_in(:under(id)) == other.votes.count_in(:under(id))
+    }
+}
+
+pub proof fn State.support_hides_voters(self, other: State, now: Moment) {
+  require @differs_only_in_voters(other)
+
+  claim every id: Text, ours: Support, theirs: Support {
+    if @has_support(id, now, ours) and other.has_support(id, now, theirs) { ours == theirs }
+  }
+}

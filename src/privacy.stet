@@ -1,0 +1,44 @@
+// Proves that a request's details and the ranking don't depend on whose the votes are. Nothing
+// calls this code. scenes/secret_votes.tests tries every other reply.
+import server/backend { Now, User }
+import ../share/status { Status }
+import ./ranking
+import ./requests
+import ./state { State }
+
+// A refusal could give a voter away too, so those are compared as well.
+type Outcome<T, E> = replied(T) | refused(E)
+
+fn outcome<T, E>(call: fn() -> T fails E) -> Outcome<T, E> {
+  :replied(call() catch refusal { return :refused(refusal) })
+}
+
+pub fn a_request_hides_its_voters(
+  user: User,
+  now: Now,
+  db: State,
+  other: State,
+  id: Text,
+) -> ProofOnly<Bool> fails nothing {
+  proved require db.differs_only_in_voters(other)
+  claim result
+
+  proof db.support_hides_voters(other, now)
+  first = outcome(() => requests.one(user, now, db, id))
+  second = outcome(() => requests.one(user, now, other, id))
+  proof_only(identical(first, second))
+}
+
+pub fn the_ranking_hides_its_voters(
+  now: Now,
+  db: State,
+  other: State,
+  status: Status,
+) -> ProofOnly<Bool> fails nothing {
+  proved require db.differs_only_in_voters(other)
+  claim result
+
+  proof db.support_hides_voters(other, now)
+  (ours, theirs) = (ranking.standings(db, status, now), ranking.standings(other, status, now))
+  proof_only(identical(ours, theirs))
+}
