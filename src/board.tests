@@ -3,6 +3,8 @@ import ./account { joined, signed_in }
 import ./decisions { mark }
 import ./main { play }
 import ./requests { posted }
+import ./comments
+import ./similar
 
 with scenarios
 
@@ -53,5 +55,8 @@ test "a visitor sees nothing of the board" {
     expect titles(anonymous()) fails e and e.kind is :signed_out
     expect anonymous().send(Server.board.counts()) fails e and e.kind is :signed_out
     expect anonymous().send(Server.requests.one(id)) fails e and e.kind is :signed_out
+    expect anonymous().send(Server.requests.trend(id)) fails e and e.kind is :signed_out
+    expect anonymous().send(Server.comments.list(id)) fails e and e.kind is :signed_out
+    expect anonymous().send(Server.similar.to_title("Dark")) fails e and e.kind is :signed_out
   })
 }

@@ -1,6 +1,7 @@
 import calls { Edit }
+import tasks
 import test_tabs { css }
-import server/scenarios { TestClient }
+import server/scenarios { Call, TestClient }
 import ../../share/wording { Wording }
 import ../account { joined, signed_in }
 import ../decisions { mark }
@@ -80,5 +81,28 @@ test "a manager clears away a declined request, and only its own votes go with i
     mark(admin, spam, :declined)
     delete(admin, spam)
     expect bo.send(Server.votes.mine()).map(it => copy it.title) == ["Dark mode"]
+  })
+}
+
+test "when a vote races with its author's change to a request, just one of them goes through" {
+  play(() => {
+    (ann, bo) = (joined("ann"), joined("bo"))
+    id = posted(ann, "Dark mode")
+    (seen, was) = (seen_by(bo, id), bo.send(Server.requests.one(id)).wording)
+    change = each(
+      ann.new_call(Server.requests.delete(seen)),
+      ann.new_call(Server.requests.reword(id, Edit.of(was, Wording {
+        ..was,
+        title: "Light mode",
+      }))),
+    )
+
+    var racers: List<Call> = [change]
+    place = each(0, 1)
+    racers.insert(place, bo.new_call(Server.votes.back(seen)))
+    replies = simulate(only: [], () => tasks.map_index(2, i => racers[i].send()))
+    expect replies.map(reply => reply.status() / 100).sorted() == [2, 4]
+    backed = bo.send(Server.votes.mine()).map(it => copy it.title)
+    expect if replies[place].status() == 200 { backed == ["Dark mode"] } else { backed.is_empty() }
   })
 }
