@@ -1,9 +1,10 @@
 import test_tabs { BrowserTab, css }
-import server/scenarios { day, wait }
+import server/scenarios { day, move_clock, wait }
 import ../account { joined, signed_in }
 import ../decisions { mark }
 import ../main { play }
 import ../requests { posted }
+import ../votes
 import ./sample_board { sample_board }
 
 with scenarios, test_tabs
@@ -62,5 +63,21 @@ test "a request that's years old has no more samples than a young one" {
     past = signed_in("ann").send(Server.requests.trend(id)).past
     expect past.size == 181
     expect past[..4].map(it => it.support.strength) == [6, 6, 6, 5]
+  })
+}
+
+test "a vote that's let go after the clock is set back doesn't stay in the chart" {
+  play(() => {
+    ann = joined("ann")
+    id = posted(ann, "Dark mode")
+    wait(day * 2)
+    ann.send(Server.votes.renew(id))
+    move_clock(-day)
+    expect ann.send(Server.requests.one(id)).support.strength == 6
+
+    ann.send(Server.votes.let_go(id))
+    wait(day * 4)
+    past = ann.send(Server.requests.trend(id)).past
+    expect past.map(it => it.support.strength) == [6, 0, 0, 0, 0, 0]
   })
 }
