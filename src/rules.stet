@@ -13,10 +13,11 @@ pub State is saved_state.Stored {
       after
 
     only_own_name = names.all_changes(before.names, (member_id, _, _) => member_id == tx.user_id)
-    tx.guard_rule(
+    naming = tx.keeps_rule(
       "only a manager can set someone else's name",
       only_own_name or is_manager(tx.role),
     )
+    proved require naming
 
     only_own_choice =
       reminder_choices.all_changes(before.reminder_choices, (id, _, _) => id == tx.user_id)
