@@ -16,13 +16,16 @@ The brief doesn't settle these. Each says what the app does today.
 - A renewal counts from the moment that the server saves it. Nobody can choose its date.
 - Votes can only change while their request is open.
 - Nobody who has voted drops out of "everyone who ever voted".
+- Each change to a vote is in the history that its request's chart is drawn from.
 
 ### Requests
-- Planning a request freezes its score, for as long as it's planned or shipped.
-- Only a product manager can plan, ship, decline or reopen a request.
+- A request's score is the sum of its own votes, one of which is its author's.
+- Planning a request freezes the score that it has just then, for as long as it's planned or shipped.
+- Only a product manager can plan, ship, decline or reopen a request, and the decision is in their name.
+- Only a planned request can be shipped, and a shipped one can only go back to planned.
 - Nobody can post a request or a comment in another person's name.
 - Only its author can reword a request, and only while it's open and nobody else has voted for it.
-- A request can only be deleted by its author, while they could still reword it, or by a product manager, once it's declined.
+- A request can only be deleted by its author, while they could still reword it, or by a product manager, once it's declined. Its votes, history and comments go with it.
 - A comment can't be changed. Only its author or a product manager can delete it, unless its request is deleted.
 
 ### Who sees and does what
@@ -37,10 +40,9 @@ The brief doesn't settle these. Each says what the app does today.
 - There's no button that renews every vote, since each renewal is meant to be a decision.
 - A vote can be let go, and is then worth nothing until its owner backs the request again.
 - A sign-in lasts for a year, or 210 days without a visit, so that it outlasts a vote.
-- A planned request can be marked as shipped, and keeps its frozen score. A shipped one can only go back to planned.
 - A decision can have a note, which everyone sees. Only the latest decision is kept. One is refused if the request has changed since the manager saw it, though new votes don't count as a change.
 - Requests are ranked among those with the same status. A tie goes to the one that more people ever voted for, and then to the older one.
-- A request's chart over time goes by days in UTC. Once it's over 180 days old, its past is drawn from evenly spaced days.
+- A request's chart over time goes by days in UTC. Once it's over 180 days old, its past is drawn from evenly spaced days. If a plan is undone, its past is drawn as though it had never frozen.
 - People can comment on a request whatever its status. A comment that a manager wrote is marked as the product team's.
 - At midnight UTC, anyone who has votes worth one or two points on open requests is emailed a list of them, at most once in thirty days. They can turn that off.
 - Disabling an account stops its reminders. Its votes stay, and fade as usual.

@@ -20,26 +20,41 @@ Then open http://127.0.0.1:8081. The two settings add an admin, who is also a pr
 The tests and `--watch` need Node 22.15 or later.
 
 ## What's proved
-These hold for every change that the server's code can make (src/rules.stet), if Stet's own store works as it says:
+The proofs trust Stet's own store, and its sign-in to say who is calling and what their role is. They cover the calls that return, and stop at the server's replies.
+
+**Every change that the server's code can make** keeps these rules (src/rules.stet), and none may skip the proof:
 - Nobody casts, renews or lets go of another person's vote, and a renewal is dated when it's saved.
 - A vote only changes while its request is open, and is only removed along with its request.
-- Only a product manager decides on a request. Its clock stops when it's planned, and stays there while it's planned or shipped.
-- Nobody posts or comments in another's name, changes a comment, or turns another's reminders on or off.
-- Only its author rewords a request, while it's open and has no second vote. Only they can delete it then, and otherwise only a manager can, once it's declined.
+- Each change to a vote is saved in that day's history, and no other day's is rewritten.
+- Planning a request keeps the score that it had just then. Neither time nor any change moves that score while it's planned or shipped.
+- Only a product manager decides on a request, and the decision has their name and the time that it was saved.
+- Only a planned request is shipped, and a shipped one can only go back to planned.
+- Nobody posts or comments in another's name, changes a comment, or changes who posted a request or when.
+- Only its author rewords a request, while it's open and nobody else has voted for it. Only they can delete it then, and otherwise only a manager can, once it's declined.
 - Only its author or a manager deletes a comment, unless its request goes too.
+- Nobody turns another's reminders on or off, and only a manager sets another's name.
+- The times saved for a person's reminders are at least thirty days apart. That each email has such a time is only tested.
+- Every request has its author's vote, and every vote, comment and row of history has its request.
 
-These hold for every input to the functions that do the arithmetic:
+The store also checks those at run time, before it saves a change. Only the last is checked on the data that a new release starts with.
+
+**For every input,** these hold too:
 - A vote is worth six points less one for each full thirty days since its last renewal. It's never worth less than zero or more than six, even if the clock is set back.
-- A list of votes adds up to the sum of their points, and sorting requests puts the strongest first and loses none. Finding a request's votes, numbering the ranks and settling ties are only tested.
-- Time passing doesn't change the score of a request that's planned or shipped.
+- On the board and on its own screen, a request's score is the sum of all its votes and no others. They're valued at the moment that it was planned if it's planned or shipped, and otherwise now. "Everyone who ever voted" counts each of those people once.
+- The ranking has just the requests with one status, strongest first, and numbers them from 1. A tie goes to more voters, and then to the lower id. A page of the board that's sorted by strength keeps that order. Which requests a page or a search has, the other two orders, and that a lower id is older, are only tested.
+- "Your votes" is sent all of a person's votes and nobody else's, each with what it adds to its request's score.
+- Posting, backing, renewing, letting go and deciding are accepted just when they should be, and save the wording, vote or decision that was asked for. Backing or deciding on a request that has changed since it was seen is refused. A save can still fail, as on a full disk.
+- The ranking, and a request's details and totals, are the same whoever its votes belong to (src/privacy.stet). For every other reply, including the chart over time, the rest of a board's page and the refusal of a change, that's only tested.
 
 ## What's only tested
-Everything else: that allowed changes go through, all that the screens and charts show, search, the emails, accounts, and who may see what. The tests run the real page and server through months of simulated time, with stale screens, races, lost replies and restarts.
+Everything else: that other allowed changes go through, all that the screens show, working out the chart from the history, a manager's list of voters, search, the emails, accounts, and who may see what. The tests run the real page and server through months of simulated time, with stale screens, races, lost replies and restarts. One takes 800 generated steps, and after each compares the boards, votes and charts with a plain model of the rules.
 
-One test compares all that a customer is sent when either of two others has voted, and finds no difference. Totals are public, though, and so is who posted a request, so on a quiet one people can guess. Nothing stops a person with two email addresses from voting twice.
+Three tests change only whose the votes are, and find no difference in all that a customer or a visitor is sent. They have votes that are fresh, faded, renewed and let go, on requests of every status. Totals are public, though, and so is who posted a request, so on a quiet one people can guess. Nothing checks how long a reply takes, or stops a person with two email addresses from voting twice.
+
+The history goes by the server's dates. If its clock is set back past midnight UTC between two changes to one vote, part of that request's chart can show the earlier one. Its score doesn't use the history.
 
 ## Reading the code
-Start at share/fading.stet, which says what a vote is worth. src/state.stet has the saved data, src/rules.stet how it may change, and src/access.stet who may see and do what. The other files in src/ export what the screens in site/src/ call, and src/scenes/ tests those screens.
+Start at share/fading.stet, which says what a vote is worth. src/state.stet has the saved data, src/rules.stet how it may change, and src/access.stet who may see and do what. src/score_spec.stet says what a score is, for the proofs. Most other files in src/ export what the screens in site/src/ call, and src/scenes/ tests those screens.
 
 The page uses Stet's look, data table, pagination, tabs, dialogs, menus, toasts and tooltips. Stet has no part for charts, so those are drawn here. Two parts that might fit are left out:
 - The ranking isn't a data table, since it's a chart whose rows share a scale, and has no columns to sort or choose.
