@@ -4,7 +4,7 @@ import ../account { joined, signed_in }
 import ../decisions { mark }
 import ../main { play }
 import ../requests { posted }
-import ../votes
+import ../votes { vote_for }
 import ./sample_board { sample_board }
 
 with scenarios, test_tabs
@@ -79,5 +79,20 @@ test "a vote that's let go after the clock is set back doesn't stay in the chart
     wait(day * 4)
     past = ann.send(Server.requests.trend(id)).past
     expect past.map(it => it.support.strength) == [6, 0, 0, 0, 0, 0]
+  })
+}
+
+test "backing a request again doesn't bring back the days that the vote was let go" {
+  play(() => {
+    ann = joined("ann")
+    id = posted(ann, "Dark mode")
+    wait(day * 2)
+    ann.send(Server.votes.renew(id))
+    move_clock(-day)
+    ann.send(Server.votes.let_go(id))
+    wait(day * 5)
+    vote_for(ann, id)
+    past = ann.send(Server.requests.trend(id)).past
+    expect past.map(it => it.support.strength) == [6, 0, 0, 0, 0, 0, 6]
   })
 }
