@@ -116,6 +116,12 @@ pub State is saved_state.Stored {
       tx.keeps_rule("each change to a vote is in the history", records_votes(before, after, tx))
     proved require records
 
+    order = tx.keeps_rule(
+      "a vote's latest change is the last in its history",
+      records_votes_last(before, after, tx),
+    )
+    proved require order
+
     // These are the harms that the rules above are there to prevent. They're proved, and never run.
     if not tx.skips_proof {
       proof other_votes_make_no_difference(before, after)

@@ -3,6 +3,7 @@
 
 const long_ago = Moment.epoch()
 const today = long_ago + 24h * 70
+const tomorrow = today + 24h
 
 fn request_by(author_id: Str) -> Request {
   Request { author_id, wording: Wording { title: "Dark mode", details: "" }, posted_at: long_ago }
@@ -52,6 +53,9 @@ fn sample_state() -> State {
     sample.history.insert((id, time.date(long_ago), voter_id), :held(long_ago))
   }
 
+  // Cy voted while the clock was a day fast.
+  sample.votes.insert(("backed", "cy"), :held(tomorrow))
+  sample.history.insert(("backed", time.date(tomorrow), "cy"), :held(tomorrow))
   sample
 }
 
@@ -150,6 +154,12 @@ test "each change to a vote is in the history" {
   (voter_id, vote) = (each("ann", "bo"), each(Vote.held(today), Vote.let_go))
   expect broken_rule(voter_id, db => db.votes.put(("open", voter_id), vote))
     == "each change to a vote is in the history"
+}
+
+test "a vote's latest change is the last in its history" {
+  expect broken_rule("bo", db => cast(edit db, "backed", "bo", :let_go)) is none
+  expect broken_rule("cy", db => cast(edit db, "backed", "cy", :let_go))
+    == "a vote's latest change is the last in its history"
 }
 
 fn reword(edit db: State, id: Str) {

@@ -39,3 +39,11 @@ fn records_votes(before: State, after: State, tx: Tx) -> Bool {
     vote is none or after.history.get((id, time.date(tx.now), voter_id)) == vote
   })
 }
+
+// The history is read in order of date, so a row with a later one would undo this change.
+fn records_votes_last(before: State, after: State, tx: Tx) -> Bool {
+  after.votes.all_changes(before.votes, ((id, voter_id), _, _) => {
+    later_rows = after.history.all().under(id).after((id, time.date(tx.now))).keys()
+    later_rows.all(key => key.2 != voter_id)
+  })
+}
