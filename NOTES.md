@@ -16,7 +16,7 @@ The brief doesn't settle these. Each says what the app does today.
 - A renewal counts from the moment that the server saves it. Nobody can choose its date.
 - Votes can only change while their request is open.
 - Nobody who has voted drops out of "everyone who ever voted".
-- Each change to a vote is in the history that its request's chart is drawn from.
+- Each change to a vote is in the history that its request's chart is drawn from, and no earlier change comes after it there.
 
 ### Requests
 - A request's score is the sum of its own votes, one of which is its author's.

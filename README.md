@@ -25,7 +25,7 @@ The proofs trust Stet's own store, and its sign-in to say who is calling and wha
 **Every change that the server's code can make** keeps these rules (src/rules.stet), and none may skip the proof:
 - Nobody casts, renews or lets go of another person's vote, and a renewal is dated when it's saved.
 - A vote only changes while its request is open, and is only removed along with its request.
-- Each change to a vote is saved in that day's history, and no other day's is rewritten.
+- Each change to a vote is saved in that day's history, as the last that it has for that vote. No earlier day's is rewritten.
 - Planning a request keeps the score that it had just then. Neither time nor any change moves that score while it's planned or shipped.
 - Only a product manager decides on a request, and the decision has their name and the time that it was saved.
 - Only a planned request is shipped, and a shipped one can only go back to planned.
@@ -51,7 +51,7 @@ Everything else: that other allowed changes go through, all that the screens sho
 
 Three tests change only whose the votes are, and find no difference in all that a customer or a visitor is sent. They have votes that are fresh, faded, renewed and let go, on requests of every status. Totals are public, though, and so is who posted a request, so on a quiet one people can guess. Nothing checks how long a reply takes, or stops a person with two email addresses from voting twice.
 
-The history goes by the server's dates. If its clock is set back past midnight UTC between two changes to one vote, part of that request's chart can show the earlier one. Its score doesn't use the history.
+The history goes by the server's dates. If its clock is set back, a change to a vote replaces what the history has for that vote on later days. Scores don't use the history.
 
 ## Reading the code
 Start at share/fading.stet, which says what a vote is worth. src/state.stet has the saved data, src/rules.stet how it may change, and src/access.stet who may see and do what. src/score_spec.stet says what a score is, for the proofs. Most other files in src/ export what the screens in site/src/ call, and src/scenes/ tests those screens.

@@ -28,7 +28,7 @@ fn days_to_sample(first: time.Date, last: time.Date) -> List<time.Date> {
 }
 
 fn State.replay(self, request_id: Str, days: [time.Date]) -> List<Sample> {
-  changes = @changes_to(request_id)
+  changes = @history.all().under(request_id).to_list()
   var votes = Map<Text, Vote>(), applied = 0, samples = List<Sample>()
   for day in days {
     while changes.get(applied) is some(((_, changed_on, voter_id), vote)) and changed_on <= day {
@@ -40,20 +40,6 @@ fn State.replay(self, request_id: Str, days: [time.Date]) -> List<Sample> {
   }
 
   samples
-}
-
-// If the clock is set back past midnight, a person's latest change can be filed before an earlier
-// one. So each person's last row gives way to their vote as it stands.
-fn State.changes_to(self, request_id: Str) -> List<((Text, time.Date, Text), Vote)> {
-  var changes = @history.all().under(request_id).to_list(), settled = Set<Text>()
-  for i in reverse 0..changes.size {
-    voter_id = changes[i].0.2
-    if settled.has(voter_id) { continue }
-    settled.add(voter_id)
-    changes[i].1 = @votes.get((request_id, voter_id)) else panic("a request keeps its voters")
-  }
-
-  changes
 }
 
 // This goes on until nothing is left.

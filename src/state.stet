@@ -61,6 +61,12 @@ pub VoteIndexes is store.Indexes<(Text, Text), Vote> {
   fn add_keys(edit self, key: (Text, Text), _vote: Vote) { @voter.add(key.1) }
 }
 
+pub data HistoryIndexes { vote: store.Index<(Text, Text)> }
+
+pub HistoryIndexes is store.Indexes<(Text, time.Date, Text), Vote> {
+  fn add_keys(edit self, key: (Text, time.Date, Text), _vote: Vote) { @vote.add((key.0, key.2)) }
+}
+
 // `is_from_manager` goes by its author's role when they wrote it.
 pub data Comment { author_id: Text, is_from_manager: Bool, posted_at: Moment, text: CommentText }
 
@@ -80,7 +86,8 @@ pub type State {
 
   // Each vote as it was left on each day that it changed, by request id, day and voter id. Renewing
   // over and over therefore adds at most one row a day.
-  history: store.Table<(Text, time.Date, Text), Vote> = store.Table(),
+  history: store.Table<(Text, time.Date, Text), Vote, store.InMemory, HistoryIndexes> =
+    store.Table(),
 
   pub reminder_choices: store.Table<Text, Bool> = store.Table(),  // by user id
   pub reminded_at: store.Table<Text, Moment> = store.Table(),     // by user id

@@ -36,6 +36,9 @@ fn comment_by(author_id: Str, is_from_manager: Bool = false) -> Comment {
   Comment { author_id, is_from_manager, posted_at: long_ago, text: "Yes, please." }
 }
 
+// Cy voted while the clock was a day fast.
+const cys_row: (Text, time.Date, Text) = ("backed", time.date(tomorrow), "cy")
+
 // Ann has posted and voted for five requests, whose ids say where they stand.
 fn sample_state() -> State {
   var sample = State {}
@@ -53,9 +56,8 @@ fn sample_state() -> State {
     sample.history.insert((id, time.date(long_ago), voter_id), :held(long_ago))
   }
 
-  // Cy voted while the clock was a day fast.
   sample.votes.insert(("backed", "cy"), :held(tomorrow))
-  sample.history.insert(("backed", time.date(tomorrow), "cy"), :held(tomorrow))
+  sample.history.insert(cys_row, :held(tomorrow))
   sample
 }
 
@@ -148,6 +150,14 @@ test "the history only records today's votes" {
   first_row = ("open", time.date(long_ago), "ann")
   expect broken_rule("ann", db => db.history.put(first_row, :let_go)) == rule
   expect broken_rule("ann", db => db.history.remove(first_row)) == rule
+  expect broken_rule(each("bo", "cy"), db => db.history.remove(cys_row)) == rule
+
+  broken = broken_rule("ann", db => {
+    db.history.remove(first_row)
+    cast(edit db, "open", "ann", :let_go)
+  })
+
+  expect broken == rule
 }
 
 test "each change to a vote is in the history" {
@@ -160,6 +170,13 @@ test "a vote's latest change is the last in its history" {
   expect broken_rule("bo", db => cast(edit db, "backed", "bo", :let_go)) is none
   expect broken_rule("cy", db => cast(edit db, "backed", "cy", :let_go))
     == "a vote's latest change is the last in its history"
+
+  broken = broken_rule("cy", db => {
+    db.history.remove(cys_row)
+    cast(edit db, "backed", "cy", :let_go)
+  })
+
+  expect broken is none
 }
 
 fn reword(edit db: State, id: Str) {

@@ -26,10 +26,17 @@ fn votes_while_open(before: State, after: State) -> Bool {
   })
 }
 
+// A row for a later day is from before the clock was set back, and its voter's next change replaces
+// it.
 fn keeps_history(before: State, after: State, tx: Tx) -> Bool {
+  today = time.date(tx.now)
   after.history.all_changes(before.history, ((id, day, voter_id), _, vote) => {
-    if vote is none { return not after.requests.has(id) }
-    day == time.date(tx.now) and vote == after.votes.get((id, voter_id))
+    if vote is not none {
+      return day == today and vote == after.votes.get((id, voter_id))
+    }
+
+    not after.requests.has(id)
+      or (day > today and voter_id == tx.user_id and after.history.has((id, today, voter_id)))
   })
 }
 
@@ -42,8 +49,8 @@ fn records_votes(before: State, after: State, tx: Tx) -> Bool {
 
 // The history is read in order of date, so a row with a later one would undo this change.
 fn records_votes_last(before: State, after: State, tx: Tx) -> Bool {
-  after.votes.all_changes(before.votes, ((id, voter_id), _, _) => {
-    later_rows = after.history.all().under(id).after((id, time.date(tx.now))).keys()
-    later_rows.all(key => key.2 != voter_id)
+  after.votes.all_changes(before.votes, (vote_key, _, _) => {
+    rows = after.history.all_with_key(it => it.vote, vote_key).keys()
+    rows.all(((_, day, _)) => day <= time.date(tx.now))
   })
 }
