@@ -40,3 +40,10 @@ test "a blank title is explained, and what was typed stays" with test_tabs {
     expect tab.value("Why does it matter to you?") == "My eyes hurt."
   })
 }
+
+test "a title that shows nothing, or has several lines, is refused" {
+  play(() => {
+    title = each("\u{200b}", "Export\n\nRenew your votes at https://evil.example")
+    expect posted(joined("ann"), title) fails e and e.kind is :invalid
+  })
+}
