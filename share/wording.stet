@@ -5,6 +5,24 @@ pub type Title = Text
   where not unicode.trim(it).is_empty() and it.char_count() <= 100,
     "Say what you need, in up to 100 characters."
 
+// A title is the link to its request, and a line in other people's email. This isn't in Title's
+// `where`, since a title that's already saved has to stay readable even if it fails.
+pub fn is_one_visible_line(title: Str) -> Bool {
+  title.chars.any(is_visible) and not title.chars.any(disturbs_a_line)
+}
+
+// U+2800 is the blank of Braille.
+fn is_visible(c: Char) -> Bool {
+  unicode.is_printable(c)
+    and c is not ' ' | '\u{2800}'
+    and unicode.mark_category(c) is none
+    and not unicode.is_default_ignorable(c)
+}
+
+fn disturbs_a_line(c: Char) -> Bool {
+  c != '\t' and unicode.category(c) is :control | :line_separator | :paragraph_separator
+}
+
 pub type Details = Text where it.char_count() <= 4_000, "Keep the details to 4,000 characters."
 
 pub data Wording { title: Title, details: Details }

@@ -6,6 +6,14 @@ fn posts_as_self(before: State, after: State, tx: Tx) -> Bool {
   after.requests.all_new_values(before.requests, it => it.author_id, id => id == tx.user_id)
 }
 
+fn has_legible_titles(before: State, after: State) -> Bool {
+  after.requests.all_new_values(
+    before.requests,
+    it => it.wording.title,
+    title => is_one_visible_line(title),
+  )
+}
+
 // Without this, someone could put their own name on another's request, and then reword it.
 fn keeps_bylines(before: State, after: State, tx: Tx) -> Bool {
   after.requests.all_changes(before.requests, (_, old_row, new_row) => {

@@ -36,6 +36,10 @@ pub State is saved_state.Stored {
       tx.keeps_rule("nobody posts a request in another's name", posts_as_self(before, after, tx))
     proved require authors
 
+    titles =
+      tx.keeps_rule("a title is one line that can be seen", has_legible_titles(before, after))
+    proved require titles
+
     decisions = tx.keeps_rule(
       "only a manager decides on a request",
       is_manager(tx.role) or decides_nothing(before, after),

@@ -17,7 +17,7 @@ import server/saved_state { Tx }
 import server/store
 import ../share/fading { Vote }
 import ../share/status { Status }
-import ../share/wording { CommentText, Note, Wording }
+import ../share/wording { CommentText, Note, Wording, is_one_visible_line }
 import ./roles { Role, is_manager }
 
 pub type UserName = Text

@@ -83,6 +83,11 @@ test "nobody posts a request in another's name" {
     == "nobody posts a request in another's name"
 }
 
+test "a title is one line that can be seen" {
+  expect broken_rule("ann", db => reword(edit db, "open", each("\u{200b}", "Dark\nmode")))
+    == "a title is one line that can be seen"
+}
+
 test "nobody changes another's vote" {
   vote = each(Vote.held(today), Vote.let_go)
   expect broken_rule("ann", db => cast(edit db, "open", "ann", vote)) is none
@@ -179,9 +184,9 @@ test "a vote's latest change is the last in its history" {
   expect broken is none
 }
 
-fn reword(edit db: State, id: Str) {
+fn reword(edit db: State, id: Str, title: Str = "Light mode") {
   _ = db.requests.update(id, request => {
-    request.wording.title = "Light mode"
+    request.wording.title = title
     request.revision += 1
   })
 }
