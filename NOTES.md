@@ -24,6 +24,7 @@ The brief doesn't settle these. Each says what the app does today.
 - Only a product manager can plan, ship, decline or reopen a request, and the decision is in their name.
 - Only a planned request can be shipped, and a shipped one can only go back to planned.
 - Nobody can post a request or a comment in another person's name.
+- A title is one line, with no control codes and at least one character that can be seen.
 - Only its author can reword a request, and only while it's open and nobody else has voted for it.
 - A request can only be deleted by its author, while they could still reword it, or by a product manager, once it's declined. Its votes, history and comments go with it.
 - A comment can't be changed. Only its author or a product manager can delete it, unless its request is deleted.

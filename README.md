@@ -31,6 +31,7 @@ The proofs trust Stet's own store, and its sign-in to say who is calling and wha
 - Only a planned request is shipped, and a shipped one can only go back to planned.
 - Nobody posts or comments in another's name, changes a comment, or changes who posted a request or when.
 - Only its author rewords a request, while it's open and nobody else has voted for it. Only they can delete it then, and otherwise only a manager can, once it's declined.
+- Each new title has passed the check that it's one visible line. Which characters that check refuses is only tested.
 - Only its author or a manager deletes a comment, unless its request goes too.
 - Nobody turns another's reminders on or off, and only a manager sets another's name.
 - The times saved for a person's reminders are at least thirty days apart. That each email has such a time is only tested.

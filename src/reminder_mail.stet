@@ -1,6 +1,7 @@
 // Emails people whose votes are about to fade out, so that a vote ends because its owner has
 // stopped caring, and not because they forgot.
 import smtp
+import unicode
 import server/backend
 import server/jobs
 import server/mail
@@ -47,7 +48,11 @@ fn remind(user_id: Str) {
 }
 
 fn reminder_text(weak_votes: [WeakVote], site_url: Href) -> Text {
-  lines = weak_votes.map(it => "- {it.title} ({it.points.with_noun("point", "points")} left)")
+  // A title that was saved by an earlier release may have line breaks.
+  lines = weak_votes.map(it => {
+    "- {unicode.words(it.title).join(" ")} ({it.points.with_noun("point", "points")} left)"
+  })
+
   votes_link: Href = "{site_url}/votes"
   account_link: Href = "{site_url}/account"
   """

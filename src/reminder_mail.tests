@@ -61,3 +61,9 @@ test "there's no email for someone who has turned it off, or has been disabled" 
     expect ["ann", "bo", "cy"].map(name => mail_to(name, since).size) == [0, 0, 1]
   })
 }
+
+test "a title can't add lines of its own to an email" {
+  title: Text = "Dark{each("\n\n", "\r", "\u{85}", "\u{2028}")}mode"
+  text = reminder_text([WeakVote { title, points: 1 }], "https://app.example")
+  expect text.lines().has("- Dark mode (1 point left)")
+}

@@ -2,7 +2,7 @@
 import calls { Edit, Seen }
 import server/backend { Now, Tx, User }
 import ../share/status { Status }
-import ../share/wording { Wording }
+import ../share/wording { Wording, is_one_visible_line }
 import ./account
 import ./state { Request, State, Support, Trend }
 import ../share/fading { Vote }
@@ -63,9 +63,11 @@ export query trend(now: Now, db: State, id: Text) -> Trend { db.trend(id, now) }
 
 // Posting a request also votes for it. Returns the new request's id.
 export mutation post(user: User, edit db: State, edit tx: Tx, wording: Wording) -> Text {
-  claim succeeds and db.requests.row(result)?.wording == wording
-  claim succeeds and db.saved_vote(result, tx.user_id) == Vote.held(tx.now)
+  claim succeeds == is_one_visible_line(wording.title)
+  claim if succeeds { db.requests.row(result)?.wording == wording }
+  claim if succeeds { db.saved_vote(result, tx.user_id) == Vote.held(tx.now) }
 
+  check_title(wording.title)
   id = tx.new_id()
   db.requests.insert(id, Request { author_id: user.id, wording, posted_at: tx.now })
   db.save_vote(tx, id, :held(tx.now))
@@ -76,11 +78,18 @@ export mutation reword(user: User, edit db: State, id: Text, change: Edit<Wordin
   if db.why_not_reword(user, id) is some(reason) { fail calls.forbidden(reason) }
   request = db.request(id)
   reworded = change.over(request.wording)
+  check_title(reworded.title)
   if reworded != request.wording {
     db.requests.put(id, Request { ..request, wording: reworded, revision: request.revision + 1 })
   }
 
   reworded
+}
+
+fn check_title(title: Str) {
+  if not is_one_visible_line(title) {
+    fail calls.invalid("Say what you need, in one line of plain text.", field: "title")
+  }
 }
 
 export mutation delete(user: User, edit db: State, seen: Seen<Version>) {

@@ -47,3 +47,13 @@ test "a title that shows nothing, or has several lines, is refused" {
     expect posted(joined("ann"), title) fails e and e.kind is :invalid
   })
 }
+
+test "an author who rewords a title to something invisible is told why not" with test_tabs {
+  play(() => {
+    ann = joined("ann")
+    tab = ann.open_tab("/requests/{posted(ann, "Dark mode")}/edit")
+    tab.type("What do you need?", "\u{3164}")
+    tab.click("Save")
+    expect tab.is_visible("Say what you need, in one line of plain text.")
+  })
+}
