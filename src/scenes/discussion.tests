@@ -51,3 +51,13 @@ test "a deleted request keeps no comments, and takes no more" {
     expect ann.send(Server.comments.add(id, "Wait!")) fails e and e.kind is :not_found
   })
 }
+
+test "a long discussion is shown a page at a time" {
+  play(() => {
+    ann = joined("ann")
+    id = posted(ann, "Dark mode")
+    for number in 1..=100 { ann.send(Server.comments.add(id, "{number}")) }
+    tab = ann.open_tab("/requests/{id}")
+    expect tab.count(css(".discussion .written")) == 50
+  })
+}
