@@ -17,6 +17,9 @@ pub data ShownComment {
 
 // Oldest first.
 export query list(user: User, db: State, request_id: Text) -> List<ShownComment> {
+  // However much anyone writes, the request's screen still loads.
+  claim succeeds and result.size <= 50
+
   db.comments_on(request_id).map(((id, comment)) => ShownComment {
     id,
     author: account.name_of(db, comment.author_id),
