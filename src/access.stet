@@ -50,9 +50,9 @@ pub fn State.why_not_delete(self, user: User, id: Str) -> Text? {
 // ## Comments
 // Everyone who is signed in may read and add to every discussion.
 
-// By comment id.
-pub fn State.comments_on(self, request_id: Str) -> List<(Text, Comment)> {
-  @comments.all().under(request_id).map(row => (row.key().1, row.value()))
+// Oldest first.
+pub fn State.comment_keys(self, request_id: Str) -> List<(Text, Text)> {
+  @comments.keys_in(:under(request_id))
 }
 
 pub fn Comment.may_be_deleted_by(self, user: User) -> Bool {

@@ -5,6 +5,7 @@ import server/backend { Now }
 import ../share/status { Status }
 import ../share/wording { Wording }
 import ./account
+import ./paging
 import ./ranking { Standing }
 import ./requests { Version }
 import ./state { State }
@@ -69,16 +70,15 @@ export query list(
   }
 
   prove every it in found { all.has(it) }
-  page_count = max(1, found.size.ceil_div(page_size))
-  shown_page = page.clamp(1, page_count)
-  shown = found[(shown_page - 1) * page_size..min(shown_page * page_size, found.size)]
+  nearest = paging.nearest(page, found.size, page_size)
+  shown = found[nearest.start..nearest.end]
   prove every it in shown { all.has(it) }
   prove if order == :strongest { shown.strictly_sorted(ranking.is_ahead) }
   BoardPage {
     status,
     listings: shown.map(standing => listing(db, standing)),
-    page: shown_page,
-    page_count,
+    page: nearest.number,
+    page_count: nearest.count,
     most_voters: all.map(it => it.support.ever_voted).max() else 0,
   }
 }

@@ -56,7 +56,7 @@ test "a visitor sees nothing of the board" {
     expect anonymous().send(Server.board.counts()) fails e and e.kind is :signed_out
     expect anonymous().send(Server.requests.one(id)) fails e and e.kind is :signed_out
     expect anonymous().send(Server.requests.trend(id)) fails e and e.kind is :signed_out
-    expect anonymous().send(Server.comments.list(id)) fails e and e.kind is :signed_out
+    expect anonymous().send(Server.comments.list(id, 1)) fails e and e.kind is :signed_out
     expect anonymous().send(Server.similar.to_title("Dark")) fails e and e.kind is :signed_out
   })
 }

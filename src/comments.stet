@@ -3,6 +3,7 @@ import calls
 import server/backend { Tx, User }
 import ../share/wording { CommentText }
 import ./account
+import ./paging
 import ./roles
 import ./state { Comment, State }
 
@@ -15,19 +16,34 @@ pub data ShownComment {
   may_delete: Bool,
 }
 
-// Oldest first.
-export query list(user: User, db: State, request_id: Text) -> List<ShownComment> {
-  // However much anyone writes, the request's screen still loads.
-  claim succeeds and result.size <= 50
+pub data Thread { comments: List<ShownComment>, page: Size, page_count: Size }
 
-  db.comments_on(request_id).map(((id, comment)) => ShownComment {
-    id,
+const page_size = 50
+
+// Oldest first. If there's no such page, this gives the nearest one.
+export query list(user: User, db: State, request_id: Text, page: Int) -> Thread {
+  // However much anyone writes, the request's screen still loads.
+  claim succeeds and result.comments.size <= 50
+
+  keys = db.comment_keys(request_id)
+  nearest = paging.nearest(page, keys.size, page_size)
+  Thread {
+    comments: keys[nearest.start..nearest.end].map(key => shown(user, db, key)),
+    page: nearest.number,
+    page_count: nearest.count,
+  }
+}
+
+fn shown(user: User, db: State, key: (Text, Text)) -> ShownComment {
+  comment = db.comments.get(key) else panic("the key came from the table")
+  ShownComment {
+    id: key.1,
     author: account.name_of(db, comment.author_id),
     is_from_manager: comment.is_from_manager,
     posted_at: comment.posted_at,
     text: comment.text,
     may_delete: comment.may_be_deleted_by(user),
-  })
+  }
 }
 
 export mutation add(user: User, edit db: State, edit tx: Tx, request_id: Text, text: CommentText) {

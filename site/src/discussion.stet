@@ -1,23 +1,28 @@
 // The comments on a request, and the form that adds one.
 import avatar { Avatar }
+import extra/data_table/pagination { Pagination }
 import widgets/dialog
 import widgets/relative_time { RelativeTime }
-import ../../src/comments { ShownComment }
+import ../../src/comments { ShownComment, Thread }
 
-pub view Discussion(request_id: Text, thread: List<ShownComment>) {
+pub view Discussion(request_id: Text, thread: Thread, on.turn: Int, on.add) {
   <section class="stack discussion">
     <h2>"Discussion"</h2>
-    if thread.is_empty() {
+    if thread.comments.is_empty() {
       <p class="muted">"Nobody has commented yet. How would you use this?"</p>
     } else {
       <ol>
-        for comment in thread { <CommentRow request_id={request_id} comment={comment}/> }
+        for comment in thread.comments { <CommentRow request_id={request_id} comment={comment}/> }
       </ol>
+    }
+    if thread.page_count > 1 {
+      <Pagination label="Pages of comments" page={thread.page} page_count={thread.page_count} on.change={on.turn(value)}/>
     }
     <form
       on.submit={
         await Server.comments.add(request_id, form)
         form.reset()
+        await on.add()
       }
     >
       <div>

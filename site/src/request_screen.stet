@@ -19,10 +19,10 @@ import ./vote_control
 import ./voters_table { VotersTable }
 import ./words
 
-view RequestScreen(id: Text) at "/requests/{id}" in Shell {
+view RequestScreen(id: Text, edit page: Int = 1) at "/requests/{id}" in Shell {
   live request = await Server.requests.one(id)
   live trend = await Server.requests.trend(id)
-  live thread = await Server.comments.list(id)
+  live thread = await Server.comments.list(id, @page)
   live my_votes = await Server.votes.mine()
   live is_staff = await Server.account.is_staff()
 
@@ -39,7 +39,7 @@ view RequestScreen(id: Text) at "/requests/{id}" in Shell {
       </aside>
       <div class="more">
         <TrendChart trend={@trend}/>
-        <Discussion request_id={id} thread={@thread}/>
+        <Discussion request_id={id} thread={@thread} on.turn={@page = value} on.add={@page = @thread.page_count}/>
         if @is_staff { <VotersTable request_id={id}/> }
       </div>
     </div>

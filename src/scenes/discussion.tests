@@ -1,5 +1,5 @@
 import test_tabs { css }
-import server/scenarios { becomes_true }
+import server/scenarios { becomes_true, wait }
 import ../account { joined, signed_in }
 import ../comments
 import ../main { play }
@@ -30,14 +30,14 @@ test "only its author or a manager deletes a comment" {
     (ann, bo) = (joined("ann"), joined("bo"))
     id = posted(ann, "Dark mode")
     bo.send(Server.comments.add(id, "Me too."))
-    deleting = Server.comments.delete(id, bo.send(Server.comments.list(id))[0].id)
+    deleting = Server.comments.delete(id, bo.send(Server.comments.list(id, 1)).comments[0].id)
     expect not ann.open_tab("/requests/{id}").is_visible("Delete bo's comment")
     expect ann.send(deleting) fails e and e.message == "That isn't your comment."
 
     tab = signed_in(each("bo", "admin")).open_tab("/requests/{id}")
     tab.click("Delete bo's comment")
     tab.click("Delete it")
-    expect bo.send(Server.comments.list(id)).is_empty()
+    expect bo.send(Server.comments.list(id, 1)).comments.is_empty()
   })
 }
 
@@ -47,7 +47,7 @@ test "a deleted request keeps no comments, and takes no more" {
     id = posted(ann, "Dark mode")
     ann.send(Server.comments.add(id, "Never mind."))
     ann.send(Server.requests.delete(seen_by(ann, id)))
-    expect ann.send(Server.comments.list(id)).is_empty()
+    expect ann.send(Server.comments.list(id, 1)).comments.is_empty()
     expect ann.send(Server.comments.add(id, "Wait!")) fails e and e.kind is :not_found
   })
 }
@@ -58,6 +58,18 @@ test "a long discussion is shown a page at a time" {
     id = posted(ann, "Dark mode")
     for number in 1..=100 { ann.send(Server.comments.add(id, "{number}")) }
     tab = ann.open_tab("/requests/{id}")
-    expect tab.count(css(".discussion .written")) == 50
+    expect tab.texts(css(".discussion .written")) == List.filled_by(50, i => "{i + 1}")
+
+    // What's typed outlasts a turn of the page, and a new comment takes its writer to the last.
+    tab.type("Your comment", "One more")
+    tab.click("Next page")
+    expect tab.texts(css(".discussion .written")) == List.filled_by(50, i => "{i + 51}")
+    tab.click("Comment")
+    expect tab.texts(css(".discussion .written")) == ["One more"]
+
+    wait(1s)
+    tab.click("Delete ann's comment")
+    tab.click("Delete it")
+    expect tab.texts(css(".discussion .written")).last() == "100"
   })
 }
