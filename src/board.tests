@@ -60,3 +60,13 @@ test "a visitor sees nothing of the board" {
     expect anonymous().send(Server.similar.to_title("Dark")) fails e and e.kind is :signed_out
   })
 }
+
+test "a search that's far longer than a title is refused" {
+  play(() => {
+    ann = joined("ann")
+    _ = posted(ann, "Export")
+    body = `{"status": "open", "order": "strongest", "page": 1, "search": "?"}`
+    reply = ann.post("/_calls/board/list", body.replace("?", "export ".repeat(1_000)))
+    expect reply.status() == 400
+  })
+}
