@@ -43,6 +43,7 @@ The brief doesn't settle these. Each says what the app does today.
 - A sign-in lasts for a year, or 210 days without a visit, so that it outlasts a vote.
 - A decision can have a note, which everyone sees. Only the latest decision is kept. One is refused if the request has changed since the manager saw it, though new votes don't count as a change.
 - Requests are ranked among those with the same status. A tie goes to the one that more people ever voted for, and then to the older one.
+- A search can have up to 200 characters.
 - A request's chart over time goes by days in UTC. Once it's over 180 days old, its past is drawn from evenly spaced days. If a plan is undone, its past is drawn as though it had never frozen.
 - People can comment on a request whatever its status. A comment that a manager wrote is marked as the product team's.
 - Comments are shown fifty to a page, oldest first.

@@ -33,3 +33,8 @@ pub type Note = Text where it.char_count() <= 1_000, "Keep the note to 1,000 cha
 pub type CommentText = Text
   where not unicode.trim(it).is_empty() and it.char_count() <= 2_000,
     "Write a comment of up to 2,000 characters."
+
+// Each word is looked for in every request, so a long search would keep the server busy.
+pub const longest_search = 200
+
+pub type Search = Text where it.char_count() <= longest_search, "That search is too long."

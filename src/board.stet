@@ -3,7 +3,7 @@
 import text_search
 import server/backend { Now }
 import ../share/status { Status }
-import ../share/wording { Wording }
+import ../share/wording { Search, Wording }
 import ./account
 import ./paging
 import ./ranking { Standing }
@@ -43,7 +43,7 @@ export query list(
   db: State,
   status: Status,
   order: Order,
-  search: Text,
+  search: Search,
   page: Int,
 ) -> BoardPage {
   claim succeeds
@@ -62,7 +62,9 @@ export query list(
   }
 
   all = ranking.standings(db, status, now)
-  var found = all.filter(it => search.is_blank() or matches(db.request(it.id).wording, search))
+  folded_search = text_search.fold(search)
+  var found =
+    all.filter(it => search.is_blank() or matches(db.request(it.id).wording, folded_search))
   match order {
     :strongest => {}
     :most_voters => found.sort_by(it => it.headcount_rank)
@@ -83,9 +85,9 @@ export query list(
   }
 }
 
-fn matches(wording: Wording, search: Str) -> Bool {
+fn matches(wording: Wording, folded_search: Str) -> Bool {
   text = text_search.fold("{wording.title} {wording.details}")
-  text_search.fold(search).words().all(word => text.contains(word))
+  folded_search.words().all(word => text.contains(word))
 }
 
 fn listing(db: State, standing: Standing) -> Listing {

@@ -18,6 +18,7 @@ import ./votes
 // To keep one user from filling the server, add `calls_per_tenant` (`stet doc OVERLOAD`).
 pub fn config() -> http.Config {
   http.Config {
+    max_body: 64 << 10,     // The largest call is a rewording, which can take 50 KB.
     logged_params: ["id"],  // The log shows each mutation's id, so it mustn't be a secret.
   }
 }

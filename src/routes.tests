@@ -1,6 +1,9 @@
+import calls { Edit }
 import server/scenarios { served_routes }
+import ../share/wording { Wording }
 import ./account { signed_in }
 import ./main { play }
+import ./requests { posted }
 
 with scenarios
 
@@ -10,5 +13,17 @@ test "no export reads far more than a form can send" {
     exports = served_routes().filter(((_, path)) => path.strip_prefix("/_calls/")?.has('/') == true)
     expect exports.any(((_, path)) => path == "/_calls/board/list")
     for (method, path) in exports { expect admin.call(method, path, huge).status() == 413 }
+  })
+}
+
+test "the longest wording can be reworded, and its whole title searched for" {
+  play(() => {
+    // A control code takes six bytes in JSON.
+    was = Wording { title: "🔥".repeat(100), details: "\u{1}".repeat(4_000) }
+    wanted = Wording { title: "🧊".repeat(100), details: "\u{2}".repeat(4_000) }
+    admin = signed_in("admin")
+    id = posted(admin, was.title, was.details)
+    expect admin.send(Server.requests.reword(id, Edit.of(was, wanted))) == wanted
+    expect admin.send(Server.board.list(:open, :strongest, wanted.title, 1)).listings.size == 1
   })
 }

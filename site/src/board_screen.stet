@@ -4,6 +4,7 @@ import extra/data_table/pagination { Pagination }
 import widgets/relative_time { RelativeTime }
 import widgets/tabs
 import ../../share/status { Status }
+import ../../share/wording { Search, longest_search }
 import ../../src/board { Listing, Order }
 import ../../src/ranking { Standing }
 import ../../src/votes
@@ -16,7 +17,7 @@ import ./words
 view BoardScreen(
   edit status: Status = :open,
   edit order: Order = :strongest,
-  edit search: Text = "",
+  edit search: Search = "",
   edit page: Int = 1,
 ) at "/" in Shell {
   live found = await Server.board.list(@status, @order, @search, @page)
@@ -104,12 +105,13 @@ view StatusTabs(selected: Status, counts: List<(Status, Int)>, on.select: Status
   </tabs.Tabs>
 }
 
-view Filters(edit search: Text, edit order: Order, on.change) {
+view Filters(edit search: Search, edit order: Order, on.change) {
   <div class="filters">
     <input
       type="search"
       aria-label="Search requests"
       placeholder="Search requests"
+      maxlength={longest_search}
       value={edit @search}
       on.input={on.change()}
     />

@@ -49,6 +49,18 @@ test "a request keeps its rank in another order, and in a search" {
   })
 }
 
+test "a search that's too long leaves the board working" {
+  play(() => {
+    (ann, long) = (joined("ann"), "x".repeat(201))
+    _ = posted(ann, "Dark mode")
+    tab = ann.open_tab("/?search={long}")
+    expect tab.is_visible("Dark mode")
+    tab.type("Search requests", long)
+    expect tab.value("Search requests") == "x".repeat(200)
+    expect tab.has_text(css(".empty"), "Nothing here matches that.")
+  })
+}
+
 test "a planned request moves to its own tab, where its score stands still" {
   play(() => {
     board = sample_board()
