@@ -1,5 +1,5 @@
 import test_tabs
-import server/scenarios { Checkpoint, checkpoint, day, kill, start, wait }
+import server/scenarios { Checkpoint, checkpoint, day, kill, set_peer, start, wait }
 import ./account { joined, signed_in }
 import ./decisions { mark }
 import ./main { play }
@@ -66,4 +66,17 @@ test "a title can't add lines of its own to an email" {
   title: Text = "Dark{each("\n\n", "\r", "\u{85}", "\u{2028}")}mode"
   text = reminder_text([WeakVote { title, points: 1 }], "https://app.example")
   expect text.lines().has("- Dark mode (1 point left)")
+}
+
+test "an email that an outage delayed isn't followed by another within thirty days" {
+  play(() => {
+    _ = posted(joined("ann"), "Dark mode")
+    since = checkpoint()
+    wait(day * 120)
+    set_peer("smtp", :down)
+    wait(day * 3)
+    set_peer("smtp", :ok)
+    wait(day * 29)
+    expect mail_to("ann", since).size == 1
+  })
 }
