@@ -1,5 +1,5 @@
 import test_tabs
-import server/scenarios { Checkpoint, checkpoint, day, kill, set_peer, start, wait }
+import server/scenarios { Checkpoint, PeerResponse, checkpoint, day, kill, set_peer, start, wait }
 import ./account { joined, signed_in }
 import ./decisions { mark }
 import ./main { play }
@@ -78,5 +78,33 @@ test "an email that an outage delayed isn't followed by another within thirty da
     set_peer("smtp", :ok)
     wait(day * 29)
     expect mail_to("ann", since).size == 1
+  })
+}
+
+test "whenever the relay fails, each email comes as soon as it can, and never too soon" {
+  set_time_limit(3m)
+  (first_day, length, fault) =
+    (each(120, 149), each(1, 3, 6), each(PeerResponse.down, PeerResponse.status(503)))
+  play(() => {
+    _ = posted(joined("ann"), "Dark mode")
+    wait(day * 119)
+
+    // Her vote is weak from day 120. A day's grace allows for the wait until midnight.
+    var due = 120
+    for today in 119..180 {
+      since = checkpoint()
+      if today == first_day { set_peer("smtp", fault, optional: true) }
+      if today == first_day + length { set_peer("smtp", :ok) }
+      wait(day)
+      sent = mail_to("ann", since).size
+      if first_day <= today < first_day + length {
+        continue
+      } else if sent == 0 {
+        expect today <= due
+      } else {
+        expect sent == 1 and today >= due
+        due = today + 30
+      }
+    }
   })
 }
