@@ -47,5 +47,5 @@ The brief doesn't settle these. Each says what the app does today.
 - A request's chart over time goes by days in UTC. Once it's over 180 days old, its past is drawn from evenly spaced days. If a plan is undone, its past is drawn as though it had never frozen.
 - People can comment on a request whatever its status. A comment that a manager wrote is marked as the product team's.
 - Comments are shown fifty to a page, oldest first.
-- At midnight UTC, anyone who has votes worth one or two points on open requests is emailed a list of them, at most once in thirty days. They can turn that off.
+- At midnight UTC, anyone who has votes worth one or two points on open requests is emailed a list of them, at most once in thirty days. One that an outage holds up is sent when the relay is back, or at the next midnight. They can turn that off.
 - Disabling an account stops its reminders. Its votes stay, and fade as usual.

@@ -34,7 +34,7 @@ The proofs trust Stet's own store, and its sign-in to say who is calling and wha
 - Each new title has passed the check that it's one visible line. Which characters that check refuses is only tested.
 - Only its author or a manager deletes a comment, unless its request goes too.
 - Nobody turns another's reminders on or off, and only a manager sets another's name.
-- The times saved for a person's reminders are at least thirty days apart. That each email has such a time is only tested.
+- The times saved for a person's reminders are at least thirty days apart. That each is saved when its email is sent is only tested. If the server or the relay fails just as an email is handed over, it can arrive twice.
 - Every request has its author's vote, and every vote, comment and row of history has its request.
 
 The store also checks those at run time, before it saves a change. Only the last is checked on the data that a new release starts with.

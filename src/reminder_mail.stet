@@ -1,5 +1,6 @@
 // Emails people whose votes are about to fade out, so that a vote ends because its owner has
 // stopped caring, and not because they forgot.
+import logging
 import smtp
 import unicode
 import server/backend
@@ -16,26 +17,37 @@ Reminders is jobs.Queue { name = "reminders" }
 
 pub fn add_jobs(edit router: backend.Router) {
   router.background(() => jobs.every(database, "queue reminders", fading.day, queue_reminders))
-  router.background(() => Reminders {}.run_calls(database, :one_peer, job => remind(job.value)))
+  router.background(() => Reminders {}.run(database, :one_peer, job => remind(job.value), record))
 }
 
 // A vote is weak for two periods, so one email in each period can't miss it.
 fn queue_reminders(edit db: State, edit tx: Tx) {
   for id in db.names.all().keys() {
-    if db.reminded_at.get(id) is some(last_time) and tx.now - last_time < fading.period { continue }
-    if db.votes_to_remind_of(id, tx.now).is_empty() { continue }
-    db.reminded_at.put(id, tx.now)
-    Reminders {}.add(edit tx, id, id)
+    if not is_due(db, id, tx.now) or db.votes_to_remind_of(id, tx.now).is_empty() { continue }
+    if Reminders {}.count_for(tx, id) == 0 { Reminders {}.add(edit tx, id, id) }
   }
 }
 
-// If this fails, it's called again later.
-fn remind(user_id: Str) {
-  member = database.members().get(user_id) else return
-  weak_votes = database.state().votes_to_remind_of(user_id, Clock.now())
-  if member.disabled or weak_votes.is_empty() { return }
+fn is_due(db: State, user_id: Str, now: Moment) -> Bool {
+  last_time = db.reminded_at.get(user_id) else return true
+  now - last_time >= fading.period
+}
 
-  address = smtp.Address.parse_international(member.name) else return
+type Outcome = sent | refused | skipped
+
+// The thirty days count from here, since an outage can hold an email up for days. A refusal starts
+// them too, so that a dead address isn't tried every night.
+fn record(edit db: State, edit tx: Tx, user_id: Text, outcome: Outcome) {
+  if outcome != :skipped and is_due(db, user_id, tx.now) { db.reminded_at.put(user_id, tx.now) }
+}
+
+// If this fails, it's called again later.
+fn remind(user_id: Str) -> Outcome {
+  member = database.members().get(user_id) else return :skipped
+  weak_votes = database.state().votes_to_remind_of(user_id, Clock.now())
+  if member.disabled or weak_votes.is_empty() { return :skipped }
+
+  address = smtp.Address.parse_international(member.name) else return :refused
   mailer = mail_settings.mailer()
   message = smtp.Mail {
     sender: smtp.Mailbox { name: "Votes That Fade", address: mailer.sender },
@@ -44,7 +56,17 @@ fn remind(user_id: Str) {
     text: reminder_text(weak_votes, mail_settings.site_url()),
   }
 
-  with mail.Transport = mailer.relay { jobs.require_sent(mail.try_send("", message)) }
+  with mail.Transport = mailer.relay {
+    verdict = mail.try_send("", message)
+    if verdict is :give_up(reason, _) {
+      logging.warn("a reminder was refused: {reason}")
+      return :refused
+    }
+
+    jobs.require_sent(verdict)
+  }
+
+  :sent
 }
 
 fn reminder_text(weak_votes: [WeakVote], site_url: Href) -> Text {

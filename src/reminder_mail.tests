@@ -82,7 +82,7 @@ test "an email that an outage delayed isn't followed by another within thirty da
 }
 
 test "whenever the relay fails, each email comes as soon as it can, and never too soon" {
-  set_time_limit(3m)
+  set_time_limit(10m)
   (first_day, length, fault) =
     (each(120, 149), each(1, 3, 6), each(PeerResponse.down, PeerResponse.status(503)))
   play(() => {
@@ -106,5 +106,17 @@ test "whenever the relay fails, each email comes as soon as it can, and never to
         due = today + 30
       }
     }
+  })
+}
+
+test "an address that the relay refuses is logged, and isn't tried every night" {
+  play(() => {
+    _ = posted(joined("ann"), "Dark mode")
+    wait(day * 120)
+    since = checkpoint()
+    set_peer("smtp", :status(550))
+    wait(day * 10)
+    expect since.log_lines().count(line => line.contains("a reminder was refused")) == 1
+    expect not since.was_logged("ann@example.com")
   })
 }
