@@ -65,6 +65,19 @@ test "a manager plans a request, and a customer sees the note and the frozen sco
   })
 }
 
+test "rewriting a note doesn't change who planned a request, or when" {
+  play(() => {
+    ann = joined("ann")
+    id = posted(ann, "Dark mode")
+    mark(invited("pat", :manager).0, id, :planned, "Sooon.")
+    wait(day * 60)
+    mark(signed_in("admin"), id, :planned, "Soon.")
+    tab = ann.open_tab("/requests/{id}")
+    expect tab.texts(css(".decision strong")) == ["Planned by pat on Mar 1, 2027"]
+    expect tab.is_visible("Soon.")
+  })
+}
+
 test "a manager is stopped if another decides while they're writing their note" {
   play(() => {
     (id, admin) = (posted(joined("ann"), "Dark mode"), signed_in("admin"))
