@@ -47,6 +47,19 @@ fn decides_as_self(before: State, after: State, tx: Tx) -> Bool {
   })
 }
 
+// The screen says who gave a request its status, and when. That stays true until it has another.
+spec fn remembers_who_decided(before: State, after: State) -> Bool {
+  every id: Text {
+    if before.requests.row(id) is some(earlier)
+        and earlier.decision is some(decision)
+        and after.requests.row(id) is some(request)
+        and request.status == earlier.status {
+      request.decision?.manager_id == decision.manager_id
+        and request.decision?.made_at == decision.made_at
+    }
+  }
+}
+
 // A new request counts as having been open.
 fn is_decided_anew(old_row: Request?, request: Request) -> Bool {
   request.status != (old_row?.status else :open) or request.decision != old_row?.decision

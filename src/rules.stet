@@ -130,6 +130,7 @@ pub State is saved_state.Stored {
     if not tx.skips_proof {
       proof other_votes_make_no_difference(before, after)
       proved require keeps_frozen_scores(before, after, tx.now)
+      proved require remembers_who_decided(before, after)
       proved require if before.is_valid() { keeps_what_others_backed(before, after, tx) }
     }
   }
