@@ -21,7 +21,7 @@ The brief doesn't settle these. Each says what the app does today.
 ### Requests
 - A request's score is the sum of its own votes, one of which is its author's.
 - Planning a request freezes the score that it has just then, for as long as it's planned or shipped.
-- Only a product manager can plan, ship, decline or reopen a request, and the decision is in their name.
+- Only a product manager can plan, ship, decline or reopen a request, and the decision is in their name. Rewriting its note changes neither that nor its date, and is in the rewriter's name.
 - Only a planned request can be shipped, and a shipped one can only go back to planned.
 - Nobody can post a request or a comment in another person's name.
 - A title is one line, with no control codes and at least one character that can be seen.

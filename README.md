@@ -27,7 +27,7 @@ The proofs trust Stet's own store, and its sign-in to say who is calling and wha
 - A vote only changes while its request is open, and is only removed along with its request.
 - Each change to a vote is saved in that day's history, as the last that it has for that vote. No earlier day's is rewritten.
 - Planning a request keeps the score that it had just then. Neither time nor any change moves that score while it's planned or shipped.
-- Only a product manager decides on a request, and the decision has their name and the time that it was saved.
+- Only a product manager decides on a request, and the decision has their name and the time that it was saved. Those stay if its note is rewritten, and the rewrite has its own.
 - Only a planned request is shipped, and a shipped one can only go back to planned.
 - Nobody posts or comments in another's name, changes a comment, or changes who posted a request or when.
 - Only its author rewords a request, while it's open and nobody else has voted for it. Only they can delete it then, and otherwise only a manager can, once it's declined.

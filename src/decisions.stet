@@ -6,7 +6,7 @@ import ../share/status { Status }
 import ../share/wording { Note }
 import ./account
 import ./requests { Version }
-import ./state { Decision, Request, State }
+import ./state { Decision, Request, Rewrite, State }
 
 // `renewed_at` is none for someone who has let go.
 pub data Voter { key id: Text, name: Text, points: Int, renewed_at: Moment? }
@@ -45,10 +45,16 @@ export mutation decide(
     fail calls.invalid("A request that's {request.status.name} can't be marked as {status.name}.")
   }
 
+  decision = if status == request.status and request.decision is some(earlier) {
+    Decision { ..earlier, note, rewrite: Rewrite { manager_id: tx.user_id, made_at: tx.now } }
+  } else {
+    Decision { manager_id: tx.user_id, made_at: tx.now, note }
+  }
+
   db.requests.put(seen.value.id, Request {
     ..request,
     status,
-    decision: Decision { manager_id: tx.user_id, made_at: tx.now, note },
+    decision,
     frozen_at: if status.is_frozen() { request.clock(tx.now) } else { none },
     revision: request.revision + 1,
   })

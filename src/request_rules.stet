@@ -38,12 +38,20 @@ fn decides_nothing(before: State, after: State) -> Bool {
   })
 }
 
-// A new status needs a new decision, or it would be shown under the last manager's name.
+// A new status needs a new decision, or it would be shown under the last manager's name. A new note
+// needs a rewrite, for the same reason.
 fn decides_as_self(before: State, after: State, tx: Tx) -> Bool {
   after.requests.all_changes(before.requests, (_, old_row, new_row) => {
     request = new_row else return true
-    not is_decided_anew(old_row, request)
-      or (request.decision?.manager_id == tx.user_id and request.decision?.made_at == tx.now)
+    if not is_decided_anew(old_row, request) { return true }
+    Decision { manager_id, made_at, rewrite, .. } = request.decision else return false
+    if old_row?.status == request.status and old_row?.decision is some(earlier) {
+      manager_id == earlier.manager_id
+        and made_at == earlier.made_at
+        and rewrite == Rewrite { manager_id: tx.user_id, made_at: tx.now }
+    } else {
+      manager_id == tx.user_id and made_at == tx.now and rewrite is none
+    }
   })
 }
 

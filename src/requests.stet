@@ -21,7 +21,8 @@ pub fn as_seen(db: State, seen: Seen<Version>) -> Request {
   request
 }
 
-pub data ShownDecision { manager: Text, made_at: Moment, note: Text }
+pub data ShownDecision { manager: Text, made_at: Moment, note: Text, rewrite: ShownRewrite? }
+pub data ShownRewrite { manager: Text, made_at: Moment }
 
 pub data ShownRequest {
   version: Version,
@@ -51,6 +52,10 @@ export query one(user: User, now: Now, db: State, id: Text) -> ShownRequest {
       manager: account.name_of(db, decision.manager_id),
       made_at: decision.made_at,
       note: decision.note,
+      rewrite: decision.rewrite.map(it => ShownRewrite {
+        manager: account.name_of(db, it.manager_id),
+        made_at: it.made_at,
+      }),
     }),
     frozen_at: request.frozen_at,
     support: db.support(id, now),

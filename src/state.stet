@@ -23,7 +23,10 @@ import ./roles { Role, is_manager }
 pub type UserName = Text
   where not it.is_blank() and it.char_count() <= 100, "Enter a name of up to 100 characters."
 
-pub data Decision { manager_id: Text, made_at: Moment, note: Note }
+pub data Decision { manager_id: Text, made_at: Moment, note: Note, rewrite: Rewrite? = none }
+
+// Who last rewrote a decision's note, and when.
+pub data Rewrite { manager_id: Text, made_at: Moment }
 
 pub data Request {
   author_id: Text,

@@ -20,6 +20,7 @@ fn cast(edit db: State, id: Str, voter_id: Str, vote: Vote) {
 }
 
 const pats_decision = Decision { manager_id: "pat", made_at: today, note: "Soon." }
+const sams_decision = Decision { manager_id: "sam", made_at: long_ago, note: "No." }
 
 // Gives the request this status, as Pat would.
 fn decide(edit db: State, id: Str, status: Status, decision: Decision? = pats_decision) {
@@ -45,7 +46,12 @@ fn sample_state() -> State {
   sample.requests.insert("open", request_by("ann"))
   sample.requests.insert("planned", planned_at(long_ago))
   sample.requests.insert("shipped", Request { ..planned_at(long_ago), status: :shipped })
-  sample.requests.insert("declined", Request { ..request_by("ann"), status: :declined })
+  sample.requests.insert("declined", Request {
+    ..request_by("ann"),
+    status: :declined,
+    decision: sams_decision,
+  })
+
   sample.requests.insert("backed", request_by("ann"))
   sample.votes.insert(("backed", "bo"), :held(long_ago))
   sample.comments.insert(("open", "first"), comment_by("bo"))
@@ -128,6 +134,22 @@ test "a decision is in its maker's name, and dated now" {
 
   expect broken_rule("pat", db => decide(edit db, "open", each(:open, :planned), forged)) == rule
   expect broken_rule("pat", db => decide(edit db, "open", :declined, none)) == rule
+}
+
+test "a new note is in its writer's name, and leaves the decision in its maker's" {
+  by_pat = Rewrite { manager_id: "pat", made_at: today }
+  rewritten = Decision { ..sams_decision, note: "Not yet.", rewrite: by_pat }
+  expect broken_rule("pat", db => decide(edit db, "declined", :declined, rewritten)) is none
+
+  forged = each(
+    pats_decision,
+    Decision { ..rewritten, made_at: today },
+    Decision { ..rewritten, rewrite: none },
+    Decision { ..rewritten, rewrite: Rewrite { ..by_pat, manager_id: "sam" } },
+  )
+
+  expect broken_rule("pat", db => decide(edit db, "declined", :declined, forged))
+    == "a decision is in its maker's name, and dated now"
 }
 
 test "only a planned request is shipped, and it only goes back to planned" {

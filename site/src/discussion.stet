@@ -16,7 +16,12 @@ pub view Discussion(request_id: Text, thread: Thread, on.turn: Int, on.add) {
       </ol>
     }
     if thread.page_count > 1 {
-      <Pagination label="Pages of comments" page={thread.page} page_count={thread.page_count} on.change={on.turn(value)}/>
+      <Pagination
+        label="Pages of comments"
+        page={thread.page}
+        page_count={thread.page_count}
+        on.change={on.turn(value)}
+      />
     }
     <form
       on.submit={

@@ -39,7 +39,12 @@ view RequestScreen(id: Text, edit page: Int = 1) at "/requests/{id}" in Shell {
       </aside>
       <div class="more">
         <TrendChart trend={@trend}/>
-        <Discussion request_id={id} thread={@thread} on.turn={@page = value} on.add={@page = @thread.page_count}/>
+        <Discussion
+          request_id={id}
+          thread={@thread}
+          on.turn={@page = value}
+          on.add={@page = @thread.page_count}
+        />
         if @is_staff { <VotersTable request_id={id}/> }
       </div>
     </div>
@@ -69,6 +74,11 @@ view DecisionNote(status: Status, decision: ShownDecision) {
     verb = if status == :open { "Reopened" } else { words.status_label(status) }
     <strong>"{verb} by {decision.manager} on {locale.moment_date(decision.made_at)}"</strong>
     if not decision.note.is_blank() { <p class="written">{decision.note}</p> }
+    if decision.rewrite is some(rewrite) {
+      <small class="muted">
+        "Note rewritten by {rewrite.manager} on {locale.moment_date(rewrite.made_at)}"
+      </small>
+    }
   </div>
 }
 

@@ -74,7 +74,11 @@ test "rewriting a note doesn't change who planned a request, or when" {
     mark(signed_in("admin"), id, :planned, "Soon.")
     tab = ann.open_tab("/requests/{id}")
     expect tab.texts(css(".decision strong")) == ["Planned by pat on Mar 1, 2027"]
-    expect tab.is_visible("Soon.")
+    expect tab.is_visible("Soon.") and tab.is_visible("Note rewritten by Admin on Apr 30, 2027")
+
+    mark(signed_in("admin"), id, :shipped)
+    tab.reload()
+    expect tab.texts(css(".decision > *")) == ["Shipped by Admin on Apr 30, 2027"]
   })
 }
 
