@@ -17,7 +17,7 @@ Then open http://127.0.0.1:8081. The two settings add an admin, who is also a pr
     stet prove --thorough
     stet test --thorough --scripts
 
-The tests and `--watch` need Node 22.15 or later.
+The tests and `--watch` need Node 22.15 or later. One test needs Chromium, unless you pass `--skip-without-chromium`.
 
 ## What's proved
 The proofs trust Stet's own store, and its sign-in to say who is calling and what their role is. They cover the calls that return, and stop at the server's replies.

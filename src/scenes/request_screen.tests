@@ -82,6 +82,20 @@ test "rewriting a note doesn't change who planned a request, or when" {
   })
 }
 
+test "a click beside the dialog doesn't lose a manager's note" {
+  play(() => {
+    tab = signed_in("admin").open_tab("/requests/{posted(joined("ann"), "Dark mode")}")
+    tab.click("Decline")
+    tab.type("Note to customers (optional)", "Not this year.")
+    tab.point_at(css("dialog"), -20.0, -20.0)
+    tab.pointer_down()
+    tab.pointer_up()
+    expect tab.value("Note to customers (optional)") == "Not this year."
+    tab.press("escape")
+    expect tab.count(css("dialog")) == 0
+  })
+}
+
 test "a manager is stopped if another decides while they're writing their note" {
   play(() => {
     (id, admin) = (posted(joined("ann"), "Dark mode"), signed_in("admin"))
