@@ -59,7 +59,7 @@ view NoteDialog(request: ShownRequest, status: Status, on.save: Note, on.close) 
 
   fn save(note: Note) { await on.save(note) }
 
-  <dialog.Dialog aria-label="Decide" on.close={on.close()}>
+  <dialog.AlertDialog aria-label="Decide" on.close={on.close()}>
     // allow(unchecked-edit): the decision carries a revision, which any change to the note raises.
     <form on.submit={await save(form)}>
       <h2>{label(request.status, status)}</h2>
@@ -75,5 +75,5 @@ view NoteDialog(request: ShownRequest, status: Status, on.save: Note, on.close) 
         <button class="primary">"Save decision"</button>
       </footer>
     </form>
-  </dialog.Dialog>
+  </dialog.AlertDialog>
 }
