@@ -96,3 +96,12 @@ test "backing a request again doesn't bring back the days that the vote was let 
     expect past.map(it => it.support.strength) == [6, 0, 0, 0, 0, 0, 6]
   })
 }
+
+test "a day's figures can be read with the keyboard" {
+  play(() => {
+    board = sample_board()
+    tab = board.ann.open_tab("/requests/{board.csv}")
+    tab.press_in("Day on the chart", "right")
+    expect tab.is_visible("Sep 13, 2027: 6 points, if nobody renews")
+  })
+}
