@@ -1,8 +1,8 @@
 // The comments on a request, and the form that adds one.
 import avatar { Avatar }
+import locale
 import extra/data_table/pagination { Pagination }
 import widgets/dialog
-import widgets/relative_time { RelativeTime }
 import ../../src/comments { ShownComment, Thread }
 
 pub view Discussion(request_id: Text, thread: Thread, on.turn: Int, on.add) {
@@ -62,7 +62,7 @@ view CommentRow(request_id: Text, comment: ShownComment) {
       <p class="heading">
         <strong>{comment.author}</strong>
         if comment.is_from_manager { <span class="badge primary">"Product team"</span> }
-        <small class="muted"><RelativeTime at={comment.posted_at} is_past={true}/></small>
+        <small class="muted">{locale.date_time(comment.posted_at)}</small>
         if comment.may_delete {
           <button
             class="small ghost end"

@@ -55,7 +55,7 @@ view Description(request: ShownRequest) {
   <h1>{request.wording.title}</h1>
   <p class="byline">
     <StatusBadge status={request.status}/>
-    <span>"Posted by {request.author} on {locale.moment_date(request.posted_at)}"</span>
+    <span>"Posted by {request.author} on {locale.date_time(request.posted_at)}"</span>
     if request.may_reword {
       <a class="button small ghost" href="/requests/{request.version.id}/edit">
         <Icon name={icons.pencil}/>"Edit"

@@ -11,11 +11,14 @@ data Column { key left: Int, right: Int, sample: Sample, is_forecast: Bool }
 pub view TrendChart(trend: Trend) {
   live columns = lay_out(trend)
   live past = @columns.filter(column => not column.is_forecast)
+  var chosen_day: Int? = none
 
   first = @columns.first() else return
   today = @past.last() else return
   last = @columns.last() else return
   top = max(1, if_none_faded(today))
+  day = @chosen_day else today.left
+  readout = tip(@columns.last_where(column => column.left <= day) else first)
 
   <section class="trend">
     <h2>"Strength over time"</h2>
@@ -53,7 +56,9 @@ pub view TrendChart(trend: Trend) {
       <div class="dates">
         <span>{locale.date(first.sample.day)}</span><span>{locale.date(last.sample.day)}</span>
       </div>
+      <input type="range" aria-label="Day on the chart" aria-valuetext={readout} min="0" max={last.left} value={day} on.input={@chosen_day = value}/>
     </div>
+    <small class="readout muted">{readout}</small>
   </section>
 }
 

@@ -20,7 +20,7 @@ test "a customer posts a request once, whatever the network does, and is taken t
     tab.click("Post request")
     wait(45s)
     expect tab.texts(css("h1")) == ["Dark mode"] and tab.is_visible("My eyes hurt.")
-    expect tab.is_visible("Posted by ann on Mar 1, 2027") and tab.is_visible("6 points")
+    expect tab.is_visible("Posted by ann on Mar 1, 2027, 9:00 AM") and tab.is_visible("6 points")
     expect not tab.is_visible("Mark as planned")
     tab.click("Open requests")
     expect tab.texts(css(".summary a")) == ["Dark mode"]
