@@ -13,6 +13,7 @@ The brief doesn't settle these. Each says what the app does today.
 - A vote is worth six points, less one for each full thirty days since its last renewal, and never less than zero.
 - Renewing twice never makes a vote worth more than six. Nobody has two votes for one request.
 - Nobody can cast, renew or let go of another person's vote. That includes an admin.
+- A vote is only renewed when its owner renews or backs that request, and not by anything else that they do.
 - A renewal counts from the moment that the server saves it. Nobody can choose its date.
 - Votes can only change while their request is open.
 - Nobody who has voted drops out of "everyone who ever voted".

@@ -45,6 +45,7 @@ The store also checks those at run time, before it saves a change. Only the last
 - The ranking has just the requests with one status, strongest first, and numbers them from 1. A tie goes to more voters, and then to the lower id. A page of the board that's sorted by strength keeps that order. Which requests a page or a search has, the other two orders, and that a lower id is older, are only tested.
 - "Your votes" is sent all of a person's votes and nobody else's, each with what it adds to its request's score.
 - Posting, backing, renewing, letting go and deciding are accepted just when they should be, and save the wording, vote or decision that was asked for. Backing or deciding on a request that has changed since it was seen is refused. A save can still fail, as on a full disk.
+- Only posting, backing, renewing and letting go call the function that saves a vote, and each leaves the votes for every other request alone.
 - A request's screen is sent at most fifty comments. Which ones is only tested.
 - The ranking, and a request's details and totals, are the same whoever its votes belong to (src/privacy.stet). For every other reply, including the chart over time, the rest of a board's page and the refusal of a change, that's only tested.
 

@@ -14,11 +14,16 @@ import server/saved_state
 import ./people
 import ./privacy
 import ./reminder_mail
+import ./requests
 import ./routes
 import ./state { database }
+import ./votes
 
 // Only the reminders look up a person's votes without being that person or a product manager.
 claim never uses state.State.votes_to_remind_of except [reminder_mail.add_jobs]
+
+// A vote fades unless its owner chooses to renew it, so nothing else that they do may save one.
+claim never uses state.State.save_vote except [requests.post, votes.back, votes.renew, votes.let_go]
 
 fn main() {
   system.private_file_modes()  // so that this machine's other users can't read what it saves

@@ -71,6 +71,7 @@ export mutation post(user: User, edit db: State, edit tx: Tx, wording: Wording) 
   claim succeeds == is_one_visible_line(wording.title)
   claim if succeeds { db.requests.row(result)?.wording == wording }
   claim if succeeds { db.saved_vote(result, tx.user_id) == Vote.held(tx.now) }
+  claim if succeeds { db.has_same_votes_except(old db, result) }
 
   check_title(wording.title)
   id = tx.new_id()

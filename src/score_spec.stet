@@ -16,6 +16,10 @@ pub spec fn State.saved_vote(self, request_id: Str, voter_id: Str) -> Vote? {
   @votes.row((request_id, voter_id))
 }
 
+pub spec fn State.has_same_votes_except(self, before: State, request_id: Str) -> Bool {
+  every key: (Text, Text) { key.0 == request_id or @votes.row(key) == before.votes.row(key) }
+}
+
 // One for each person who has voted for the request, even if they've let go.
 spec fn State.saved_votes(self, request_id: Str) -> [Vote] {
   @vote_rows(request_id).map(row => row.1)

@@ -53,6 +53,8 @@ export mutation back(edit db: State, edit tx: Tx, seen: Seen<Version>) {
     db.saved_vote(seen.value.id, tx.user_id) == Vote.held(tx.now)
   }
 
+  claim db.has_same_votes_except(old db, seen.value.id)
+
   id = seen.value.id
   db.check_voting_is_open(id)
   _ = requests.as_seen(db, seen)
@@ -62,6 +64,7 @@ export mutation back(edit db: State, edit tx: Tx, seen: Seen<Version>) {
 export mutation renew(user: User, edit db: State, edit tx: Tx, id: Text) {
   claim succeeds == (is_open(old db, id) and (old db).saved_vote(id, user.id) is some(:held(_)))
   claim if succeeds { db.saved_vote(id, tx.user_id) == Vote.held(tx.now) }
+  claim db.has_same_votes_except(old db, id)
 
   db.check_voting_is_open(id)
   match db.own_vote(user, id) {
@@ -75,6 +78,7 @@ export mutation renew(user: User, edit db: State, edit tx: Tx, id: Text) {
 export mutation let_go(user: User, edit db: State, edit tx: Tx, id: Text) {
   claim succeeds == (is_open(old db, id) and (old db).saved_vote(id, user.id) is not none)
   claim if succeeds { db.saved_vote(id, tx.user_id) == Vote.let_go }
+  claim db.has_same_votes_except(old db, id)
 
   db.check_voting_is_open(id)
   if db.own_vote(user, id) is none { fail calls.invalid(no_vote) }
