@@ -29,7 +29,7 @@ The proofs trust Stet's own store, and its sign-in to say who is calling and wha
 - Planning a request keeps the score that it had just then. Neither time nor any change moves that score while it's planned or shipped.
 - Only a product manager decides on a request, and the decision has their name and the time that it was saved. Those stay if its note is rewritten, and the rewrite has its own.
 - Only a planned request is shipped, and a shipped one can only go back to planned.
-- Nobody posts or comments in another's name, changes a comment, or changes who posted a request or when.
+- Nobody posts or comments in another's name, changes or misdates a comment, or changes who posted a request or when.
 - Only its author rewords a request, while it's open and nobody else has voted for it. Only they can delete it then, and otherwise only a manager can, once it's declined.
 - Each new title has passed the check that it's one visible line. Which characters that check refuses is only tested.
 - Only its author or a manager deletes a comment, unless its request goes too.
@@ -42,8 +42,8 @@ The store also checks those at run time, before it saves a change. Only the last
 **For every input,** these hold too:
 - A vote is worth six points less one for each full thirty days since its last renewal. It's never worth less than zero or more than six, even if the clock is set back.
 - On the board and on its own screen, a request's score is the sum of all its votes and no others. They're valued at the moment that it was planned if it's planned or shipped, and otherwise now. "Everyone who ever voted" counts each of those people once.
-- The ranking has just the requests with one status, strongest first, and numbers them from 1. A tie goes to more voters, and then to the lower id. A page of the board that's sorted by strength keeps that order. Which requests a page or a search has, the other two orders, and that a lower id is older, are only tested.
-- "Your votes" is sent all of a person's votes and nobody else's, each with what it adds to its request's score.
+- The ranking has just the requests with one status, strongest first, and numbers them from 1. A tie goes to more voters, and then to the lower id. A page of the board that's sorted by strength keeps that order, and with no search, those pages go through the whole ranking twenty at a time. Which requests a search finds, the other two orders, and that a lower id is older, are only tested.
+- "Your votes" is sent all of a person's votes and nobody else's, each with its request's title, what it adds to the score, and when it next drops.
 - Posting, backing, renewing, letting go and deciding are accepted just when they should be, and save the wording, vote or decision that was asked for. Backing or deciding on a request that has changed since it was seen is refused. A save can still fail, as on a full disk.
 - Only posting, backing, renewing and letting go call the function that saves a vote, and each leaves the votes for every other request alone.
 - A request's screen is sent at most fifty comments. Which ones is only tested.

@@ -61,10 +61,23 @@ export query list(
     }
   }
 
+  // The pages go through the whole ranking, twenty at a time.
+  claim if succeeds and order == :strongest and search.is_blank() {
+    earlier = (result.page - 1) * 20
+    result.listings.size == min(20, db.request_ids(status).size - earlier)
+      and every i in 0..result.listings.size { result.listings[i].standing.rank == earlier + i + 1 }
+  }
+
+  claim if succeeds and search.is_blank() { result.page_count * 20 >= db.request_ids(status).size }
+  claim if succeeds and 1 <= page <= result.page_count { result.page == page }
+
   all = ranking.standings(db, status, now)
-  folded_search = text_search.fold(search)
-  var found =
-    all.filter(it => search.is_blank() or matches(db.request(it.id).wording, folded_search))
+  var found = copy all
+  if not search.is_blank() {
+    folded_search = text_search.fold(search)
+    found = all.filter(it => matches(db.request(it.id).wording, folded_search))
+  }
+
   match order {
     :strongest => {}
     :most_voters => found.sort_by(it => it.headcount_rank)

@@ -14,7 +14,7 @@ pub fn standings(db: State, status: Status, now: Moment) -> List<Standing> {
   }
 
   claim every it in result { db.has_support(it.id, now, it.support) }
-  claim is_ranked(result)
+  claim is_ranked(result) and result.size == db.request_ids(status).size
 
   rank(db.request_ids(status).map(id => Entry { id, support: db.support(id, now) }))
 }

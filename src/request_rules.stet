@@ -134,6 +134,7 @@ fn comments_as_self(before: State, after: State, tx: Tx) -> Bool {
     comment = new_row else return true
     old_row is none
       and comment.author_id == tx.user_id
+      and comment.posted_at == tx.now
       and comment.is_from_manager == is_manager(tx.role)
   })
 }

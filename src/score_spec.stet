@@ -17,7 +17,9 @@ pub spec fn State.saved_vote(self, request_id: Str, voter_id: Str) -> Vote? {
 }
 
 pub spec fn State.has_same_votes_except(self, before: State, request_id: Str) -> Bool {
-  every key: (Text, Text) { key.0 == request_id or @votes.row(key) == before.votes.row(key) }
+  every key: (Text, Text) {
+    key.0 == request_id or @votes.row(key) == before.votes.row(key)
+  }
 }
 
 // One for each person who has voted for the request, even if they've let go.

@@ -34,7 +34,7 @@ fn planned_at(frozen_at: Moment) -> Request {
 }
 
 fn comment_by(author_id: Str, is_from_manager: Bool = false) -> Comment {
-  Comment { author_id, is_from_manager, posted_at: long_ago, text: "Yes, please." }
+  Comment { author_id, is_from_manager, posted_at: today, text: "Yes, please." }
 }
 
 // Cy voted while the clock was a day fast.
@@ -247,7 +247,11 @@ test "each change to a request raises its revision" {
 test "nobody puts words in another's mouth" {
   rule = "nobody puts words in another's mouth"
   expect broken_rule("ann", db => db.comments.put(("open", "new"), comment_by("ann"))) is none
-  forged = each(comment_by("bo"), comment_by("ann", is_from_manager: true))
+  forged = each(comment_by("bo"), comment_by("ann", is_from_manager: true), Comment {
+    ..comment_by("ann"),
+    posted_at: long_ago,
+  })
+
   expect broken_rule("ann", db => db.comments.put(("open", "new"), forged)) == rule
   expect broken_rule("ann", db => db.comments.put(("open", "first"), comment_by("ann"))) == rule
 }

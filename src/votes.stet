@@ -30,6 +30,9 @@ export query mine(user: User, now: Now, db: State) -> List<MyVote> {
       db.saved_vote(it.request_id, user.id) == it.vote
         and db.requests.row(it.request_id) is some(request)
         and it.points == it.vote.points(request.clock(now))
+        and (it.title, it.status) == (request.wording.title, request.status)
+        and it.next_drop
+          == if it.status is :planned | :shipped { none } else { it.vote.next_drop(now) }
     }
   }
 

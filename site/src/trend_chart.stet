@@ -56,7 +56,15 @@ pub view TrendChart(trend: Trend) {
       <div class="dates">
         <span>{locale.date(first.sample.day)}</span><span>{locale.date(last.sample.day)}</span>
       </div>
-      <input type="range" aria-label="Day on the chart" aria-valuetext={readout} min="0" max={last.left} value={day} on.input={@chosen_day = value}/>
+      <input
+        type="range"
+        aria-label="Day on the chart"
+        aria-valuetext={readout}
+        min="0"
+        max={last.left}
+        value={day}
+        on.input={@chosen_day = value}
+      />
     </div>
     <small class="readout muted">{readout}</small>
   </section>
