@@ -112,9 +112,10 @@ test "when votes race with a plan, the frozen score has just those that were acc
     (admin, id) = (signed_in("admin"), posted(joined("ann"), "Dark mode"))
     seen = seen_by(admin, id)
     var racers = ["bo", "cy", "di"].map(name => joined(name).new_call(Server.votes.back(seen)))
-    racers.insert(1, admin.new_call(Server.decisions.decide(seen, :planned, "")))
+    place = each(0..4)
+    racers.insert(place, admin.new_call(Server.decisions.decide(seen, :planned, "")))
     replies = simulate(only: [], () => tasks.map_index(racers.size, i => racers[i].send()))
-    expect replies[1].status() == 200
+    expect replies[place].status() == 200
     accepted_votes = replies.count(reply => reply.status() == 200) - 1
     wait(day * 200)
     expect strength(admin, id) == 6 + 6 * accepted_votes
