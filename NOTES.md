@@ -3,10 +3,16 @@
 ## Open questions
 The brief doesn't settle these. Each says what the app does today.
 
-- **Can a plan be undone?** Yes. A product manager can reopen or decline a planned request. That ends the freeze, and each vote is again worth what its last renewal makes it.
+- **Can a plan be undone?** Yes. A product manager can reopen or decline a planned request. That ends the freeze, and each vote is again worth what its last renewal makes it. Planning it again freezes the new score, so one mistaken Reopen loses the old one for good. The alternative is to make a plan final.
 - **Does declining freeze a score too?** No. Voting closes, and the votes go on fading.
 - **May product managers vote?** Yes, with one vote for each request, like anyone else.
 - **Does someone who lets go of a vote count among "everyone who ever voted"?** Yes, once, however often they come back.
+- **May anyone join?** Yes, so one person can vote many times, even from one mailbox, as ann+1@ and ann+2@. The alternative is to allow only invitations, in share/joining.stet.
+- **Should a disabled account's votes count?** They stay, and fade as usual, so a manager can't take back stuffed votes. The alternative is to leave them out of open requests' scores.
+- **How much may one account post?** There's no quota, so a script can add 20,000 requests in ten seconds. That slows everyone's searches, can fill the server's memory, and has to be declined and deleted one by one. The alternative is a daily limit on requests and comments.
+- **Should a comment fix a request's wording, as a vote does?** It doesn't. Until someone else votes, an author can put a different request under the product team's "Yes, we will", or delete it along with other people's comments.
+- **Must names be unique?** No, so a customer can be called "Admin". Only the "Product team" badge tells their comments apart.
+- **What if the server's clock runs fast and is then put right?** A vote that was renewed meanwhile stays at six until thirty days after the wrong date. The alternative is to redate such votes, but a clock that was wrongly set back would then age everyone's.
 
 ## Rules that must always hold
 ### Votes
@@ -49,4 +55,4 @@ The brief doesn't settle these. Each says what the app does today.
 - People can comment on a request whatever its status. A comment that a manager wrote is marked as the product team's.
 - Comments are shown fifty to a page, oldest first.
 - At midnight UTC, anyone who has votes worth one or two points on open requests is emailed a list of them, at most once in thirty days. One that an outage holds up is sent when the relay is back, or at the next midnight. They can turn that off.
-- Disabling an account stops its reminders. Its votes stay, and fade as usual.
+- Disabling an account stops its reminders.

@@ -50,7 +50,7 @@ The store also checks those at run time, before it saves a change. Only the last
 - The ranking, and a request's details and totals, are the same whoever its votes belong to (src/privacy.stet). For every other reply, including the chart over time, the rest of a board's page and the refusal of a change, that's only tested.
 
 ## What's only tested
-Everything else: that other allowed changes go through, all that the screens show, working out the chart from the history, a manager's list of voters, search, the emails, accounts, and who may see what. The tests run the real page and server through months of simulated time, with stale screens, races, lost replies and restarts. One takes 800 generated steps, and after each compares the boards, votes and charts with a plain model of the rules.
+Everything else: that other allowed changes go through, all that the screens show, working out the chart from the history, a manager's list of voters, search, the emails, accounts, and who may see what. The tests run the real page and server through months of simulated time, with stale screens, races, lost replies, mail outages and restarts. One takes 800 generated steps, and after each compares the boards, votes and charts with a plain model of the rules.
 
 Three tests change only whose the votes are, and find no difference in all that a customer or a visitor is sent. They have votes that are fresh, faded, renewed and let go, on requests of every status. Totals are public, though, and so is who posted a request, so on a quiet one people can guess. Nothing checks how long a reply takes, or stops a person with two email addresses from voting twice.
 
