@@ -3,16 +3,9 @@
 ## Open questions
 The brief doesn't settle these. Each says what the app does today.
 
-- **Can a plan be undone?** Yes. A product manager can reopen or decline a planned request. That ends the freeze, and each vote is again worth what its last renewal makes it. Planning it again freezes the new score, so one mistaken Reopen loses the old one for good. The alternative is to make a plan final.
-- **Does declining freeze a score too?** No. Voting closes, and the votes go on fading.
-- **May product managers vote?** Yes, with one vote for each request, like anyone else.
-- **Does someone who lets go of a vote count among "everyone who ever voted"?** Yes, once, however often they come back.
-- **May anyone join?** Yes, so one person can vote many times, even from one mailbox, as ann+1@ and ann+2@. The alternative is to allow only invitations, in share/joining.stet.
-- **Should a disabled account's votes count?** They stay, and fade as usual, so a manager can't take back stuffed votes. The alternative is to leave them out of open requests' scores.
+- **May one mailbox have several accounts?** Yes, so one person can vote many times, as ann+1@ and ann+2@.
 - **How much may one account post?** There's no quota, so a script can add 20,000 requests in ten seconds. That slows everyone's searches, can fill the server's memory, and has to be declined and deleted one by one. The alternative is a daily limit on requests and comments.
 - **Should a comment fix a request's wording, as a vote does?** It doesn't. Until someone else votes, an author can put a different request under the product team's "Yes, we will", or delete it along with other people's comments.
-- **Must names be unique?** No, so a customer can be called "Admin". Only the "Product team" badge tells their comments apart.
-- **What if the server's clock runs fast and is then put right?** A vote that was renewed meanwhile stays at six until thirty days after the wrong date. The alternative is to redate such votes, but a clock that was wrongly set back would then age everyone's.
 
 ## Rules that must always hold
 ### Votes
@@ -22,7 +15,7 @@ The brief doesn't settle these. Each says what the app does today.
 - A vote is only renewed when its owner renews or backs that request, and not by anything else that they do.
 - A renewal counts from the moment that the server saves it. Nobody can choose its date.
 - Votes can only change while their request is open.
-- Nobody who has voted drops out of "everyone who ever voted".
+- Nobody who has voted drops out of "everyone who ever voted". Someone who lets go counts there once, however often they come back.
 - Each change to a vote is in the history that its request's chart is drawn from, and no earlier change comes after it there.
 
 ### Requests
@@ -43,16 +36,23 @@ The brief doesn't settle these. Each says what the app does today.
 - An **admin** is a product manager who also gives out roles.
 
 ## Other rules
+- Joining needs no invitation.
+- Names needn't be unique, so only the "Product team" badge tells a manager's comment from that of a customer with the same name.
 - Posting a request votes for it.
+- Product managers may vote, with one vote for each request, like anyone else.
 - A vote can be renewed at any time, even at full strength or at zero, and its thirty days then start again.
 - There's no button that renews every vote, since each renewal is meant to be a decision.
 - A vote can be let go, and is then worth nothing until its owner backs the request again.
+- Votes aren't redated after a wrong clock. One that was renewed while the clock ran fast stays at six until thirty days after the wrong date.
+- If the clock is set back, a change to a vote replaces its own history for later days.
 - A sign-in lasts for a year, or 210 days without a visit, so that it outlasts a vote.
 - A decision can have a note, which everyone sees. Only the latest decision is kept. One is refused if the request has changed since the manager saw it, though new votes don't count as a change.
+- A plan can be undone, by reopening or declining the request. That ends the freeze, and each vote is again worth what its last renewal makes it. Planning it again freezes the new score.
+- Declining doesn't freeze a score. Voting closes, and the votes go on fading.
 - Requests are ranked among those with the same status. A tie goes to the one that more people ever voted for, and then to the older one.
 - A search can have up to 200 characters.
 - A request's chart over time goes by days in UTC. Once it's over 180 days old, its past is drawn from evenly spaced days. If a plan is undone, its past is drawn as though it had never frozen.
 - People can comment on a request whatever its status. A comment that a manager wrote is marked as the product team's.
 - Comments are shown fifty to a page, oldest first.
 - At midnight UTC, anyone who has votes worth one or two points on open requests is emailed a list of them, at most once in thirty days. One that an outage holds up is sent when the relay is back, or at the next midnight. They can turn that off.
-- Disabling an account stops its reminders.
+- Disabling an account stops its reminders. Its votes stay, and fade as usual.
