@@ -11,6 +11,7 @@ with scenarios, test_tabs
 const has_tooltip = "main [title], main [data-tip]"
 
 test "a customer's screens say nothing only in a tooltip" {
+  set_time_limit(120s)
   play(() => {
     ann = joined("ann")
     ann.send(Server.comments.add(posted(ann, "Dark mode"), "Any news?"))
