@@ -1,6 +1,7 @@
+import random
 import tasks
 import test_tabs { open_tab }
-import server/scenarios { Reply, anonymous, checkpoint }
+import server/scenarios { Reply, anonymous, checkpoint, kill, start, wait }
 import ../account { code_to_join, join_by_form, join_call, joined, mailed_code, signed_in }
 import ../main { play }
 import ../people { invited }
@@ -66,5 +67,65 @@ test "when two addresses for a mailbox send their codes at once, just one joins"
     expect replies.count(reply => reply.status() == 200) == 1
     expect replies.count(reply => reply.contains(refusal)) == 1
     expect addresses().size == 1
+  })
+}
+
+// An address is built from its parts, so the test knows its mailbox without reading the text.
+data Address { mailbox: (Text, Text), text: Text }
+
+fn random_address(edit rng: random.Rng) -> Address {
+  name = ["ann", "a.nn", "anna", "ann-b", "admin"][rng.below(5)]
+  tag = ["", "", "+", "+1", "+a+b", "+anna"][rng.below(6)]
+  domain = ["example.com", "example.org"][rng.below(2)]
+  text: Text = "{name}{tag}@{domain}"
+  Address {
+    mailbox: (name, domain),
+    text: if rng.below(3) == 0 { text.upper_ascii() } else { text },
+  }
+}
+
+test "someone can join just when their mailbox has no account, however the others came to be" {
+  set_time_limit(2m)
+  seed = each(0..8)
+  play(() => {
+    admin = signed_in("admin")
+    var rng = random.new(seed)
+    var accounts: List<Address> = [
+      Address { mailbox: ("admin", "example.com"), text: "admin@example.com" },
+    ]
+
+    for _ in 0..40 {
+      (address, which) = (random_address(edit rng), rng.below(accounts.size))
+      person = copy admin.send(Server.people.list())[which]
+      match rng.below(8) {
+        0..=3 => {
+          reply = try_to_join(address.text)
+          sharers = accounts.filter(it => it.mailbox == address.mailbox)
+          expect (reply.status() == 200) == sharers.is_empty()
+          if sharers.is_empty() {
+            accounts.push(address)
+          } else if not sharers.any(it => it.text.equals_no_case_ascii(address.text)) {
+            expect reply.contains(refusal)
+          }
+        }
+        4 => if not accounts.any(it => it.text.equals_no_case_ascii(address.text)) {
+          admin.send(Server.people.invite("Guest", address.text, :customer))
+          accounts.push(address)
+        }
+        5 => if person.is_invited {
+          admin.send(Server.people.withdraw(person.id))
+          _ = accounts.remove(which)
+        }
+        6 => if person.may_change { admin.send(Server.people.set_disabled(person.id, true)) }
+        else => {
+          kill()
+          start([])
+        }
+      }
+
+      wait(15m)  // An address is only sent five codes an hour.
+      expect addresses().map(it => it.lower_ascii())
+        == accounts[1..].map(it => it.text.lower_ascii())
+    }
   })
 }
