@@ -3,7 +3,6 @@
 ## Open questions
 The brief doesn't settle these. Each says what the app does today.
 
-- **May one mailbox have several accounts?** Yes, so one person can vote many times, as ann+1@ and ann+2@.
 - **How much may one account post?** There's no quota, so a script can add 20,000 requests in ten seconds. That slows everyone's searches, can fill the server's memory, and has to be declined and deleted one by one. The alternative is a daily limit on requests and comments.
 - **Should a comment fix a request's wording, as a vote does?** It doesn't. Until someone else votes, an author can put a different request under the product team's "Yes, we will", or delete it along with other people's comments.
 
@@ -29,6 +28,10 @@ The brief doesn't settle these. Each says what the app does today.
 - A request can only be deleted by its author, while they could still reword it, or by a product manager, once it's declined. Its votes, history and comments go with it.
 - A comment can't be changed. Only its author or a product manager can delete it, unless its request is deleted.
 
+### Accounts
+- Nobody gets a second account for one mailbox by joining, even if the first is disabled or only invited. Two addresses are one mailbox if they match, ignoring case, once everything from the first "+" up to the "@" is dropped.
+- Only someone who has given the mailed code is told that a mailbox has an account.
+
 ### Who sees and does what
 - A **visitor** can join and sign in, and sees nothing of the board.
 - A **customer** sees every request, with its author, its totals and its comments. They post, vote and comment. They see their own votes, and aren't shown whose the others are.
@@ -37,6 +40,7 @@ The brief doesn't settle these. Each says what the app does today.
 
 ## Other rules
 - Joining needs no invitation.
+- A product manager may invite any address, and accounts that share a mailbox all work. Signing in and mail go by the whole address. Withdrawing an invitation frees its mailbox.
 - Names needn't be unique, so only the "Product team" badge tells a manager's comment from that of a customer with the same name.
 - Posting a request votes for it.
 - Product managers may vote, with one vote for each request, like anyone else.

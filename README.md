@@ -14,6 +14,8 @@ NOTES.md has all the rules, and the questions that the brief leaves open.
 
 Then open http://127.0.0.1:8081. The two settings add an admin, who is also a product manager and appoints others on the People screen. Admins can demote or disable each other. Anyone else can join as a customer, with a mailed code that `stet run` prints. To allow only invitations, change share/joining.stet.
 
+A mailbox can join once, so ann+1@example.com is refused if ann@example.com has an account. Only case and a "+" tag are ignored. No other alias is guessed at, so someone who also has a.nn@example.com or ann@example.org can join with each, and vote with each.
+
     stet prove --thorough
     stet test --thorough --scripts
 
@@ -46,13 +48,14 @@ The store also checks those at run time, before it saves a change. Only the last
 - "Your votes" is sent all of a person's votes and nobody else's, each with its request's title, what it adds to the score, and when it next drops.
 - Posting, backing, renewing, letting go and deciding are accepted just when they should be, and save the wording, vote or decision that was asked for. Backing or deciding on a request that has changed since it was seen is refused. A save can still fail, as on a full disk.
 - Only posting, backing, renewing and letting go call the function that saves a vote, and each leaves the votes for every other request alone.
+- Joining is refused if any other account that the library lists has the same mailbox, and adding a "+" tag to an address doesn't change its mailbox. That the list has disabled and invited accounts, that case is ignored, that other addresses can join, and that the mailed code is checked first, are only tested.
 - A request's screen is sent at most fifty comments. Which ones is only tested.
 - The ranking, and a request's details and totals, are the same whoever its votes belong to (src/privacy.stet). For every other reply, including the chart over time, the rest of a board's page and the refusal of a change, that's only tested.
 
 ## What's only tested
 Everything else: that other allowed changes go through, all that the screens show, working out the chart from the history, a manager's list of voters, search, the emails, accounts, and who may see what. The tests run the real page and server through months of simulated time, with stale screens, races, lost replies, mail outages and restarts. One takes 800 generated steps, and after each compares the boards, votes and charts with a plain model of the rules.
 
-Three tests change only whose the votes are, and find no difference in all that a customer or a visitor is sent. They have votes that are fresh, faded, renewed and let go, on requests of every status. Totals are public, though, and so is who posted a request, so on a quiet one people can guess. Nothing checks how long a reply takes, or stops a person with two email addresses from voting twice.
+Three tests change only whose the votes are, and find no difference in all that a customer or a visitor is sent. They have votes that are fresh, faded, renewed and let go, on requests of every status. Totals are public, though, and so is who posted a request, so on a quiet one people can guess. Nothing checks how long a reply takes.
 
 The history goes by the server's dates. If its clock is set back, a change to a vote replaces what the history has for that vote on later days. Scores don't use the history.
 

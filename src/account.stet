@@ -3,6 +3,7 @@ import calls
 import server/backend { Password, Session, User }
 import ../share/joining { anyone_may_join }
 import ./account_mail
+import ./mailboxes
 import ./roles { Role }
 import ./state { database, State }
 
@@ -31,6 +32,10 @@ export mutation join(
   if not anyone_may_join { fail calls.forbidden("You need an invitation to join.") }
   account_mail.check_can_send()
   backend.sign_up_with_code(edit session, email, password, code, database, (draft, user) => {
+    claim if succeeds { mailboxes.check_first_for_mailbox(newcomer: user) returned _ }
+
+    // This only runs with the right code, so a stranger can't use it to find out who has joined.
+    mailboxes.check_first_for_mailbox(user, draft.tx.members)
     draft.state.names.insert(user.id, name)
   })
 }

@@ -1,0 +1,29 @@
+// Which email addresses reach the same person, who would otherwise get a vote with each.
+import error
+import unicode
+import server/members { Members, NewMember }
+
+// This is only for comparing. Signing in and mail go by the address as it was given.
+fn mailbox(address: Str) -> Text {
+  (local_part, domain) = address.cut('@')
+  unicode.fold_simple("{local_part.cut('+').0}@{domain else ""}")
+}
+
+pub proof fn a_tag_makes_no_new_mailbox(plain: Str, tagged: Str, name: Str, tag: Str, domain: Str) {
+  require plain == "{name}@{domain}" and tagged == "{name}+{tag}@{domain}"
+  require not name.has('@') and not tag.has('@')
+
+  claim mailbox(tagged) == mailbox(plain)
+}
+
+// `everyone` has the newcomer already, and those who are disabled or only invited.
+pub fn check_first_for_mailbox(newcomer: NewMember, everyone: Members) {
+  claim succeeds == every other in everyone.list().items {
+    other.id == newcomer.id or mailbox(other.name) != mailbox(newcomer.name)
+  }
+
+  theirs = mailbox(newcomer.name)
+  if everyone.list().items.any(other => other.id != newcomer.id and mailbox(other.name) == theirs) {
+    fail error.conflict("This mailbox already has an account.")
+  }
+}
