@@ -1,9 +1,10 @@
 import calls { Edit }
 import tasks
 import test_tabs { css }
-import server/scenarios { Call, TestClient }
+import server/scenarios { Call, TestClient, becomes_true, wait }
 import ../../share/wording { Wording }
 import ../account { joined, signed_in }
+import ../comments { comment_on }
 import ../decisions { mark }
 import ../main { play }
 import ../requests { posted, seen_by }
@@ -11,12 +12,9 @@ import ../votes { vote_for }
 
 with scenarios, test_tabs
 
-fn reword(author: TestClient, id: Str) {
+fn reword(author: TestClient, id: Str, title: Str = "Light mode") {
   was = author.send(Server.requests.one(id)).wording
-  _ = author.send(Server.requests.reword(id, Edit.of(was, Wording {
-    title: "Light mode",
-    details: "",
-  })))
+  _ = author.send(Server.requests.reword(id, Edit.of(was, Wording { title, details: "" })))
 }
 
 fn delete(user: TestClient, id: Str) { user.send(Server.requests.delete(seen_by(user, id))) }
@@ -60,6 +58,81 @@ test "a request is fixed once someone else has voted for it, or it's decided" {
     mark(signed_in("admin"), planned, :planned)
     expect_no_changing(ann, backed, "Someone else has voted")
     expect_no_changing(ann, planned, "This request has been planned")
+  })
+}
+
+const commented_on = "Someone else has commented on this request, so it can't be changed."
+
+test "a request is fixed while it has someone else's comment" {
+  play(() => {
+    (ann, bo, admin) = (joined("ann"), joined("bo"), signed_in("admin"))
+    id = posted(ann, "Fix a typo")
+    comment_on(ann, id, "It's on the first page.")
+    reword(ann, id, "Fix two typos")
+    comment_on(admin, id, "Yes, we will")
+    expect_no_changing(ann, id, commented_on)
+
+    admin.send(Server.comments.delete(id, admin.send(Server.comments.list(id, 1)).comments[1].id))
+    reword(ann, id)
+    comment_on(bo, id, "Me too.")
+    expect_no_changing(ann, id, commented_on)
+    mark(admin, id, :declined)
+    delete(admin, id)
+    expect ann.send(Server.requests.one(id)) fails e and e.kind is :not_found
+  })
+}
+
+test "a comment is the last reason that's given for refusing a change" {
+  play(() => {
+    (ann, bo) = (joined("ann"), joined("bo"))
+    id = posted(ann, "Dark mode")
+    comment_on(bo, id, "Me too.")
+    expect_no_changing(bo, id, "Only its author")
+    vote_for(bo, id)
+    expect_no_changing(ann, id, "Someone else has voted")
+    mark(signed_in("admin"), id, :declined)
+    expect_no_changing(ann, id, "This request has been declined")
+  })
+}
+
+test "a comment isn't saved under wording that its writer's screen didn't show" {
+  play(() => {
+    ann = joined("ann")
+    id = posted(ann, "Fix a typo")
+    tab = joined("bo").open_tab("/requests/{id}")
+    tab.set_network(:offline)
+    tab.type("Your comment", "Yes, please.")
+    reword(ann, id, "Make it free")
+    expect tab.texts(css("h1")) == ["Fix a typo"]
+    tab.click("Comment")
+    tab.set_network(:ok)
+    wait(10s)
+    expect ann.send(Server.comments.list(id, 1)).comments.is_empty()
+    expect tab.has_text(css(".discussion form"), "This request has been reworded")
+    expect tab.value("Your comment") == "Yes, please." and tab.texts(css("h1")) == ["Make it free"]
+
+    tab.set_network(:offline)
+    mark(signed_in("admin"), id, :planned, "Soon.")
+    expect tab.texts(css(".byline .badge")) == ["Open"]
+    tab.click("Comment")
+    tab.set_network(:ok)
+    wait(10s)
+    expect tab.texts(css(".discussion .written")) == ["Yes, please."]
+  })
+}
+
+test "a comment is saved from a screen that has followed a rewording and a decision" {
+  play(() => {
+    ann = joined("ann")
+    id = posted(ann, "Fix a typo")
+    tab = joined("bo").open_tab("/requests/{id}")
+    tab.type("Your comment", "Yes, please.")
+    reword(ann, id, "Fix two typos")
+    mark(signed_in("admin"), id, :planned, "Soon.")
+    expect becomes_true(5s, () => tab.is_visible("Fix two typos") and tab.is_visible("Soon."))
+    wait(1s)
+    tab.click("Comment")
+    expect tab.texts(css(".discussion .written")) == ["Yes, please."]
   })
 }
 
