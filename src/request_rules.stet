@@ -129,6 +129,20 @@ spec fn keeps_what_others_backed(before: State, after: State, tx: Tx) -> Bool {
   }
 }
 
+// Nor does anyone whose comment is on a request.
+spec fn keeps_what_others_discussed(before: State, after: State, tx: Tx) -> Bool {
+  every key: (Text, Text) {
+    if before.comments.row(key) is some(comment)
+        and comment.author_id != tx.user_id
+        and before.requests.row(key.0) is some(discussed) {
+      match after.requests.row(key.0) {
+        some(request) => request.wording == discussed.wording
+        none => discussed.status == :declined
+      }
+    }
+  }
+}
+
 fn comments_as_self(before: State, after: State, tx: Tx) -> Bool {
   after.comments.all_changes(before.comments, (_, old_row, new_row) => {
     comment = new_row else return true

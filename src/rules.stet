@@ -132,6 +132,7 @@ pub State is saved_state.Stored {
       proved require keeps_frozen_scores(before, after, tx.now)
       proved require remembers_who_decided(before, after)
       proved require if before.is_valid() { keeps_what_others_backed(before, after, tx) }
+      proved require keeps_what_others_discussed(before, after, tx)
     }
   }
 

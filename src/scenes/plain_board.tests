@@ -8,6 +8,7 @@ import ../../share/status { Status }
 import ../../share/wording { Wording }
 import ../account { joined, signed_in }
 import ../board
+import ../comments
 import ../decisions
 import ../main { play }
 import ../people { invited }
@@ -20,7 +21,7 @@ with scenarios
 // ## The model
 
 type Person = ann | bo | pat  // Pat is the product manager.
-type Act = back | renew | let_go | reword | delete | decide(Status)
+type Act = back | renew | let_go | comment | delete_comment | reword | delete | decide(Status)
 
 data VoteEvent { on: Int, voter: Person, is_held: Bool }
 
@@ -29,6 +30,7 @@ data PlainRequest {
   title: Text,
   author: Person,
   events: List<VoteEvent>,
+  commenters: List<Person> = [],  // one for each comment, oldest first
   status: Status = :open,
   frozen_on: Int? = none,
 }
@@ -51,11 +53,16 @@ fn PlainRequest.support(self, on: Int) -> Support {
 
 fn PlainRequest.allows(self, person: Person, act: Act, today: Int) -> Bool {
   is_open = @status == :open
-  is_theirs_alone = is_open and person == @author and @events.all(it => it.voter == person)
+  is_theirs_alone = is_open
+    and person == @author
+    and @events.all(it => it.voter == person)
+    and @commenters.all(it => it == person)
   match act {
     :back => is_open
     :renew => is_open and @latest(person, today)?.is_held == true
     :let_go => is_open and @latest(person, today) is not none
+    :comment => true
+    :delete_comment => person == :pat or @commenters.last() == person
     :reword => is_theirs_alone
     :delete => is_theirs_alone or (person == :pat and @status == :declined)
     :decide(:planned) => person == :pat
@@ -129,6 +136,11 @@ fn Game.act(edit self, person: Person, act: Act, index: Int) {
     :back => client.post_call(Server.votes.back(seen))
     :renew => client.post_call(Server.votes.renew(id))
     :let_go => client.post_call(Server.votes.let_go(id))
+    :comment => client.post_call(Server.comments.add(id, "Yes"))
+    :delete_comment => {
+      newest = copy (client.send(Server.comments.list(id, 1)).comments.last() else return)
+      client.post_call(Server.comments.delete(id, newest.id))
+    }
     :reword =>
       client.post_call(Server.requests.reword(id, Edit.of(titled(title), titled(new_title))))
     :delete => client.post_call(Server.requests.delete(seen))
@@ -145,6 +157,8 @@ fn Game.act(edit self, person: Person, act: Act, index: Int) {
   match act {
     :back | :renew | :let_go =>
       @requests[index].events.push(VoteEvent { on: today, voter: person, is_held: act != :let_go })
+    :comment => @requests[index].commenters.push(person)
+    :delete_comment => _ = @requests[index].commenters.pop()
     :reword => @requests[index].title = new_title
     :delete => _ = @requests.remove(index)
     :decide(status) => {
@@ -228,7 +242,7 @@ fn Game.day_number(self, date: time.Date) -> Int {
 
 fn random_step(edit rng: random.Rng) -> Step {
   (person, which) = (Person.all[rng.below(3)], u8(rng.below(256)))
-  match rng.below(20) {
+  match rng.below(24) {
     0 => :post(person)
     1..=4 => :act(person, :back, which)
     5..=6 => :act(person, :renew, which)
@@ -238,6 +252,8 @@ fn random_step(edit rng: random.Rng) -> Step {
     11 => :act(person, :decide(Status.all[rng.below(4)]), which)
     12..=14 => :act(:pat, :decide(Status.all[rng.below(4)]), which)
     15..=18 => :pause(Pause.all[rng.below(4)])
+    19..=20 => :act(person, :comment, which)
+    21..=22 => :act(person, :delete_comment, which)
     else => :restart
   }
 }
@@ -248,6 +264,6 @@ test "the server agrees with a plain model, through months of votes and decision
   play(() => {
     var game = Game(), rng = random.new(seed)
     for author in [Person.ann, :bo] { game.take_step(:post(author)) }
-    for _ in 0..50 { game.take_step(random_step(edit rng)) }
+    for _ in 0..60 { game.take_step(random_step(edit rng)) }
   })
 }
