@@ -4,7 +4,8 @@
 The brief doesn't settle these. Each says what the app does today.
 
 - **How much may one account post?** There's no quota, so a script can add 20,000 requests in ten seconds. That slows everyone's searches, can fill the server's memory, and has to be declined and deleted one by one. The alternative is a daily limit on requests and comments.
-- **Should a comment fix a request's wording, as a vote does?** It doesn't. Until someone else votes, an author can put a different request under the product team's "Yes, we will", or delete it along with other people's comments.
+- **Should a manager's note fix a request's wording, as a comment does?** It doesn't. If a request is reopened with a note, and has nobody else's vote or comment, its author can reword or delete it under that note.
+- **Should a rewording stop a comment that's half written?** Not once the writer's screen has the new wording, which takes about a second, though they may not have noticed. The alternative is to stop their first press, as "Back this" does.
 
 ## Rules that must always hold
 ### Votes
@@ -24,8 +25,9 @@ The brief doesn't settle these. Each says what the app does today.
 - Only a planned request can be shipped, and a shipped one can only go back to planned.
 - Nobody can post a request or a comment in another person's name.
 - A title is one line, with no control codes and at least one character that can be seen.
-- Only its author can reword a request, and only while it's open and nobody else has voted for it.
+- Only its author can reword a request, and only while it's open and nobody else has voted for it or has a comment on it. If several of those fail, the refusal names the first.
 - A request can only be deleted by its author, while they could still reword it, or by a product manager, once it's declined. Its votes, history and comments go with it.
+- A comment is refused if its writer's screen shows other wording than the request now has, and what they typed stays. A new status or note doesn't refuse it.
 - A comment can't be changed. Only its author or a product manager can delete it, unless its request is deleted.
 
 ### Accounts

@@ -32,7 +32,7 @@ The proofs trust Stet's own store, and its sign-in to say who is calling and wha
 - Only a product manager decides on a request, and the decision has their name and the time that it was saved. Those stay if its note is rewritten, and the rewrite has its own.
 - Only a planned request is shipped, and a shipped one can only go back to planned.
 - Nobody posts or comments in another's name, changes or misdates a comment, or changes who posted a request or when.
-- Only its author rewords a request, while it's open and nobody else has voted for it. Only they can delete it then, and otherwise only a manager can, once it's declined.
+- Only its author rewords a request, while it's open and nobody else has voted for it or has a comment on it. Only they can delete it then, and otherwise only a manager can, once it's declined.
 - Each new title has passed the check that it's one visible line. Which characters that check refuses is only tested.
 - Only its author or a manager deletes a comment, unless its request goes too.
 - Nobody turns another's reminders on or off, and only a manager sets another's name.
@@ -47,13 +47,14 @@ The store also checks those at run time, before it saves a change. Only the last
 - The ranking has just the requests with one status, strongest first, and numbers them from 1. A tie goes to more voters, and then to the lower id. A page of the board that's sorted by strength keeps that order, and with no search, those pages go through the whole ranking twenty at a time. Which requests a search finds, the other two orders, and that a lower id is older, are only tested.
 - "Your votes" is sent all of a person's votes and nobody else's, each with its request's title, what it adds to the score, and when it next drops.
 - Posting, backing, renewing, letting go and deciding are accepted just when they should be, and save the wording, vote or decision that was asked for. Backing or deciding on a request that has changed since it was seen is refused. A save can still fail, as on a full disk.
+- A comment is only accepted if the wording that's sent with it is the request's, whatever its status or note. That the page sends the wording that it shows is only tested.
 - Only posting, backing, renewing and letting go call the function that saves a vote, and each leaves the votes for every other request alone.
 - Joining is refused if any other account that the library lists has the same mailbox, and adding a "+" tag to an address doesn't change its mailbox. That the list has disabled and invited accounts, that case is ignored, that other addresses can join, and that the mailed code is checked first, are only tested.
 - A request's screen is sent at most fifty comments. Which ones is only tested.
 - The ranking, and a request's details and totals, are the same whoever its votes belong to (src/privacy.stet). For every other reply, including the chart over time, the rest of a board's page and the refusal of a change, that's only tested.
 
 ## What's only tested
-Everything else: that other allowed changes go through, all that the screens show, working out the chart from the history, a manager's list of voters, search, the emails, accounts, and who may see what. The tests run the real page and server through months of simulated time, with stale screens, races, lost replies, mail outages and restarts. One takes 800 generated steps, and after each compares the boards, votes and charts with a plain model of the rules.
+Everything else: that other allowed changes go through, all that the screens show, working out the chart from the history, a manager's list of voters, search, the emails, accounts, and who may see what. The tests run the real page and server through months of simulated time, with stale screens, races, lost replies, mail outages and restarts. One takes 960 generated steps, and after each compares the boards, votes and charts with a plain model of the rules.
 
 Three tests change only whose the votes are, and find no difference in all that a customer or a visitor is sent. They have votes that are fresh, faded, renewed and let go, on requests of every status. Totals are public, though, and so is who posted a request, so on a quiet one people can guess. Nothing checks how long a reply takes.
 

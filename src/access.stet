@@ -39,6 +39,10 @@ pub fn State.why_not_reword(self, user: User, id: Str) -> Text? {
     return "Someone else has voted for this request, so it can't be changed."
   }
 
+  if @has_others_comment(id, user.id) {
+    return "Someone else has commented on this request, so it can't be changed."
+  }
+
   none
 }
 
@@ -53,6 +57,14 @@ pub fn State.why_not_delete(self, user: User, id: Str) -> Text? {
 // Oldest first.
 pub fn State.comment_keys(self, request_id: Str) -> List<(Text, Text)> {
   @comments.keys_in(:under(request_id))
+}
+
+fn State.has_others_comment(self, request_id: Str, user_id: Str) -> Bool {
+  claim result == any key: (Text, Text) {
+    key.0 == request_id and @comments.row(key) is some(comment) and comment.author_id != user_id
+  }
+
+  @comment_keys(request_id).any(key => @comments.get(key)?.author_id != user_id)
 }
 
 pub fn Comment.may_be_deleted_by(self, user: User) -> Bool {

@@ -1,7 +1,7 @@
 // The discussion under a request.
-import calls
+import calls { Seen }
 import server/backend { Tx, User }
-import ../share/wording { CommentText }
+import ../share/wording { CommentText, Wording }
 import ./account
 import ./paging
 import ./roles
@@ -46,8 +46,24 @@ fn shown(user: User, db: State, key: (Text, Text)) -> ShownComment {
   }
 }
 
-export mutation add(user: User, edit db: State, edit tx: Tx, request_id: Text, text: CommentText) {
-  _ = db.request(request_id)
+// What a comment is written about. Unlike a request's Version, it outlasts a new status or note.
+pub data Subject { request_id: Text, wording: Wording }
+
+export mutation add(
+  user: User,
+  edit db: State,
+  edit tx: Tx,
+  seen: Seen<Subject>,
+  text: CommentText,
+) {
+  claim succeeds == ((old db).requests.row(seen.value.request_id)?.wording == seen.value.wording)
+
+  request_id = seen.value.request_id
+  seen.check_unchanged(
+    Subject { request_id, wording: db.request(request_id).wording },
+    message: "This request has been reworded. Read it again before you send your comment.",
+  )
+
   db.comments.insert((request_id, tx.new_id()), Comment {
     author_id: user.id,
     is_from_manager: roles.is_manager(user.role),

@@ -111,7 +111,10 @@ fn keeps_requests(before: State, after: State, tx: Tx) -> Bool {
 
 // A request always has its author's vote (links.stet), so a lone one is theirs.
 fn is_theirs_alone(db: State, tx: Tx, id: Str, request: Request) -> Bool {
-  request.author_id == tx.user_id and request.status == :open and db.votes.count_under(id) <= 1
+  request.author_id == tx.user_id
+    and request.status == :open
+    and db.votes.count_under(id) <= 1
+    and not db.has_others_comment(id, tx.user_id)
 }
 
 // Whoever has voted for a request never finds that someone else has reworded it, or has deleted it

@@ -2,6 +2,7 @@ import calls { Edit }
 import server/scenarios { served_routes }
 import ../share/wording { Wording }
 import ./account { signed_in }
+import ./comments { comment_on }
 import ./main { play }
 import ./requests { posted }
 
@@ -16,7 +17,7 @@ test "no export reads far more than a form can send" {
   })
 }
 
-test "the longest wording can be reworded, and its whole title searched for" {
+test "the longest wording can be reworded and commented on, and its whole title searched for" {
   play(() => {
     // A control code takes six bytes in JSON.
     was = Wording { title: "🔥".repeat(100), details: "\u{1}".repeat(4_000) }
@@ -24,6 +25,7 @@ test "the longest wording can be reworded, and its whole title searched for" {
     admin = signed_in("admin")
     id = posted(admin, was.title, was.details)
     expect admin.send(Server.requests.reword(id, Edit.of(was, wanted))) == wanted
+    comment_on(admin, id, "\u{3}".repeat(2_000))
     expect admin.send(Server.board.list(:open, :strongest, wanted.title, 1)).listings.size == 1
   })
 }

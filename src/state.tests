@@ -40,7 +40,7 @@ fn comment_by(author_id: Str, is_from_manager: Bool = false) -> Comment {
 // Cy voted while the clock was a day fast.
 const cys_row: (Text, time.Date, Text) = ("backed", time.date(tomorrow), "cy")
 
-// Ann has posted and voted for five requests, whose ids say where they stand.
+// Ann has posted and voted for six requests, whose ids say where they stand.
 fn sample_state() -> State {
   var sample = State {}
   sample.requests.insert("open", request_by("ann"))
@@ -54,7 +54,9 @@ fn sample_state() -> State {
 
   sample.requests.insert("backed", request_by("ann"))
   sample.votes.insert(("backed", "bo"), :held(long_ago))
-  sample.comments.insert(("open", "first"), comment_by("bo"))
+  sample.requests.insert("discussed", request_by("ann"))
+  for id in ["open", "discussed"] { sample.comments.insert((id, "first"), comment_by("ann")) }
+  sample.comments.insert(("discussed", "second"), comment_by("bo"))
   sample.reminded_at.insert("ann", today - 24h * 30)
   sample.reminded_at.insert("bo", today - 24h * 30 + 1ms)
   for id in sample.requests.all().keys() { sample.votes.insert((id, "ann"), :held(long_ago)) }
@@ -217,12 +219,14 @@ test "only its author rewords a request, before anyone else acts on it" {
   rule = "only its author rewords a request, before anyone else acts on it"
   expect broken_rule("ann", db => reword(edit db, "open")) is none
   expect broken_rule(each("bo", "pat"), db => reword(edit db, "open")) == rule
-  expect broken_rule("ann", db => reword(edit db, each("backed", "planned", "declined"))) == rule
+  id = each("backed", "discussed", "planned", "declined")
+  expect broken_rule("ann", db => reword(edit db, id)) == rule
 }
 
 test "a request that others want isn't deleted unless it's declined" {
   rule = "a request that others want isn't deleted unless it's declined"
-  (user_id, id) = (each("ann", "bo", "pat"), each("open", "backed", "planned", "declined"))
+  (user_id, id) =
+    (each("ann", "bo", "pat"), each("open", "backed", "discussed", "planned", "declined"))
   broken = broken_rule(user_id, db => db.remove_request(id))
   expect if (user_id, id) is ("ann", "open") | ("pat", "declined") {
     broken is none
@@ -253,12 +257,13 @@ test "nobody puts words in another's mouth" {
   })
 
   expect broken_rule("ann", db => db.comments.put(("open", "new"), forged)) == rule
-  expect broken_rule("ann", db => db.comments.put(("open", "first"), comment_by("ann"))) == rule
+  expect broken_rule("ann", db => db.comments.put(("discussed", "second"), comment_by("ann")))
+    == rule
 }
 
 test "only its author or a manager deletes a comment" {
-  expect broken_rule(each("bo", "pat"), db => db.comments.remove(("open", "first"))) is none
-  expect broken_rule("ann", db => db.comments.remove(("open", "first")))
+  expect broken_rule(each("bo", "pat"), db => db.comments.remove(("discussed", "second"))) is none
+  expect broken_rule("ann", db => db.comments.remove(("discussed", "second")))
     == "only its author or a manager deletes a comment"
 }
 

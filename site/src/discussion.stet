@@ -1,18 +1,21 @@
 // The comments on a request, and the form that adds one.
 import avatar { Avatar }
+import calls { Seen }
 import locale
 import extra/data_table/pagination { Pagination }
 import widgets/dialog
-import ../../src/comments { ShownComment, Thread }
+import ../../src/comments { ShownComment, Subject, Thread }
 
-pub view Discussion(request_id: Text, thread: Thread, on.turn: Int, on.add) {
+pub view Discussion(subject: Subject, thread: Thread, on.turn: Int, on.add) {
   <section class="stack discussion">
     <h2>"Discussion"</h2>
     if thread.comments.is_empty() {
       <p class="muted">"Nobody has commented yet. How would you use this?"</p>
     } else {
       <ol>
-        for comment in thread.comments { <CommentRow request_id={request_id} comment={comment}/> }
+        for comment in thread.comments {
+          <CommentRow request_id={subject.request_id} comment={comment}/>
+        }
       </ol>
     }
     if thread.page_count > 1 {
@@ -25,7 +28,8 @@ pub view Discussion(request_id: Text, thread: Thread, on.turn: Int, on.add) {
     }
     <form
       on.submit={
-        await Server.comments.add(request_id, form)
+        // allow(unchecked-edit): a comment is accepted from any screen that has the new wording.
+        await Server.comments.add(Seen.of(subject), form)
         form.reset()
         await on.add()
       }

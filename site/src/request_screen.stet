@@ -6,7 +6,7 @@ import router
 import widgets/dialog
 import ../../share/status { Status }
 import ../../src/account
-import ../../src/comments
+import ../../src/comments { Subject }
 import ../../src/requests { ShownDecision, ShownRequest, Version }
 import ../../src/votes
 import ./decision_panel { DecisionPanel }
@@ -40,7 +40,7 @@ view RequestScreen(id: Text, edit page: Int = 1) at "/requests/{id}" in Shell {
       <div class="more">
         <TrendChart trend={@trend}/>
         <Discussion
-          request_id={id}
+          subject={Subject { request_id: id, wording: @request.wording }}
           thread={@thread}
           on.turn={@page = value}
           on.add={@page = @thread.page_count}

@@ -4,7 +4,7 @@ import test_tabs { css }
 import server/scenarios { Call, TestClient, becomes_true, wait }
 import ../../share/wording { Wording }
 import ../account { joined, signed_in }
-import ../comments { comment_on }
+import ../comments { comment_on, subject_seen_by }
 import ../decisions { mark }
 import ../main { play }
 import ../requests { posted, seen_by }
@@ -157,25 +157,45 @@ test "a manager clears away a declined request, and only its own votes go with i
   })
 }
 
+// Sends the rival's call just as the author deletes or rewords their request. Checks that just one
+// of the two goes through, and returns whether it's the rival's.
+fn beats_a_change(author: TestClient, id: Str, rival: Call) -> Bool {
+  was = author.send(Server.requests.one(id)).wording
+  change = each(
+    author.new_call(Server.requests.delete(seen_by(author, id))),
+    author.new_call(Server.requests.reword(id, Edit.of(was, Wording {
+      ..was,
+      title: "Light mode",
+    }))),
+  )
+
+  var racers: List<Call> = [change]
+  place = each(0, 1)
+  racers.insert(place, rival)
+  replies = simulate(only: [], () => tasks.map_index(2, i => racers[i].send()))
+  expect replies.map(reply => reply.status() / 100).sorted() == [2, 4]
+  replies[place].status() == 200
+}
+
 test "when a vote races with its author's change to a request, just one of them goes through" {
   play(() => {
     (ann, bo) = (joined("ann"), joined("bo"))
     id = posted(ann, "Dark mode")
-    (seen, was) = (seen_by(bo, id), bo.send(Server.requests.one(id)).wording)
-    change = each(
-      ann.new_call(Server.requests.delete(seen)),
-      ann.new_call(Server.requests.reword(id, Edit.of(was, Wording {
-        ..was,
-        title: "Light mode",
-      }))),
-    )
-
-    var racers: List<Call> = [change]
-    place = each(0, 1)
-    racers.insert(place, bo.new_call(Server.votes.back(seen)))
-    replies = simulate(only: [], () => tasks.map_index(2, i => racers[i].send()))
-    expect replies.map(reply => reply.status() / 100).sorted() == [2, 4]
+    has_won = beats_a_change(ann, id, bo.new_call(Server.votes.back(seen_by(bo, id))))
     backed = bo.send(Server.votes.mine()).map(it => copy it.title)
-    expect if replies[place].status() == 200 { backed == ["Dark mode"] } else { backed.is_empty() }
+    expect if has_won { backed == ["Dark mode"] } else { backed.is_empty() }
+  })
+}
+
+test "when a comment races with its author's change to a request, just one of them goes through" {
+  play(() => {
+    (ann, bo) = (joined("ann"), joined("bo"))
+    id = posted(ann, "Dark mode")
+    commenting = bo.new_call(Server.comments.add(subject_seen_by(bo, id), "Me too."))
+    has_won = beats_a_change(ann, id, commenting)
+    expect bo.send(Server.comments.list(id, 1)).comments.size == if has_won { 1 } else { 0 }
+    if has_won {
+      expect bo.send(Server.requests.one(id)).wording.title == "Dark mode"
+    }
   })
 }

@@ -1,7 +1,7 @@
 import test_tabs { css }
 import server/scenarios { becomes_true, wait }
 import ../account { joined, signed_in }
-import ../comments
+import ../comments { comment_on, subject_seen_by }
 import ../main { play }
 import ../requests { posted, seen_by }
 
@@ -11,13 +11,13 @@ test "comments appear in order under their own request, and a manager's are mark
   play(() => {
     ann = joined("ann")
     id = posted(ann, "Dark mode")
-    ann.send(Server.comments.add(posted(ann, "CSV export"), "This is elsewhere."))
+    comment_on(ann, posted(ann, "CSV export"), "This is elsewhere.")
     tab = ann.open_tab("/requests/{id}")
     tab.type("Your comment", "Any news?")
     tab.click("Comment")
     expect tab.value("Your comment") == ""
 
-    signed_in("admin").send(Server.comments.add(id, "Soon."))
+    comment_on(signed_in("admin"), id, "Soon.")
     expect becomes_true(5s, () => tab.texts(css(".discussion .written")) == ["Any news?", "Soon."])
     expect tab.texts(css(".discussion strong")) == ["ann", "Admin"]
     expect tab.texts(css(".discussion li:first-child .badge")).is_empty()
@@ -29,7 +29,7 @@ test "only its author or a manager deletes a comment" {
   play(() => {
     (ann, bo) = (joined("ann"), joined("bo"))
     id = posted(ann, "Dark mode")
-    bo.send(Server.comments.add(id, "Me too."))
+    comment_on(bo, id, "Me too.")
     deleting = Server.comments.delete(id, bo.send(Server.comments.list(id, 1)).comments[0].id)
     expect not ann.open_tab("/requests/{id}").is_visible("Delete bo's comment")
     expect ann.send(deleting) fails e and e.message == "That isn't your comment."
@@ -45,10 +45,11 @@ test "a deleted request keeps no comments, and takes no more" {
   play(() => {
     ann = joined("ann")
     id = posted(ann, "Dark mode")
-    ann.send(Server.comments.add(id, "Never mind."))
+    comment_on(ann, id, "Never mind.")
+    as_it_was = subject_seen_by(ann, id)
     ann.send(Server.requests.delete(seen_by(ann, id)))
     expect ann.send(Server.comments.list(id, 1)).comments.is_empty()
-    expect ann.send(Server.comments.add(id, "Wait!")) fails e and e.kind is :not_found
+    expect ann.send(Server.comments.add(as_it_was, "Wait!")) fails e and e.kind is :not_found
   })
 }
 
@@ -56,7 +57,7 @@ test "a long discussion is shown a page at a time" {
   play(() => {
     ann = joined("ann")
     id = posted(ann, "Dark mode")
-    for number in 1..=100 { ann.send(Server.comments.add(id, "{number}")) }
+    for number in 1..=100 { comment_on(ann, id, "{number}") }
     tab = ann.open_tab("/requests/{id}")
     expect tab.texts(css(".discussion .written")) == List.filled_by(50, i => "{i + 1}")
 

@@ -2,7 +2,7 @@
 import test_tabs { css }
 import server/scenarios { day, wait }
 import ../account { joined }
-import ../comments
+import ../comments { comment_on }
 import ../main { play }
 import ../requests { posted }
 
@@ -14,7 +14,7 @@ test "a customer's screens say nothing only in a tooltip" {
   set_time_limit(120s)
   play(() => {
     ann = joined("ann")
-    ann.send(Server.comments.add(posted(ann, "Dark mode"), "Any news?"))
+    comment_on(ann, posted(ann, "Dark mode"), "Any news?")
     wait(day * 200)
 
     tab = ann.open_tab("/votes")

@@ -8,7 +8,7 @@ import ../../share/status { Status }
 import ../../share/wording { Wording }
 import ../account { joined, signed_in }
 import ../board
-import ../comments
+import ../comments { subject_seen_by }
 import ../decisions
 import ../main { play }
 import ../people { invited }
@@ -136,7 +136,7 @@ fn Game.act(edit self, person: Person, act: Act, index: Int) {
     :back => client.post_call(Server.votes.back(seen))
     :renew => client.post_call(Server.votes.renew(id))
     :let_go => client.post_call(Server.votes.let_go(id))
-    :comment => client.post_call(Server.comments.add(id, "Yes"))
+    :comment => client.post_call(Server.comments.add(subject_seen_by(client, id), "Yes"))
     :delete_comment => {
       newest = copy (client.send(Server.comments.list(id, 1)).comments.last() else return)
       client.post_call(Server.comments.delete(id, newest.id))

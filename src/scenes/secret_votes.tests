@@ -6,7 +6,7 @@ import server/two_worlds
 import ../../share/status { Status }
 import ../../share/wording { Wording }
 import ../account { joined, signed_in }
-import ../comments
+import ../comments { comment_on, subject_seen_by }
 import ../decisions { mark }
 import ../main { play }
 import ../people { invited }
@@ -52,6 +52,7 @@ fn try_each_write(outsider: TestClient, id: Str) {
     Server.votes.renew(id),
     Server.votes.let_go(id),
     Server.votes.back(seen),
+    Server.comments.add(subject_seen_by(outsider, id), "Export"),
   ] {
     _ = outsider.post_call(call)
   }
@@ -63,7 +64,7 @@ test "a customer can't tell whose votes faded, were renewed or were let go, at a
     (admin, ann) = (signed_in("admin"), joined("ann"))
     people = ["bo", "cy", "di", "ed"].map(name => joined(name))
     ids = Status.all.map(_ => posted(ann, "Export"))
-    for id in ids { people[0].send(Server.comments.add(id, "Export")) }
+    for id in ids { comment_on(people[0], id, "Export") }
 
     // In one world each person has the same part in every request. In the other, none of them has
     // that part in any, and it varies from one request to the next.
