@@ -1,12 +1,14 @@
 import calls { Edit }
+import random
 import tasks
 import test_tabs { css }
 import time
-import server/scenarios { day, kill, start, wait }
+import server/scenarios { TestClient, day, kill, move_clock, start, wait }
 import ../../share/wording { Wording }
 import ../account { joined, signed_in }
 import ../board
 import ../comments { comment_on, subject_seen_by }
+import ../decisions { mark }
 import ../main { play }
 import ../people { invited }
 import ../requests { posted, seen_by }
@@ -103,4 +105,67 @@ test "a product manager has no daily limit" {
     expect manager.send(Server.board.counts())[0] == (:open, 21)
     expect manager.send(Server.comments.list(ids[0], 3)).comments.size == 1
   })
+}
+
+test "a customer may post just while they're under the limit for that kind of post on that date" {
+  set_time_limit(3m)
+  seed = each(0..6)
+  play(() => {
+    (admin, people) = (signed_in("admin"), [invited("ann"), invited("bo")])
+    subject = subject_seen_by(admin, posted(admin, "Dark mode"))
+    var rng = random.new(seed), is_manager = [false, false]
+    var accepted = List<(Int, time.Date, Bool)>()  // who, when, and whether it was a request
+    wait(30m)                                      // Every step then stays well clear of midnight.
+    for _ in 0..40 {
+      who = rng.below(2)
+      ((client, id), today) = (people[who], time.date(Clock.now()))
+      match rng.below(12) {
+        0..=5 => {
+          is_request = rng.below(2) == 0
+          limit = if is_request { 20 } else { 100 }
+          for _ in 0..=rng.below(limit) {
+            reply = if is_request {
+              client.post_call(Server.requests.post(Wording { title: "Export", details: "" }))
+            } else {
+              client.post_call(Server.comments.add(subject, "Me too."))
+            }
+
+            so_far = accepted.count(it => it == (who, today, is_request))
+            if so_far >= limit and not is_manager[who] {
+              expect reply.contains(if is_request { too_many_requests } else { too_many_comments })
+              break
+            }
+
+            expect reply.status() == 200
+            accepted.push((who, today, is_request))
+          }
+        }
+        6 => delete_newest_posts(client, admin, subject.value.request_id)
+        7 => {
+          is_manager[who] = not is_manager[who] and rng.below(2) == 0
+          admin.send(Server.people.set_role(id, if is_manager[who] { :manager } else { :customer }))
+        }
+        8..=9 => wait(1h * (1 + rng.below(16)))
+        10 => move_clock(-1h * (1 + rng.below(24)))
+        else => {
+          kill()
+          start([])
+        }
+      }
+    }
+  })
+}
+
+// The customer deletes the newest request and comment if they may, and otherwise the manager does.
+fn delete_newest_posts(customer: TestClient, manager: TestClient, discussed_id: Str) {
+  if customer.send(Server.comments.list(discussed_id, 999)).comments.last() is some(comment) {
+    deleter = if comment.may_delete { customer } else { manager }
+    deleter.send(Server.comments.delete(discussed_id, comment.id))
+  }
+
+  id = copy customer.send(Server.board.list(:open, :newest, "", 1)).listings[0].version.id
+  if id == discussed_id { return }
+  may_delete = customer.send(Server.requests.one(id)).may_delete
+  if not may_delete { mark(manager, id, :declined) }
+  (if may_delete { customer } else { manager }).send(Server.requests.delete(seen_by(manager, id)))
 }
