@@ -9,8 +9,16 @@ pub State is saved_state.Stored {
 
   fn rules(before: State, after: State, edit tx: Tx) {
     // A new table won't compile until it's listed here, as a reminder to give it a rule.
-    State { names, requests: _, comments: _, votes: _, history: _, reminder_choices, reminded_at } =
-      after
+    State {
+      names,
+      requests: _,
+      comments: _,
+      votes: _,
+      history: _,
+      post_counts: _,
+      reminder_choices,
+      reminded_at,
+    } = after
 
     only_own_name = names.all_changes(before.names, (member_id, _, _) => member_id == tx.user_id)
     naming = tx.keeps_rule(
@@ -95,6 +103,23 @@ pub State is saved_state.Stored {
       keeps_comments(before, after, tx),
     )
     proved require moderation
+
+    // These in posting_rules.stet.
+    counting =
+      tx.keeps_rule("each new request or comment is counted", counts_new_posts(before, after, tx))
+    proved require counting
+
+    own_counts = tx.keeps_rule(
+      "a count only goes up, on its own day and by its owner's doing",
+      only_raises_own_counts(before, after, tx),
+    )
+    proved require own_counts
+
+    limits = tx.keeps_rule(
+      "a customer posts at most 20 requests and 100 comments a day",
+      is_manager(tx.role) or stays_within_limits(before, after),
+    )
+    proved require limits
 
     // And these in vote_rules.stet.
     own_votes = tx.keeps_rule("nobody changes another's vote", votes_as_self(before, after, tx))

@@ -3,6 +3,7 @@
 part access
 part history
 part links
+part posting_rules
 part request_rules
 part rules
 part score_spec
@@ -73,6 +74,9 @@ pub HistoryIndexes is store.Indexes<(Text, time.Date, Text), Vote> {
 // `is_from_manager` goes by its author's role when they wrote it.
 pub data Comment { author_id: Text, is_from_manager: Bool, posted_at: Moment, text: CommentText }
 
+// How much someone posted in a day, including what has since been deleted.
+pub data PostCounts { requests: Size = 0, comments: Size = 0 }
+
 pub type State {
   // By user id. Others are shown these, and not email addresses.
   pub names: store.Table<Text, UserName> = store.Table(),
@@ -91,6 +95,9 @@ pub type State {
   // over and over therefore adds at most one row a day.
   history: store.Table<(Text, time.Date, Text), Vote, store.InMemory, HistoryIndexes> =
     store.Table(),
+
+  // By user id and day in UTC. Each day keeps its row, since a clock that's set back returns to it.
+  post_counts: store.Table<(Text, time.Date), PostCounts> = store.Table(),
 
   pub reminder_choices: store.Table<Text, Bool> = store.Table(),  // by user id
   pub reminded_at: store.Table<Text, Moment> = store.Table(),     // by user id
@@ -111,6 +118,10 @@ pub const store_options: saved_state.Options = saved_state.Options {
     idle_timeout: fading.day * 210,
     top_role: Role.admin.rank(),  // So that an admin who leaves can be removed by another.
   },
+}
+
+pub fn State.posts_on(self, day: time.Date, user_id: Str) -> PostCounts {
+  @post_counts.get((user_id, day)) else PostCounts {}
 }
 
 pub fn State.remove_request(edit self, id: Str) {
