@@ -3,7 +3,6 @@
 ## Open questions
 The brief doesn't settle these. Each says what the app does today.
 
-- **How much may one account post?** There's no quota, so a script can add 20,000 requests in ten seconds. That slows everyone's searches, can fill the server's memory, and has to be declined and deleted one by one. The alternative is a daily limit on requests and comments.
 - **Should a manager's note fix a request's wording, as a comment does?** It doesn't. If a request is reopened with a note, and has nobody else's vote or comment, its author can reword or delete it under that note.
 - **Should a rewording stop a comment that's half written?** Not once the writer's screen has the new wording, which takes about a second, though they may not have noticed. The alternative is to stop their first press, as "Back this" does.
 
@@ -24,6 +23,7 @@ The brief doesn't settle these. Each says what the app does today.
 - Only a product manager can plan, ship, decline or reopen a request, and the decision is in their name. Rewriting its note changes neither that nor its date, and is in the rewriter's name.
 - Only a planned request can be shipped, and a shipped one can only go back to planned.
 - Nobody can post a request or a comment in another person's name.
+- No customer posts more than 20 requests or 100 comments in a UTC day. Deleting gives nothing back, whoever does it, and nor does a restart.
 - A title is one line, with no control codes and at least one character that can be seen.
 - Only its author can reword a request, and only while it's open and nobody else has voted for it or has a comment on it. If several of those fail, the refusal names the first.
 - A request can only be deleted by its author, while they could still reword it, or by a product manager, once it's declined. Its votes, history and comments go with it.
@@ -45,6 +45,8 @@ The brief doesn't settle these. Each says what the app does today.
 - A product manager may invite any address, and accounts that share a mailbox all work. Signing in and mail go by the whole address. Withdrawing an invitation frees its mailbox.
 - Names needn't be unique, so only the "Product team" badge tells a manager's comment from that of a customer with the same name.
 - Posting a request votes for it.
+- A post that's over the daily limit is refused, and what was typed stays. A refused attempt doesn't count, and one that's sent again after a lost reply counts once. Backing, renewing, letting go and rewording are never limited.
+- Product managers have no daily limit. What they've posted that day counts if they're then made a customer.
 - Product managers may vote, with one vote for each request, like anyone else.
 - A vote can be renewed at any time, even at full strength or at zero, and its thirty days then start again.
 - There's no button that renews every vote, since each renewal is meant to be a decision.

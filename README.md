@@ -2,7 +2,7 @@
 
 A feature request board whose ranking shows what people still want. A vote starts at six points, and loses one every thirty days until its owner renews it.
 
-- **Customers** post, back and discuss requests. They see which of their votes are fading, renew them or let them go, and get an email before one runs out.
+- **Customers** post, back and discuss requests, with up to 20 requests and 100 comments a day. They see which of their votes are fading, renew them or let them go, and get an email before one runs out.
 - **The board** charts each request's present strength against everyone who ever voted for it. A request's own screen charts its past, and what follows if nobody renews.
 - **Product managers** mark requests as planned, shipped or declined. Planning one freezes its score.
 
@@ -32,6 +32,7 @@ The proofs trust Stet's own store, and its sign-in to say who is calling and wha
 - Only a product manager decides on a request, and the decision has their name and the time that it was saved. Those stay if its note is rewritten, and the rewrite has its own.
 - Only a planned request is shipped, and a shipped one can only go back to planned.
 - Nobody posts or comments in another's name, changes or misdates a comment, or changes who posted a request or when.
+- Each new request or comment is added to its writer's count for that UTC day. No count ever goes down, and a customer can't take theirs past 20 requests or 100 comments. What was posted before there were counts isn't in them.
 - Only its author rewords a request, while it's open and nobody else has voted for it or has a comment on it. Only they can delete it then, and otherwise only a manager can, once it's declined.
 - Each new title has passed the check that it's one visible line. Which characters that check refuses is only tested.
 - Only its author or a manager deletes a comment, unless its request goes too.
@@ -47,7 +48,7 @@ The store also checks those at run time, before it saves a change. Only the last
 - The ranking has just the requests with one status, strongest first, and numbers them from 1. A tie goes to more voters, and then to the lower id. A page of the board that's sorted by strength keeps that order, and with no search, those pages go through the whole ranking twenty at a time. Which requests a search finds, the other two orders, and that a lower id is older, are only tested.
 - "Your votes" is sent all of a person's votes and nobody else's, each with its request's title, what it adds to the score, and when it next drops.
 - Posting, backing, renewing, letting go and deciding are accepted just when they should be, and save the wording, vote or decision that was asked for. Backing or deciding on a request that has changed since it was seen is refused. A save can still fail, as on a full disk.
-- A comment is only accepted if the wording that's sent with it is the request's, whatever its status or note. That the page sends the wording that it shows is only tested.
+- A comment is accepted just when the wording that's sent with it is the request's, and its writer is a manager or under the day's limit. That the page sends the wording that it shows is only tested.
 - Only posting, backing, renewing and letting go call the function that saves a vote, and each leaves the votes for every other request alone.
 - Joining is refused if any other account that the library lists has the same mailbox, and adding a "+" tag to an address doesn't change its mailbox. That the list has disabled and invited accounts, that case is ignored, that other addresses can join, and that the mailed code is checked first, are only tested.
 - A request's screen is sent at most fifty comments. Which ones is only tested.

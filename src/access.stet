@@ -71,6 +71,36 @@ pub fn Comment.may_be_deleted_by(self, user: User) -> Bool {
   @author_id == user.id or is_manager(user.role)
 }
 
+// ## Daily limits
+// Product managers have none, since they enter backlogs.
+
+pub type PostKind = request | comment
+
+pub spec fn State.may_post(self, tx: Tx, kind: PostKind) -> Bool {
+  counts = @post_counts.row((tx.user_id, time.date(tx.now))) else return true
+  is_manager(tx.role) or if kind == :request { counts.requests < 20 } else { counts.comments < 100 }
+}
+
+// Counts a post that this change is adding, or refuses it if it's one too many.
+pub fn State.count_post(edit self, tx: Tx, kind: PostKind) {
+  today = time.date(tx.now)
+  var counts = @posts_on(today, tx.user_id)
+  match kind {
+    :request => counts.requests = one_more(tx, counts.requests, 20, "requests")
+    :comment => counts.comments = one_more(tx, counts.comments, 100, "comments")
+  }
+
+  @post_counts.put((tx.user_id, today), counts)
+}
+
+fn one_more(tx: Tx, so_far: Size, limit: Int, noun: Str) -> Size {
+  if so_far >= limit and not is_manager(tx.role) {
+    fail calls.forbidden("You can post up to {limit} {noun} a day. Try again after midnight UTC.")
+  }
+
+  so_far + 1
+}
+
 // ## Votes
 // A customer sees their own votes, and only the totals of the rest.
 

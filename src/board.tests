@@ -41,8 +41,8 @@ test "a search needs every word, in the title or the details, in any case" {
 
 test "the second page starts where the first ends, and a missing page gives the nearest" {
   play(() => {
-    ann = joined("ann")
-    for number in 1..=22 { _ = posted(ann, "{number}") }
+    (ann, admin) = (joined("ann"), signed_in("admin"))
+    for number in 1..=22 { _ = posted(admin, "{number}") }
     first = titles(ann, page: each(1, -5))
     expect first.size == 20 and first[19] == "20"
     expect titles(ann, page: 2) == ["21", "22"] and titles(ann, page: 99) == ["21", "22"]

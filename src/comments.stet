@@ -56,7 +56,9 @@ export mutation add(
   seen: Seen<Subject>,
   text: CommentText,
 ) {
-  claim succeeds == ((old db).requests.row(seen.value.request_id)?.wording == seen.value.wording)
+  claim succeeds
+    == ((old db).requests.row(seen.value.request_id)?.wording == seen.value.wording
+      and (old db).may_post(tx, :comment))
 
   request_id = seen.value.request_id
   seen.check_unchanged(
@@ -64,6 +66,7 @@ export mutation add(
     message: "This request has been reworded. Read it again before you send your comment.",
   )
 
+  db.count_post(tx, :comment)
   db.comments.insert((request_id, tx.new_id()), Comment {
     author_id: user.id,
     is_from_manager: roles.is_manager(user.role),

@@ -68,12 +68,13 @@ export query trend(now: Now, db: State, id: Text) -> Trend { db.trend(id, now) }
 
 // Posting a request also votes for it. Returns the new request's id.
 export mutation post(user: User, edit db: State, edit tx: Tx, wording: Wording) -> Text {
-  claim succeeds == is_one_visible_line(wording.title)
+  claim succeeds == (is_one_visible_line(wording.title) and (old db).may_post(tx, :request))
   claim if succeeds { db.requests.row(result)?.wording == wording }
   claim if succeeds { db.saved_vote(result, tx.user_id) == Vote.held(tx.now) }
   claim if succeeds { db.has_same_votes_except(old db, result) }
 
   check_title(wording.title)
+  db.count_post(tx, :request)
   id = tx.new_id()
   db.requests.insert(id, Request { author_id: user.id, wording, posted_at: tx.now })
   db.save_vote(tx, id, :held(tx.now))

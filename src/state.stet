@@ -120,7 +120,7 @@ pub const store_options: saved_state.Options = saved_state.Options {
   },
 }
 
-pub fn State.posts_on(self, day: time.Date, user_id: Str) -> PostCounts {
+fn State.posts_on(self, day: time.Date, user_id: Str) -> PostCounts {
   @post_counts.get((user_id, day)) else PostCounts {}
 }
 

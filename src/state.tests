@@ -12,6 +12,16 @@ fn request_by(author_id: Str) -> Request {
 fn post(edit db: State, id: Str, author_id: Str) {
   db.requests.put(id, Request { ..request_by(author_id), posted_at: today })
   cast(edit db, id, author_id, :held(today))
+  set_counts(edit db, author_id, requests: 1)
+}
+
+fn set_counts(edit db: State, user_id: Str, requests: Size = 0, comments: Size = 0) {
+  db.post_counts.put((user_id, time.date(today)), PostCounts { requests, comments })
+}
+
+fn add_comment(edit db: State, request_id: Str, author_id: Str) {
+  db.comments.put((request_id, "new"), comment_by(author_id))
+  set_counts(edit db, author_id, comments: 1)
 }
 
 fn cast(edit db: State, id: Str, voter_id: Str, vote: Vote) {
@@ -57,6 +67,7 @@ fn sample_state() -> State {
   sample.requests.insert("discussed", request_by("ann"))
   for id in ["open", "discussed"] { sample.comments.insert((id, "first"), comment_by("ann")) }
   sample.comments.insert(("discussed", "second"), comment_by("bo"))
+  set_counts(edit sample, "di", requests: 25, comments: 5)  // Di was a manager this morning.
   sample.reminded_at.insert("ann", today - 24h * 30)
   sample.reminded_at.insert("bo", today - 24h * 30 + 1ms)
   for id in sample.requests.all().keys() { sample.votes.insert((id, "ann"), :held(long_ago)) }
@@ -250,7 +261,7 @@ test "each change to a request raises its revision" {
 
 test "nobody puts words in another's mouth" {
   rule = "nobody puts words in another's mouth"
-  expect broken_rule("ann", db => db.comments.put(("open", "new"), comment_by("ann"))) is none
+  expect broken_rule("ann", db => add_comment(edit db, "open", "ann")) is none
   forged = each(comment_by("bo"), comment_by("ann", is_from_manager: true), Comment {
     ..comment_by("ann"),
     posted_at: long_ago,
@@ -265,6 +276,48 @@ test "only its author or a manager deletes a comment" {
   expect broken_rule(each("bo", "pat"), db => db.comments.remove(("discussed", "second"))) is none
   expect broken_rule("ann", db => db.comments.remove(("discussed", "second")))
     == "only its author or a manager deletes a comment"
+}
+
+test "each new request or comment is counted" {
+  broken = broken_rule("ann", db => {
+    post(edit db, "new", "ann")
+    match each(
+      "two requests",
+      "a request for a deleted one",
+      "a request as a comment",
+      "a comment",
+    ) {
+      "two requests" => post(edit db, "newer", "ann")
+      "a request for a deleted one" => {
+        db.remove_request("open")
+        set_counts(edit db, "ann")
+      }
+      "a request as a comment" => set_counts(edit db, "ann", comments: 1)
+      else => db.comments.put(("new", "first"), comment_by("ann"))
+    }
+  })
+
+  expect broken == "each new request or comment is counted"
+}
+
+test "a count only goes up, on its own day and by its owner's doing" {
+  rule = "a count only goes up, on its own day and by its owner's doing"
+  expect broken_rule("di", db => set_counts(edit db, "di", requests: 24, comments: 5)) == rule
+  expect broken_rule("di", db => set_counts(edit db, "di", requests: 25, comments: 4)) == rule
+  expect broken_rule("di", db => db.post_counts.remove(("di", time.date(today)))) == rule
+  expect broken_rule("pat", db => set_counts(edit db, "ann", requests: 1)) == rule
+  expect broken_rule("ann", db => db.post_counts.put(("ann", time.date(tomorrow)), PostCounts {}))
+    == rule
+}
+
+test "a customer posts at most 20 requests and 100 comments a day" {
+  rule = "a customer posts at most 20 requests and 100 comments a day"
+  expect broken_rule("ann", db => set_counts(edit db, "ann", requests: 20, comments: 100)) is none
+  expect broken_rule("ann", db => set_counts(edit db, "ann", requests: 21)) == rule
+  expect broken_rule("ann", db => set_counts(edit db, "ann", comments: 101)) == rule
+  expect broken_rule("pat", db => set_counts(edit db, "pat", requests: 21, comments: 101)) is none
+  expect broken_rule("di", db => set_counts(edit db, "di", requests: 25, comments: 6)) is none
+  expect broken_rule("di", db => set_counts(edit db, "di", requests: 26, comments: 5)) == rule
 }
 
 test "nobody turns another's reminders on or off" {
@@ -283,8 +336,12 @@ test "reminders are at least thirty days apart" {
 
 test "a request has its author's vote" {
   unbacked = Request { ..request_by("bo"), posted_at: today }
-  expect broken_rule("bo", db => db.requests.put("new", unbacked))
-    == "a request has its author's vote"
+  broken = broken_rule("bo", db => {
+    db.requests.put("new", unbacked)
+    set_counts(edit db, "bo", requests: 1)
+  })
+
+  expect broken == "a request has its author's vote"
 
   // "A request remembers everyone who voted" would be the first rule to refuse this.
   before = sample_state()
@@ -294,7 +351,7 @@ test "a request has its author's vote" {
 }
 
 test "votes, history and comments belong to a request" {
-  expect broken_rule("ann", db => db.comments.put(("missing", "new"), comment_by("ann")))
+  expect broken_rule("ann", db => add_comment(edit db, "missing", "ann"))
     == "votes, history and comments belong to a request"
 
   // Other rules refuse these in a change, but a release could still find them when it starts.

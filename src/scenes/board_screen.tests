@@ -80,7 +80,8 @@ test "an empty board says so, and a long one has pages" {
     ann = joined("ann")
     tab = ann.open_tab("/")
     expect tab.has_text(css(".empty"), "There are no open requests.")
-    for number in 1..=22 { _ = posted(ann, "Request {number}") }
+    admin = signed_in("admin")
+    for number in 1..=22 { _ = posted(admin, "Request {number}") }
     tab.reload()
     tab.click("Next page")
     expect tab.texts(css(".rank")) == ["21", "22"]

@@ -1,5 +1,5 @@
 import test_tabs { css }
-import server/scenarios { becomes_true, wait }
+import server/scenarios { becomes_true, day, wait }
 import ../account { joined, signed_in }
 import ../comments { comment_on, subject_seen_by }
 import ../main { play }
@@ -58,6 +58,7 @@ test "a long discussion is shown a page at a time" {
     ann = joined("ann")
     id = posted(ann, "Dark mode")
     for number in 1..=100 { comment_on(ann, id, "{number}") }
+    wait(day)  // That's all that she may write today.
     tab = ann.open_tab("/requests/{id}")
     expect tab.texts(css(".discussion .written")) == List.filled_by(50, i => "{i + 1}")
 
