@@ -1,3 +1,4 @@
+import random
 import test_tabs { BrowserTab, css }
 import server/scenarios { day, wait }
 import ../account { joined, signed_in }
@@ -66,5 +67,41 @@ test "the warning keeps up with a vote that drops while the dialog is open" {
     expect tab.texts(css("dialog .alert")) == [no_fall]
     wait(2m)
     expect tab.texts(css("dialog .alert")) == [fall("1 point to 0")]
+  })
+}
+
+test "whichever button a manager presses, its dialog has warned of just what then happens" {
+  set_time_limit(3m)
+  seed = each(0..6)
+  play(() => {
+    names = ["ann", "bo", "cy"]
+    for name in names { _ = joined(name) }
+    (id, admin) = (posted(signed_in("ann"), "Dark mode"), signed_in("admin"))
+    var rng = random.new(seed)
+    for _ in 0..12 {
+      if admin.send(Server.requests.one(id)).status == :open {
+        for name in names {
+          if rng.below(2) == 0 { vote_for(signed_in(name), id) }
+        }
+      }
+
+      wait(day * [1, 10, 30][rng.below(3)])
+      tab = admin.open_tab("/requests/{id}")
+      buttons = tab.texts(css(".decisions button"))
+      tab.click(buttons[rng.below(buttons.size)])
+      (warned, before) = (tab.texts(css("dialog .alert")), admin.send(Server.requests.one(id)))
+      tab.click("Save decision")
+      after = admin.send(Server.requests.one(id))
+      tab.close()
+
+      (from, to) = (before.support.strength, after.support.strength)
+      if to < from {
+        expect warned == [fall("{from.with_noun("point", "points")} to {to}")]
+      } else if before.frozen_at is not none and after.frozen_at is none {
+        expect warned == [no_fall]
+      } else {
+        expect warned.is_empty()
+      }
+    }
   })
 }
