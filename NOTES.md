@@ -56,6 +56,7 @@ The brief doesn't settle these. Each says what the app does today.
 - A sign-in lasts for a year, or 210 days without a visit, so that it outlasts a vote.
 - A decision can have a note, which everyone sees. Only the latest decision is kept. One is refused if the request has changed since the manager saw it, though new votes don't count as a change.
 - A plan can be undone, by reopening or declining the request. That ends the freeze, and each vote is again worth what its last renewal makes it. Planning it again freezes the new score.
+- A planned request's Reopen and Decline dialogs say that this ends the freeze. If its score would fall, they say from what to what, and that planning it again won't bring those points back. No other dialog does.
 - Declining doesn't freeze a score. Voting closes, and the votes go on fading.
 - Requests are ranked among those with the same status. A tie goes to the one that more people ever voted for, and then to the older one.
 - A search can have up to 200 characters.

@@ -4,7 +4,7 @@ A feature request board whose ranking shows what people still want. A vote start
 
 - **Customers** post, back and discuss requests, with up to 20 requests and 100 comments a day. They see which of their votes are fading, renew them or let them go, and get an email before one runs out.
 - **The board** charts each request's present strength against everyone who ever voted for it. A request's own screen charts its past, and what follows if nobody renews.
-- **Product managers** mark requests as planned, shipped or declined. Planning one freezes its score.
+- **Product managers** mark requests as planned, shipped or declined. Planning one freezes its score, and they're warned of what it will lose before they undo that.
 
 NOTES.md has all the rules, and the questions that the brief leaves open.
 
@@ -45,6 +45,7 @@ The store also checks those at run time, before it saves a change. Only the last
 **For every input,** these hold too:
 - A vote is worth six points less one for each full thirty days since its last renewal. It's never worth less than zero or more than six, even if the clock is set back.
 - On the board and on its own screen, a request's score is the sum of all its votes and no others. They're valued at the moment that it was planned if it's planned or shipped, and otherwise now. "Everyone who ever voted" counts each of those people once.
+- A manager who looks at a planned request is sent the score that reopening or declining it at that moment would give it. That the dialogs show it is only tested.
 - The ranking has just the requests with one status, strongest first, and numbers them from 1. A tie goes to more voters, and then to the lower id. A page of the board that's sorted by strength keeps that order, and with no search, those pages go through the whole ranking twenty at a time. Which requests a search finds, the other two orders, and that a lower id is older, are only tested.
 - "Your votes" is sent all of a person's votes and nobody else's, each with its request's title, what it adds to the score, and when it next drops.
 - Posting, backing, renewing, letting go and deciding are accepted just when they should be, and save the wording, vote or decision that was asked for. Backing or deciding on a request that has changed since it was seen is refused. A save can still fail, as on a full disk.

@@ -118,6 +118,13 @@ pub fn State.own_votes(self, user: User) -> List<(Text, Vote)> {
   @votes.all_with_key(it => it.voter, user.id).map(row => (row.key().0, row.value()))
 }
 
+// What a planned request would score if its freeze ended now. Only a manager can end one, so only
+// they're told.
+pub fn State.thawed_strength(self, user: User, request_id: Str, now: Moment) -> Int? {
+  if not is_manager(user.role) or @request(request_id).status != :planned { return none }
+  tally(@votes_for(request_id), now).strength
+}
+
 // By voter id. Only an export that refuses customers has a Staff to pass.
 pub fn State.voters(self, _manager: Staff, request_id: Str) -> List<(Text, Vote)> {
   @votes.all().under(request_id).map(row => (row.key().1, row.value()))

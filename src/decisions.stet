@@ -40,6 +40,11 @@ export mutation decide(
       and decided.decision?.note == note
   }
 
+  // This is the figure that the manager was warned of.
+  claim if succeeds and status is :open | :declined {
+    db.support(seen.value.id, tx.now).strength == (old db).worth_at(seen.value.id, tx.now)
+  }
+
   request = requests.as_seen(db, seen)
   if not request.status.can_become(status) {
     fail calls.invalid("A request that's {request.status.name} can't be marked as {status.name}.")

@@ -4,6 +4,7 @@ import server/backend { Now, Tx, User }
 import ../share/status { Status }
 import ../share/wording { Wording, is_one_visible_line }
 import ./account
+import ./roles
 import ./state { Request, State, Support, Trend }
 import ../share/fading { Vote }
 
@@ -33,6 +34,7 @@ pub data ShownRequest {
   decision: ShownDecision?,
   frozen_at: Moment?,
   support: Support,
+  thawed_strength: Int?,
   may_reword: Bool,
   may_delete: Bool,
 }
@@ -40,6 +42,9 @@ pub data ShownRequest {
 export query one(user: User, now: Now, db: State, id: Text) -> ShownRequest {
   claim succeeds == db.requests.has(id)
   claim if succeeds { db.has_support(id, now, result.support) }
+  claim if succeeds and result.status == :planned and roles.is_manager(user.role) {
+    result.thawed_strength is some(strength) and strength == db.worth_at(id, now)
+  }
 
   request = db.request(id)
   ShownRequest {
@@ -59,6 +64,7 @@ export query one(user: User, now: Now, db: State, id: Text) -> ShownRequest {
     }),
     frozen_at: request.frozen_at,
     support: db.support(id, now),
+    thawed_strength: db.thawed_strength(user, id, now),
     may_reword: db.why_not_reword(user, id) is none,
     may_delete: db.why_not_delete(user, id) is none,
   }

@@ -37,6 +37,11 @@ pub spec fn State.has_support(self, request_id: Str, now: Moment, support: Suppo
     and support.ever_voted == votes.size
 }
 
+// What the request's votes are worth at this moment, whether or not its score is frozen.
+pub spec fn State.worth_at(self, request_id: Str, at: Moment) -> Int {
+  @saved_votes(request_id).sum(vote => Int(vote.points(at)))
+}
+
 // Whether each request that's planned or shipped after a change has, at any time at all, the
 // figures that it had just before that change. That covers the change that plans it, and each one
 // since.
@@ -80,4 +85,6 @@ pub proof fn State.support_hides_voters(self, other: State, now: Moment) {
   claim every id: Text, ours: Support, theirs: Support {
     if @has_support(id, now, ours) and other.has_support(id, now, theirs) { ours == theirs }
   }
+
+  claim every id: Text { @worth_at(id, now) == other.worth_at(id, now) }
 }

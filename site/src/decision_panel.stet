@@ -5,6 +5,7 @@ import ../../share/status { Status }
 import ../../share/wording { Note }
 import ../../src/decisions
 import ../../src/requests { ShownRequest }
+import ./words
 
 pub view DecisionPanel(request: ShownRequest) {
   live decision = calls.deciding_on(request.version)
@@ -53,6 +54,12 @@ table consequence(next: Status, is_frozen: Bool) -> Str {
   :declined            | _     => "People can't vote, and each vote fades from when it was last renewed."
 }
 
+fn freeze_warning(frozen: Int, thawed: Int) -> Text {
+  if thawed >= frozen { return "This ends the freeze." }
+  "This ends the freeze. Its score will fall from {words.points(frozen)} to {thawed}, and planning "
+    + "it again won't bring those points back."
+}
+
 view NoteDialog(request: ShownRequest, status: Status, on.save: Note, on.close) {
   // An earlier note was written for the earlier status, so a new status starts with a blank one.
   var first_note: Text = if status == request.status { request.decision?.note else "" } else { "" }
@@ -63,6 +70,11 @@ view NoteDialog(request: ShownRequest, status: Status, on.save: Note, on.close) 
     // allow(unchecked-edit): the decision carries a revision, which any change to the note raises.
     <form on.submit={await save(form)}>
       <h2>{label(request.status, status)}</h2>
+      if not status.is_frozen() and request.thawed_strength is some(thawed) {
+        <p class="alert warning" role="alert">
+          <strong>{freeze_warning(request.support.strength, thawed)}</strong>
+        </p>
+      }
       <p>{consequence(status, is_frozen: request.status.is_frozen())}</p>
       <div>
         <label>
