@@ -64,7 +64,23 @@ fn State.has_others_comment(self, request_id: Str, user_id: Str) -> Bool {
     key.0 == request_id and @comments.row(key) is some(comment) and comment.author_id != user_id
   }
 
-  @comment_keys(request_id).any(key => @comments.get(key)?.author_id != user_id)
+  // The index has their own comments together, so this skips them however many there are.
+  own: (Text, Text) = (request_id, user_id)
+  earlier = @comments.all_by(it => it.author).under(request_id).before(own).limit(1).keys()
+  prove if earlier.size > 0 { earlier[0].0 == request_id }
+  prove if earlier.size > 0 {
+    @comments.row(earlier[0]) is some(it) and it.author_id != user_id
+  }
+
+  if not earlier.is_empty() { return true }
+
+  later = @comments.all_by(it => it.author).under(request_id).after(own).limit(1).keys()
+  prove if later.size > 0 { later[0].0 == request_id }
+  prove if later.size > 0 {
+    @comments.row(later[0]) is some(it) and it.author_id != user_id
+  }
+
+  not later.is_empty()
 }
 
 pub fn Comment.may_be_deleted_by(self, user: User) -> Bool {

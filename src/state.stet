@@ -74,6 +74,14 @@ pub HistoryIndexes is store.Indexes<(Text, time.Date, Text), Vote> {
 // `is_from_manager` goes by its author's role when they wrote it.
 pub data Comment { author_id: Text, is_from_manager: Bool, posted_at: Moment, text: CommentText }
 
+pub data CommentIndexes { author: store.Index<(Text, Text)> }
+
+pub CommentIndexes is store.Indexes<(Text, Text), Comment> {
+  fn add_keys(edit self, key: (Text, Text), comment: Comment) {
+    @author.add((key.0, comment.author_id))
+  }
+}
+
 // How much someone posted in a day, including what has since been deleted.
 pub data PostCounts { requests: Size = 0, comments: Size = 0 }
 
@@ -85,7 +93,7 @@ pub type State {
   pub requests: store.Table<Text, Request, store.InMemory, RequestIndexes> = store.Table(),
 
   // By request id and comment id.
-  pub comments: store.Table<(Text, Text), Comment> = store.Table(),
+  pub comments: store.Table<(Text, Text), Comment, store.InMemory, CommentIndexes> = store.Table(),
 
   // By request id and voter id, so nobody can have two votes for one request. It's private to this
   // module, since who voted for what is the board's main secret.
