@@ -24,6 +24,7 @@ pub fn a_request_hides_its_voters(
   claim result
 
   proof db.support_hides_voters(other, now)
+  proof db.worth_hides_voters(other, id, now)
   first = outcome(() => requests.one(user, now, db, id))
   second = outcome(() => requests.one(user, now, other, id))
   proof_only(identical(first, second))

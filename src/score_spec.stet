@@ -85,6 +85,12 @@ pub proof fn State.support_hides_voters(self, other: State, now: Moment) {
   claim every id: Text, ours: Support, theirs: Support {
     if @has_support(id, now, ours) and other.has_support(id, now, theirs) { ours == theirs }
   }
+}
 
-  claim every id: Text { @worth_at(id, now) == other.worth_at(id, now) }
+pub proof fn State.worth_hides_voters(self, other: State, id: Str, now: Moment) {
+  require @differs_only_in_voters(other)
+
+  claim @worth_at(id, now) == other.worth_at(id, now)
+
+  prove is_permutation(@saved_votes(id), other.saved_votes(id))
 }
