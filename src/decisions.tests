@@ -53,6 +53,17 @@ test "a request that's no longer planned counts its votes by their age again" {
   })
 }
 
+test "only a manager is told what a planned request would score without its freeze" {
+  play(() => {
+    (ann, (pat, _)) = (joined("ann"), invited("pat", :manager))
+    id = posted(ann, "Dark mode")
+    mark(pat, id, :planned)
+    wait(day * 65)
+    expect pat.send(Server.requests.one(id)).thawed_strength == 4
+    expect ann.send(Server.requests.one(id)).thawed_strength is none
+  })
+}
+
 test "voting closes when a request is decided" {
   play(() => {
     (ann, bo, status) = (joined("ann"), joined("bo"), each(Status.planned, Status.declined))
