@@ -3,17 +3,17 @@
 ## Open questions
 The brief doesn't settle these. Each says what the app does today.
 
-- **Should a manager's note fix a request's wording, as a comment does?** It doesn't. If a request is reopened with a note, and has nobody else's vote or comment, its author can reword or delete it under that note.
-- **Should a rewording stop a comment that's half written?** Not once the writer's screen has the new wording, which takes about a second, though they may not have noticed. The alternative is to stop their first press, as "Back this" does.
+- **Does a vote that a merge moved count as having voted for the kept request?** It does. If Ann voted for A, which is merged into B and then into C, her row in "Your votes" names both A and B.
+- **Is an out-of-date screen, or a bad title, one of "today's refusals" that come before a note's?** No. Those are checked last, as they were, since mending them wouldn't let the change through.
 
 ## Rules that must always hold
 ### Votes
 - A vote is worth six points, less one for each full thirty days since its last renewal, and never less than zero.
 - Renewing twice never makes a vote worth more than six. Nobody has two votes for one request.
-- Nobody can cast, renew or let go of another person's vote. That includes an admin.
+- Nobody can cast, renew or let go of another person's vote. That includes an admin. A merge's moving of votes is the only exception to this rule and the next two.
 - A vote is only renewed when its owner renews or backs that request, and not by anything else that they do.
 - A renewal counts from the moment that the server saves it. Nobody can choose its date.
-- Votes can only change while their request is open.
+- Votes can only change while their request is open and unmerged.
 - Nobody who has voted drops out of "everyone who ever voted". Someone who lets go counts there once, however often they come back.
 - Each change to a vote is in the history that its request's chart is drawn from, and no earlier change comes after it there.
 
@@ -25,10 +25,19 @@ The brief doesn't settle these. Each says what the app does today.
 - Nobody can post a request or a comment in another person's name.
 - No customer posts more than 20 requests or 100 comments in a UTC day. Deleting gives nothing back, whoever does it, and nor does a restart.
 - A title is one line, with no control codes and at least one character that can be seen.
-- Only its author can reword a request, and only while it's open and nobody else has voted for it or has a comment on it. If several of those fail, the refusal names the first.
-- A request can only be deleted by its author, while they could still reword it, or by a product manager, once it's declined. Its votes, history and comments go with it.
-- A comment is refused if its writer's screen shows other wording than the request now has, and what they typed stays. A new status or note doesn't refuse it.
+- Only its author can reword a request, and only while it's open, nobody else has voted for it or has a comment on it, it shows no manager's note that isn't blank, and no request has been merged into it. If several of those fail, the refusal names the first.
+- A request can only be deleted by its author, while they could still reword it, or by a product manager, once it's declined. Its votes, history and comments go with it, and so do the requests that were merged into it.
+- A comment is refused if its writer's screen shows other wording than the request now has, and what they typed stays. A new status or note doesn't refuse it, and nor does a rewording that their screen has followed.
 - A comment can't be changed. Only its author or a product manager can delete it, unless its request is deleted.
+
+### Merging
+- Only a product manager merges, and only two different requests that are both open and unmerged, and haven't changed since the manager saw them. New votes don't count as a change. A merge is a change to both, and can't be undone.
+- A merge loses no voter and counts nobody twice. Everyone who ever voted for either request has one vote on the kept one: the most recently renewed that they hadn't let go, with its date, even if it has faded out. If they had let go of all of theirs, it's let go.
+- So from then until they next act, each person's vote is worth just what the stronger of their two would have been.
+- A merge never moves a frozen score or any third request's, and doesn't touch anyone's daily limit.
+- The kept request keeps its wording, author, date, decision and comments. Its chart is unchanged before the day of the merge, and has the combined votes from then on.
+- Every merged request leads to exactly one that's on the board, which is the last one kept.
+- Voting, commenting, rewording, deleting, deciding and merging are refused on a merged request, with "This request has been merged into another." That comes ahead of any other refusal about that request, and what was typed stays. Its comments can be deleted like any others.
 
 ### Accounts
 - Nobody gets a second account for one mailbox by joining, even if the first is disabled or only invited. Two addresses are one mailbox if they match, ignoring case, once everything from the first "+" up to the "@" is dropped.
@@ -37,7 +46,7 @@ The brief doesn't settle these. Each says what the app does today.
 ### Who sees and does what
 - A **visitor** can join and sign in, and sees nothing of the board.
 - A **customer** sees every request, with its author, its totals and its comments. They post, vote and comment. They see their own votes, and aren't shown whose the others are.
-- A **product manager** also decides on requests, sees who backs each, and invites or disables customers.
+- A **product manager** also decides on requests, merges them, sees who backs each, and invites or disables customers.
 - An **admin** is a product manager who also gives out roles.
 
 ## Other rules
@@ -52,13 +61,19 @@ The brief doesn't settle these. Each says what the app does today.
 - There's no button that renews every vote, since each renewal is meant to be a decision.
 - A vote can be let go, and is then worth nothing until its owner backs the request again.
 - Votes aren't redated after a wrong clock. One that was renewed while the clock ran fast stays at six until thirty days after the wrong date.
-- If the clock is set back, a change to a vote replaces its own history for later days.
+- If the clock is set back, a change to a vote replaces its own history for later days. So does a merge, for each vote that it brings to the kept request.
 - A sign-in lasts for a year, or 210 days without a visit, so that it outlasts a vote.
 - A decision can have a note, which everyone sees. Only the latest decision is kept. One is refused if the request has changed since the manager saw it, though new votes don't count as a change.
 - A plan can be undone, by reopening or declining the request. That ends the freeze, and each vote is again worth what its last renewal makes it. Planning it again freezes the new score.
 - A planned request's Reopen and Decline dialogs say that this ends the freeze. If its score would fall, they say from what to what, and that planning it again won't bring those points back. No other dialog does.
 - Declining doesn't freeze a score. Voting closes, and the votes go on fading.
 - Requests are ranked among those with the same status. A tie goes to the one that more people ever voted for, and then to the older one.
+- A note is blank if it has no character that can be seen.
+- A manager merges from the duplicate's screen, and searches the other open requests for the one to keep. The dialog names both, gives the kept one's score and voters before and after, and warns that it can't be undone. One that's sent again after a lost reply happens once, and is reported as done.
+- A merged request is in no tab or count. A search or a suggestion that matches its wording gives the kept request instead, once.
+- A merged request's screen has its wording, author, comments and any note, who merged it and when, and a link to the kept request. It has no score, chart or voters, and only has a comment box for someone who had begun a comment.
+- A kept request's screen links to every request that was merged into it, directly or not, and the confirmation for deleting it says how many go too.
+- "Your votes" and reminders list a kept request once. Its row in "Your votes" names each merged request that this person had voted for.
 - A search can have up to 200 characters.
 - A request's chart over time goes by days in UTC. Once it's over 180 days old, its past is drawn from evenly spaced days. If a plan is undone, its past is drawn as though it had never frozen.
 - People can comment on a request whatever its status. A comment that a manager wrote is marked as the product team's.
