@@ -8,8 +8,10 @@ pub type Title = Text
 // A title is the link to its request, and a line in other people's email. This isn't in Title's
 // `where`, since a title that's already saved has to stay readable even if it fails.
 pub fn is_one_visible_line(title: Str) -> Bool {
-  title.chars.any(is_visible) and not title.chars.any(disturbs_a_line)
+  shows_something(title) and not title.chars.any(disturbs_a_line)
 }
+
+pub fn shows_something(text: Str) -> Bool { text.chars.any(is_visible) }
 
 // U+2800 is the blank of Braille.
 fn is_visible(c: Char) -> Bool {

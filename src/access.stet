@@ -43,6 +43,10 @@ pub fn State.why_not_reword(self, user: User, id: Str) -> Text? {
     return "Someone else has commented on this request, so it can't be changed."
   }
 
+  if request.shows_a_note() {
+    return "A product manager has left a note on this request, so it can't be changed."
+  }
+
   none
 }
 

@@ -115,6 +115,7 @@ fn is_theirs_alone(db: State, tx: Tx, id: Str, request: Request) -> Bool {
     and request.status == :open
     and db.votes.count_under(id) <= 1
     and not db.has_others_comment(id, tx.user_id)
+    and not request.shows_a_note()
 }
 
 // Whoever has voted for a request never finds that someone else has reworded it, or has deleted it
@@ -141,6 +142,20 @@ spec fn keeps_what_others_discussed(before: State, after: State, tx: Tx) -> Bool
       match after.requests.row(key.0) {
         some(request) => request.wording == discussed.wording
         none => discussed.status == :declined
+      }
+    }
+  }
+}
+
+// Nor does a manager whose note is shown on it.
+spec fn keeps_what_managers_noted(before: State, after: State) -> Bool {
+  every id: Text {
+    if before.requests.row(id) is some(noted)
+        and noted.decision is some(decision)
+        and shows_something(decision.note) {
+      match after.requests.row(id) {
+        some(request) => request.wording == noted.wording
+        none => noted.status == :declined
       }
     }
   }

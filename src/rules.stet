@@ -158,6 +158,7 @@ pub State is saved_state.Stored {
       proved require remembers_who_decided(before, after)
       proved require if before.is_valid() { keeps_what_others_backed(before, after, tx) }
       proved require keeps_what_others_discussed(before, after, tx)
+      proved require keeps_what_managers_noted(before, after)
     }
   }
 

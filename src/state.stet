@@ -18,7 +18,7 @@ import server/saved_state { Tx }
 import server/store
 import ../share/fading { Vote }
 import ../share/status { Status }
-import ../share/wording { CommentText, Note, Wording, is_one_visible_line }
+import ../share/wording { CommentText, Note, Wording, is_one_visible_line, shows_something }
 import ./roles { Role, is_manager }
 
 pub type UserName = Text
@@ -51,6 +51,10 @@ pub fn Request.clock(self, now: Moment) -> Moment {
   }
 
   @frozen_at else now
+}
+
+fn Request.shows_a_note(self) -> Bool {
+  @decision is some(decision) and shows_something(decision.note)
 }
 
 pub data RequestIndexes { status: store.Index<Text> }

@@ -50,7 +50,7 @@ fn comment_by(author_id: Str, is_from_manager: Bool = false) -> Comment {
 // Cy voted while the clock was a day fast.
 const cys_row: (Text, time.Date, Text) = ("backed", time.date(tomorrow), "cy")
 
-// Ann has posted and voted for six requests, whose ids say where they stand.
+// Ann has posted and voted for these requests, whose ids say where they stand.
 fn sample_state() -> State {
   var sample = State {}
   sample.requests.insert("open", request_by("ann"))
@@ -62,6 +62,7 @@ fn sample_state() -> State {
     decision: sams_decision,
   })
 
+  sample.requests.insert("noted", Request { ..request_by("ann"), decision: sams_decision })
   sample.requests.insert("backed", request_by("ann"))
   sample.votes.insert(("backed", "bo"), :held(long_ago))
   sample.requests.insert("discussed", request_by("ann"))
@@ -230,14 +231,14 @@ test "only its author rewords a request, before anyone else acts on it" {
   rule = "only its author rewords a request, before anyone else acts on it"
   expect broken_rule("ann", db => reword(edit db, "open")) is none
   expect broken_rule(each("bo", "pat"), db => reword(edit db, "open")) == rule
-  id = each("backed", "discussed", "planned", "declined")
+  id = each("backed", "discussed", "noted", "planned", "declined")
   expect broken_rule("ann", db => reword(edit db, id)) == rule
 }
 
 test "a request that others want isn't deleted unless it's declined" {
   rule = "a request that others want isn't deleted unless it's declined"
   (user_id, id) =
-    (each("ann", "bo", "pat"), each("open", "backed", "discussed", "planned", "declined"))
+    (each("ann", "bo", "pat"), each("open", "backed", "discussed", "noted", "planned", "declined"))
   broken = broken_rule(user_id, db => db.remove_request(id))
   expect if (user_id, id) is ("ann", "open") | ("pat", "declined") {
     broken is none

@@ -82,11 +82,30 @@ test "a request is fixed while it has someone else's comment" {
   })
 }
 
-test "a comment is the last reason that's given for refusing a change" {
+const noted = "A product manager has left a note on this request, so it can't be changed."
+
+test "a request is fixed while it shows a manager's note that isn't blank" {
+  play(() => {
+    (ann, admin) = (joined("ann"), signed_in("admin"))
+    id = posted(ann, "Fix a typo")
+    mark(admin, id, :declined)
+    mark(admin, id, :open, "We will do this next year.")
+    expect_no_changing(ann, id, noted)
+
+    mark(admin, id, :open, each("", " \n", "\u{3000}\u{200b}"))
+    reword(ann, id)
+    delete(ann, id)
+  })
+}
+
+test "the reasons for refusing a change are given in order" {
   play(() => {
     (ann, bo) = (joined("ann"), joined("bo"))
     id = posted(ann, "Dark mode")
+    mark(signed_in("admin"), id, :open, "We will do this next year.")
+    expect_no_changing(ann, id, noted)
     comment_on(bo, id, "Me too.")
+    expect_no_changing(ann, id, commented_on)
     expect_no_changing(bo, id, "Only its author")
     vote_for(bo, id)
     expect_no_changing(ann, id, "Someone else has voted")

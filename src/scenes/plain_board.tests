@@ -21,7 +21,16 @@ with scenarios
 // ## The model
 
 type Person = ann | bo | pat  // Pat is the product manager.
-type Act = back | renew | let_go | comment | delete_comment | reword | delete | decide(Status)
+
+type Act =
+  | back
+  | renew
+  | let_go
+  | comment
+  | delete_comment
+  | reword
+  | delete
+  | decide(Status, has_note: Bool)
 
 data VoteEvent { on: Int, voter: Person, is_held: Bool }
 
@@ -32,6 +41,7 @@ data PlainRequest {
   events: List<VoteEvent>,
   commenters: List<Person> = [],  // one for each comment, oldest first
   status: Status = :open,
+  has_note: Bool = false,
   frozen_on: Int? = none,
 }
 
@@ -57,6 +67,7 @@ fn PlainRequest.allows(self, person: Person, act: Act, today: Int) -> Bool {
     and person == @author
     and @events.all(it => it.voter == person)
     and @commenters.all(it => it == person)
+    and not @has_note
   match act {
     :back => is_open
     :renew => is_open and @latest(person, today)?.is_held == true
@@ -65,9 +76,9 @@ fn PlainRequest.allows(self, person: Person, act: Act, today: Int) -> Bool {
     :delete_comment => person == :pat or @commenters.last() == person
     :reword => is_theirs_alone
     :delete => is_theirs_alone or (person == :pat and @status == :declined)
-    :decide(:planned) => person == :pat
-    :decide(:shipped) => person == :pat and @status is :planned | :shipped
-    :decide(:open | :declined) => person == :pat and @status != :shipped
+    :decide(:planned, _) => person == :pat
+    :decide(:shipped, _) => person == :pat and @status is :planned | :shipped
+    :decide(:open | :declined, _) => person == :pat and @status != :shipped
   }
 }
 
@@ -144,7 +155,8 @@ fn Game.act(edit self, person: Person, act: Act, index: Int) {
     :reword =>
       client.post_call(Server.requests.reword(id, Edit.of(titled(title), titled(new_title))))
     :delete => client.post_call(Server.requests.delete(seen))
-    :decide(status) => client.post_call(Server.decisions.decide(seen, status, ""))
+    :decide(status, has_note) =>
+      client.post_call(Server.decisions.decide(seen, status, if has_note { "Soon." } else { "" }))
   }
 
   // A 500 would mean that one of the store's rules had to stop it.
@@ -161,9 +173,10 @@ fn Game.act(edit self, person: Person, act: Act, index: Int) {
     :delete_comment => _ = @requests[index].commenters.pop()
     :reword => @requests[index].title = new_title
     :delete => _ = @requests.remove(index)
-    :decide(status) => {
+    :decide(status, has_note) => {
       edit request = @requests[index]
       request.status = status
+      request.has_note = has_note
       request.frozen_on = if status is :planned | :shipped {
         request.frozen_on else today
       } else {
@@ -249,8 +262,8 @@ fn random_step(edit rng: random.Rng) -> Step {
     7..=8 => :act(person, :let_go, which)
     9 => :act(person, :reword, which)
     10 => :act(person, :delete, which)
-    11 => :act(person, :decide(Status.all[rng.below(4)]), which)
-    12..=14 => :act(:pat, :decide(Status.all[rng.below(4)]), which)
+    11 => :act(person, :decide(Status.all[rng.below(4)], rng.below(2) == 0), which)
+    12..=14 => :act(:pat, :decide(Status.all[rng.below(4)], rng.below(2) == 0), which)
     15..=18 => :pause(Pause.all[rng.below(4)])
     19..=20 => :act(person, :comment, which)
     21..=22 => :act(person, :delete_comment, which)
