@@ -41,6 +41,18 @@ pub fn Vote.next_drop(self, at: Moment) -> Moment? {
   renewed_at + period * (full_strength - points + 1)
 }
 
+// The one vote that someone is left with when two requests are merged. They may have had no other.
+pub fn Vote.merged_with(self, other: Vote?) -> Vote {
+  claim result == self or other == result
+  claim every at: Moment {
+    result.points(at) == max(@points(at), other?.points(at) else 0)
+  }
+
+  some(:held(other_renewal)) = other else return self
+  :held(renewed_at) = self else return :held(other_renewal)
+  :held(max(renewed_at, other_renewal))
+}
+
 pub proof fn waiting_never_strengthens_a_vote(vote: Vote, earlier: Moment, later: Moment) {
   claim if earlier <= later { vote.points(later) <= vote.points(earlier) }
 }

@@ -25,3 +25,11 @@ test "the next drop is at the end of the current thirty days" {
   expect vote.next_drop(cast + 24h * 179) == cast + 24h * 180
   expect vote.next_drop(cast + 24h * 180) is none
 }
+
+test "a merge keeps the most recently renewed vote that wasn't let go" {
+  later = Vote.held(cast + 1ms)
+  expect vote.merged_with(later) == later and later.merged_with(vote) == later
+  expect vote.merged_with(each(none, some(Vote.let_go), some(vote))) == vote
+  expect Vote.let_go.merged_with(vote) == vote
+  expect Vote.let_go.merged_with(each(none, some(Vote.let_go))) == :let_go
+}

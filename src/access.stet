@@ -10,12 +10,40 @@ pub fn State.request(self, id: Str) -> Request {
     else fail calls.not_found("That request isn't on the board. It may have been deleted.")
 }
 
+// A merged request is in none of the board's tabs.
+pub spec fn State.is_listed(self, id: Str, status: Status) -> Bool {
+  @requests.row(id) is some(request) and request.status == status and request.merge is none
+}
+
 // Oldest first.
 pub fn State.request_ids(self, status: Status) -> List<Text> {
-  claim every id: Text { result.has(id) == (@requests.row(id)?.status == status) }
+  claim every id: Text { result.has(id) == @is_listed(id, status) }
   claim result.strictly_sorted((a, b) => a < b)
 
   @requests.all_with_key(it => it.status, status.name).keys()
+}
+
+const merged_away = "This request has been merged into another."
+
+// This comes before any other refusal about a request.
+pub fn State.check_not_merged(self, id: Str) {
+  if @requests.get(id)?.merge is not none { fail calls.invalid(merged_away) }
+}
+
+pub fn State.check_may_merge(self, id: Str, kept_id: Str) {
+  @check_not_merged(id)
+  @check_not_merged(kept_id)
+  if id == kept_id { fail calls.invalid("A request can't be merged into itself.") }
+  check_is_open_to_merge(@request(id))
+  check_is_open_to_merge(@request(kept_id))
+}
+
+fn check_is_open_to_merge(request: Request) {
+  if request.status != :open {
+    fail calls.invalid(
+      "“{request.wording.title}” has been {request.status.name}, and only open requests can be merged."
+    )
+  }
 }
 
 pub fn State.check_voting_is_open(self, id: Str) {

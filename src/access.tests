@@ -4,6 +4,7 @@ import server/two_worlds
 import ./account { joined, signed_in }
 import ./decisions { mark }
 import ./main { play }
+import ./merges
 import ./people { invited }
 import ./requests { posted, seen_by }
 import ./votes
@@ -44,13 +45,16 @@ test "a customer can't tell which of two others has voted" with scenarios {
   set_time_limit(5m)
   two_worlds.run(play, worlds => {
     (ann, bo, cy) = (joined("ann"), joined("bo"), joined("cy"))
-    backing = Server.votes.back(seen_by(ann, posted(ann, "Dark mode")))
+    seen = seen_by(ann, posted(ann, "Dark mode"))
+    backing = Server.votes.back(seen)
     _ = worlds.secretly_either(
       owner: signed_in("admin"),
       outsiders: [ann, anonymous()],
       () => bo.post_call(backing),
       () => cy.post_call(backing),
     )
+
+    _ = ann.post_call(Server.merges.merge(seen, seen_by(ann, posted(ann, "Night mode"))))
 
     // The test can't make up a mailed code, so this has an outsider set a password with a real one.
     _ = invited("di")
@@ -76,7 +80,7 @@ fn set_up_users(name: Str) -> Customer {
   Customer {
     people: [user],
     staff: [copy admin, copy manager],  // They may see every user's data.
-    staff_only: ["/_calls/people/*", "/_calls/decisions/*"],
+    staff_only: ["/_calls/people/*", "/_calls/decisions/*", "/_calls/merges/*"],
     refused: [(signed_out, "/_calls/account/my_name"), (manager, only_for_admins)],
     leavers: [(leaver, admin.new_call(Server.people.set_disabled(leaver_id, true)))],
   }

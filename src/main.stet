@@ -11,6 +11,7 @@ import server/config
 import server/earlier_pages
 import server/http
 import server/saved_state
+import ./merges
 import ./people
 import ./privacy
 import ./reminder_mail
@@ -24,6 +25,9 @@ claim never uses state.State.votes_to_remind_of except [reminder_mail.add_jobs]
 
 // A vote fades unless its owner chooses to renew it, so nothing else that they do may save one.
 claim never uses state.State.save_vote except [requests.post, votes.back, votes.renew, votes.let_go]
+
+// Nothing but a merge saves a vote for someone else.
+claim never uses state.State.merge except [merges.merge]
 
 fn main() {
   system.private_file_modes()  // so that this machine's other users can't read what it saves

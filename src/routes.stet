@@ -6,6 +6,7 @@ import ./account_mail
 import ./board
 import ./comments
 import ./decisions
+import ./merges
 import ./people
 import ./reminder_mail
 import ./reminders
@@ -29,6 +30,7 @@ pub fn add(edit router: backend.Router) {
   board.add_routes(edit router)
   comments.add_routes(edit router)
   decisions.add_routes(edit router)
+  merges.add_routes(edit router)
   people.add_routes(edit router)
   reminders.add_routes(edit router)
   requests.add_routes(edit router)

@@ -121,11 +121,36 @@ pub State is saved_state.Stored {
     )
     proved require limits
 
+    // These in merge_rules.stet.
+    mergers = tx.keeps_rule(
+      "only a manager merges, in their own name and dated now",
+      merges_as_manager(before, after, tx),
+    )
+    proved require mergers
+
+    pairs = tx.keeps_rule(
+      "a merge is of two open requests, and leaves the rest of each as it was",
+      merges_open_requests(before, after),
+    )
+    proved require pairs
+
+    moves = tx.keeps_rule(
+      "a merge gives each voter their fresher vote, and changes no other",
+      moves_votes(before, after),
+    )
+    proved require moves
+
     // And these in vote_rules.stet.
-    own_votes = tx.keeps_rule("nobody changes another's vote", votes_as_self(before, after, tx))
+    own_votes = tx.keeps_rule(
+      "nobody changes another's vote",
+      votes_as_self(before, after, tx) or is_a_merge(before, after),
+    )
     proved require own_votes
 
-    dates = tx.keeps_rule("a renewal is dated now", dates_renewals_now(before, after, tx))
+    dates = tx.keeps_rule(
+      "a renewal is dated now",
+      dates_renewals_now(before, after, tx) or is_a_merge(before, after),
+    )
     proved require dates
 
     voters = tx.keeps_rule("a request remembers everyone who voted", keeps_voters(before, after))

@@ -3,6 +3,8 @@
 part access
 part history
 part links
+part merge_rules
+part merging
 part posting_rules
 part request_rules
 part rules
@@ -29,6 +31,9 @@ pub data Decision { manager_id: Text, made_at: Moment, note: Note, rewrite: Rewr
 // Who last rewrote a decision's note, and when.
 pub data Rewrite { manager_id: Text, made_at: Moment }
 
+// Who merged a request into another, and when.
+pub data Merge { kept_id: Text, manager_id: Text, made_at: Moment }
+
 pub data Request {
   author_id: Text,
   wording: Wording,
@@ -41,6 +46,10 @@ pub data Request {
 
   // This goes up with each change, so that nobody acts on a request that they haven't seen.
   revision: Int = 1,
+
+  // A merged request is off the board. Its votes stay as a record of who had voted for it, but
+  // they only count on the kept request.
+  merge: Merge? = none,
 } where (frozen_at is not none) == status.is_frozen()
 
 // The moment at which the request's votes are valued.
@@ -60,7 +69,9 @@ fn Request.shows_a_note(self) -> Bool {
 pub data RequestIndexes { status: store.Index<Text> }
 
 pub RequestIndexes is store.Indexes<Text, Request> {
-  fn add_keys(edit self, _id: Text, request: Request) { @status.add(request.status.name) }
+  fn add_keys(edit self, _id: Text, request: Request) {
+    if request.merge is none { @status.add(request.status.name) }
+  }
 }
 
 pub data VoteIndexes { voter: store.Index<Text> }

@@ -321,6 +321,64 @@ test "a customer posts at most 20 requests and 100 comments a day" {
   expect broken_rule("di", db => set_counts(edit db, "di", requests: 26, comments: 5)) == rule
 }
 
+// Merges "backed" into "open", as Pat would.
+fn merge_as_pat(edit db: State) {
+  db.merge(saved_state.fake_tx("pat", today, Role.manager.rank()), "backed", "open")
+}
+
+const pats_merge = Merge { kept_id: "open", manager_id: "pat", made_at: today }
+
+fn set_merge(edit db: State, id: Str, merge: Merge?) {
+  _ = db.requests.update(id, request => {
+    request.merge = copy merge
+    request.revision = 2
+  })
+}
+
+test "only a manager merges, in their own name and dated now" {
+  rule = "only a manager merges, in their own name and dated now"
+  expect broken_rule("pat", db => merge_as_pat(edit db)) is none
+  (user_id, forged) = each(
+    ("ann", Merge { ..pats_merge, manager_id: "ann" }),
+    ("pat", Merge { ..pats_merge, manager_id: "sam" }),
+    ("pat", Merge { ..pats_merge, made_at: long_ago }),
+  )
+
+  expect broken_rule(user_id, db => set_merge(edit db, "backed", forged)) == rule
+}
+
+test "a merge is of two open requests, and leaves the rest of each as it was" {
+  rule = "a merge is of two open requests, and leaves the rest of each as it was"
+  tx = saved_state.fake_tx("pat", today, Role.manager.rank())
+  closed = each("planned", "declined")
+  expect broken_rule("pat", db => db.merge(tx, "open", closed)) == rule
+  expect broken_rule("pat", db => db.merge(tx, closed, "open")) == rule
+  expect broken_rule("pat", db => set_merge(edit db, each("backed", "open"), pats_merge)) == rule
+
+  broken = broken_rule("pat", db => {
+    merge_as_pat(edit db)
+    decide(edit db, each("open", "backed"), :declined)
+  })
+
+  expect broken == rule
+}
+
+test "a merge gives each voter their fresher vote, and changes no other" {
+  broken = broken_rule("pat", db => {
+    merge_as_pat(edit db)
+    match each("loses", "renews", "lets go", "adds", "a third request", "a third history") {
+      "loses" => db.votes.remove(("open", "bo"))
+      "renews" => cast(edit db, "open", "bo", :held(today))
+      "lets go" => cast(edit db, "open", "ann", :let_go)
+      "adds" => cast(edit db, "open", "pat", :held(today))
+      "a third request" => cast(edit db, "discussed", "bo", :held(long_ago))
+      else => db.history.remove(cys_row)
+    }
+  })
+
+  expect broken == "a merge gives each voter their fresher vote, and changes no other"
+}
+
 test "nobody turns another's reminders on or off" {
   expect broken_rule("ann", db => db.reminder_choices.put("ann", false)) is none
   expect broken_rule("pat", db => db.reminder_choices.put("ann", false))

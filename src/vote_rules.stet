@@ -27,16 +27,18 @@ fn votes_while_open(before: State, after: State) -> Bool {
 }
 
 // A row for a later day is from before the clock was set back, and its voter's next change replaces
-// it.
+// it. So does a merge that moves their vote.
 fn keeps_history(before: State, after: State, tx: Tx) -> Bool {
-  today = time.date(tx.now)
+  (today, is_merging) = (time.date(tx.now), is_a_merge(before, after))
   after.history.all_changes(before.history, ((id, day, voter_id), _, vote) => {
     if vote is not none {
       return day == today and vote == after.votes.get((id, voter_id))
     }
 
     not after.requests.has(id)
-      or (day > today and voter_id == tx.user_id and after.history.has((id, today, voter_id)))
+      or (day > today
+        and (voter_id == tx.user_id or is_merging)
+        and after.history.has((id, today, voter_id)))
   })
 }
 

@@ -53,10 +53,13 @@ fn tally(votes: [Vote], at: Moment) -> Support {
 
 // The voter is whoever made the change, so there's no way to name another.
 pub fn State.save_vote(edit self, tx: Tx, request_id: Str, vote: Vote) {
-  today = time.date(tx.now)
-  @forget_after(today, request_id, tx.user_id)
-  @votes.put((request_id, tx.user_id), vote)
-  @history.put((request_id, today, tx.user_id), vote)
+  @put_vote(time.date(tx.now), request_id, tx.user_id, vote)
+}
+
+fn State.put_vote(edit self, today: time.Date, request_id: Str, voter_id: Str, vote: Vote) {
+  @forget_after(today, request_id, voter_id)
+  @votes.put((request_id, voter_id), vote)
+  @history.put((request_id, today, voter_id), vote)
 }
 
 // If the clock has been set back, a vote's earlier changes may be filed under later days.

@@ -9,6 +9,7 @@ import ../account { joined, signed_in }
 import ../comments { comment_on, subject_seen_by }
 import ../decisions { mark }
 import ../main { play }
+import ../merges
 import ../people { invited }
 import ../requests { posted, seen_by }
 import ../votes { vote_for }
@@ -49,6 +50,7 @@ fn try_each_write(outsider: TestClient, id: Str) {
   for call in [
     Server.requests.delete(seen),
     Server.decisions.decide(seen, :planned, ""),
+    Server.merges.merge(seen, seen),
     Server.votes.renew(id),
     Server.votes.let_go(id),
     Server.votes.back(seen),

@@ -1,0 +1,65 @@
+// What rules.stet asks of a merge. This calls nothing in merging.stet, and spells out again which
+// vote is kept, so that one slip can't change both.
+part of state
+
+// The merge that this change gives a request, if it does.
+fn new_merge(old_row: Request?, new_row: Request?) -> Merge? {
+  if old_row?.merge is none { new_row?.merge } else { none }
+}
+
+fn is_a_merge(before: State, after: State) -> Bool {
+  not after.requests.all_changes(before.requests, (_, old_row, new_row) => {
+    new_merge(old_row, new_row) is none
+  })
+}
+
+fn merges_as_manager(before: State, after: State, tx: Tx) -> Bool {
+  after.requests.all_changes(before.requests, (_, old_row, new_row) => {
+    merge = new_merge(old_row, new_row) else return true
+    is_manager(tx.role) and merge.manager_id == tx.user_id and merge.made_at == tx.now
+  })
+}
+
+fn merges_open_requests(before: State, after: State) -> Bool {
+  after.requests.all_changes(before.requests, (id, old_row, new_row) => {
+    merge = new_merge(old_row, new_row) else return true
+    (some(request), some(kept)) = (old_row, before.requests.get(merge.kept_id)) else return false
+    id != merge.kept_id
+      and request.status == :open
+      and kept.status == :open
+      and kept.merge is none
+      and new_row == Request { ..request, merge, revision: request.revision + 1 }
+      and after.requests.get(merge.kept_id) == Request { ..kept, revision: kept.revision + 1 }
+  })
+}
+
+// In a merge, this takes the place of the rules that keep a vote in its owner's hands.
+fn moves_votes(before: State, after: State) -> Bool {
+  after.requests.all_changes(before.requests, (id, old_row, new_row) => {
+    Merge { kept_id, .. } = new_merge(old_row, new_row) else return true
+    moves_each = before.votes.keys_in(:under(id)).all(key => {
+      kept_key: (Text, Text) = (kept_id, key.1)
+      is_the_fresher(after.votes.get(kept_key), before.votes.get(key), before.votes.get(kept_key))
+    })
+
+    moves_each
+      and after.votes.all_changes(before.votes, ((request_id, voter_id), _, _) => {
+        request_id == kept_id and before.votes.has((id, voter_id))
+      })
+      and after.history.all_changes(before.history, ((request_id, _, voter_id), _, _) => {
+        request_id == kept_id and before.votes.has((id, voter_id))
+      })
+  })
+}
+
+fn is_the_fresher(vote: Vote?, first: Vote?, second: Vote?) -> Bool {
+  (vote == first or vote == second) and is_as_fresh(vote, first) and is_as_fresh(vote, second)
+}
+
+fn is_as_fresh(vote: Vote?, other: Vote?) -> Bool {
+  match other {
+    none => true
+    some(:let_go) => vote is not none
+    some(:held(other_renewal)) => vote is some(:held(renewed_at)) and renewed_at >= other_renewal
+  }
+}
