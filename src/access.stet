@@ -23,6 +23,15 @@ pub fn State.request_ids(self, status: Status) -> List<Text> {
   @requests.all_with_key(it => it.status, status.name).keys()
 }
 
+// The requests that lead to this one, oldest first.
+pub fn State.merged_ids(self, kept_id: Str) -> List<Text> {
+  claim every id: Text {
+    result.has(id) == (@requests.row(id)?.merge?.kept_id == kept_id)
+  }
+
+  @requests.all_with_key(it => it.kept, kept_id).keys()
+}
+
 const merged_away = "This request has been merged into another."
 
 // This comes before any other refusal about a request.

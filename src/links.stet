@@ -12,7 +12,13 @@ pub spec fn State.is_valid(self) -> Bool {
     @votes.row(key) is none or @requests.row(key.0) is not none
   }
 
-  has_authors_votes and has_no_stray_votes
+  has_no_dead_ends = every id: Text {
+    if @requests.row(id)?.merge is some(merge) {
+      @requests.row(merge.kept_id) is some(kept) and kept.merge is none
+    }
+  }
+
+  has_authors_votes and has_no_stray_votes and has_no_dead_ends
 }
 
 pub proof fn a_new_board_is_valid() { claim State {}.is_valid() }
@@ -45,5 +51,15 @@ fn leaves_nothing_behind(before: State, after: State) -> Bool {
       or (votes.count_under(id) == 0
         and history.count_under(id) == 0
         and comments.count_under(id) == 0)
+  })
+}
+
+// This could be broken by a change to the merged request, or to the kept one.
+fn merges_lead_to_the_board(before: State, after: State) -> Bool {
+  after.requests.all_changes(before.requests, (id, _, row) => {
+    if row is some(request) and request.merge is none { return true }
+    if not after.merged_ids(id).is_empty() { return false }
+    merge = row?.merge else return true
+    after.requests.get(merge.kept_id) is some(kept) and kept.merge is none
   })
 }

@@ -33,6 +33,20 @@ fn merges_open_requests(before: State, after: State) -> Bool {
   })
 }
 
+// A merged request only changes to follow the one that it led to, when that's merged too.
+fn keeps_merged_requests(before: State, after: State) -> Bool {
+  after.requests.all_changes(before.requests, (_, old_row, new_row) => {
+    (some(earlier), some(request)) = (old_row, new_row) else return true
+    merge = earlier.merge else return true
+    next = after.requests.get(merge.kept_id)?.merge else return false
+    request == Request {
+      ..earlier,
+      merge: Merge { ..merge, kept_id: next.kept_id },
+      revision: request.revision,
+    }
+  })
+}
+
 // In a merge, this takes the place of the rules that keep a vote in its owner's hands.
 fn moves_votes(before: State, after: State) -> Bool {
   after.requests.all_changes(before.requests, (id, old_row, new_row) => {

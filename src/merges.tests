@@ -222,3 +222,38 @@ test "a merge that's sent again happens once and is reported as done, even after
     expect ann.send(Server.requests.one(kept)) == after_one and figures(ann, kept) == (12, 2)
   })
 }
+
+// Ann posts A on day 0, Bo posts B on day 100, and Cy posts C on day 190. That day Pat merges A
+// into B, and the admin merges B into C.
+pub fn chain() -> (Text, Text, Text) {
+  a = posted(joined("ann"), "Apples")
+  wait(day * 100)
+  b = posted(joined("bo"), "Bananas")
+  wait(day * 90)
+  c = posted(joined("cy"), "Cherries")
+  merge_into(invited("pat", :manager).0, a, b)
+  merge_into(signed_in("admin"), b, c)
+  (a, b, c)
+}
+
+test "every request in a chain of merges leads to the last one kept, and is deleted with it" {
+  play(() => {
+    (a, b, c) = chain()
+    (ann, admin) = (signed_in("ann"), signed_in("admin"))
+    expect figures(ann, c) == (9, 3)
+    ann.send(Server.votes.renew(c))
+    expect figures(ann, c) == (15, 3)
+    merges = [a, b].filter_map(id => ann.send(Server.requests.one(id)).merge)
+    expect merges.map(it => "{it.manager} {it.kept.title}") == ["pat Cherries", "Admin Cherries"]
+    expect ann.send(Server.requests.one(c)).merged_in.map(it => copy it.id) == [a, b]
+
+    other = posted(ann, "Dates")
+    mark(admin, c, :declined)
+    admin.send(Server.requests.delete(seen_by(admin, c)))
+    for id in [a, b, c] {
+      expect ann.send(Server.requests.one(id)) fails e and e.kind is :not_found
+    }
+
+    expect ann.send(Server.votes.mine()).map(it => copy it.request_id) == [other]
+  })
+}

@@ -6,9 +6,19 @@ part of state
 pub fn State.merge(edit self, tx: Tx, id: Str, kept_id: Str) {
   (request, kept) = (@request(id), @request(kept_id))
   merge = Merge { kept_id, manager_id: tx.user_id, made_at: tx.now }
+  @lead_on(id, kept_id)
   @requests.put(id, Request { ..request, merge, revision: request.revision + 1 })
   @requests.put(kept_id, Request { ..kept, revision: kept.revision + 1 })
   @move_votes(time.date(tx.now), id, kept_id)
+}
+
+// Has the requests that lead to one lead to the other.
+fn State.lead_on(edit self, id: Str, kept_id: Str) {
+  for merged_id in @merged_ids(id) {
+    request = @requests.get(merged_id) else panic("the id came from the table")
+    merge = request.merge.map(it => Merge { ..it, kept_id })
+    @requests.put(merged_id, Request { ..request, merge, revision: request.revision + 1 })
+  }
 }
 
 fn State.move_votes(edit self, today: time.Date, id: Str, kept_id: Str) {

@@ -25,6 +25,11 @@ pub fn as_seen(db: State, seen: Seen<Version>) -> Request {
 pub data ShownDecision { manager: Text, made_at: Moment, note: Text, rewrite: ShownRewrite? }
 pub data ShownRewrite { manager: Text, made_at: Moment }
 
+pub data Link { key id: Text, title: Text }
+
+// `kept` is the last request kept, which may not be the one that this manager chose.
+pub data ShownMerge { manager: Text, made_at: Moment, kept: Link }
+
 pub data ShownRequest {
   version: Version,
   wording: Wording,
@@ -37,6 +42,8 @@ pub data ShownRequest {
   thawed_strength: Int?,
   may_reword: Bool,
   may_delete: Bool,
+  merge: ShownMerge?,
+  merged_in: List<Link>,
 }
 
 export query one(user: User, now: Now, db: State, id: Text) -> ShownRequest {
@@ -67,7 +74,18 @@ export query one(user: User, now: Now, db: State, id: Text) -> ShownRequest {
     thawed_strength: db.thawed_strength(user, id, now),
     may_reword: db.why_not_reword(user, id) is none,
     may_delete: db.why_not_delete(user, id) is none,
+    merge: request.merge.map(merge => ShownMerge {
+      manager: account.name_of(db, merge.manager_id),
+      made_at: merge.made_at,
+      kept: link_to(db, merge.kept_id),
+    }),
+    merged_in: db.merged_ids(id).map(merged_id => link_to(db, merged_id)),
   }
+}
+
+fn link_to(db: State, id: Str) -> Link {
+  request = db.requests.get(id) else panic("merged and kept requests are deleted together")
+  Link { id, title: request.wording.title }
 }
 
 export query trend(now: Now, db: State, id: Text) -> Trend { db.trend(id, now) }

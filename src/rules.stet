@@ -140,6 +140,12 @@ pub State is saved_state.Stored {
     )
     proved require moves
 
+    merged = tx.keeps_rule(
+      "a merged request only changes to lead to the last one kept",
+      keeps_merged_requests(before, after),
+    )
+    proved require merged
+
     // And these in vote_rules.stet.
     own_votes = tx.keeps_rule(
       "nobody changes another's vote",
@@ -201,8 +207,12 @@ pub State is saved_state.Stored {
     deleting = checks.keeps_rule("a deleted request leaves nothing behind", is_cleared)
     proved require deleting
 
-    // This names the three results, since the proof for a start can't get them from `have_passed`.
-    spec all_hold = checks.have_passed() and is_backed and is_linked and is_cleared
+    is_led = merges_lead_to_the_board(before, after)
+    leading = checks.keeps_rule("a merged request leads to one that's on the board", is_led)
+    proved require leading
+
+    // This names the four results, since the proof for a start can't get them from `have_passed`.
+    spec all_hold = checks.have_passed() and is_backed and is_linked and is_cleared and is_led
     proved require if before.is_valid() and all_hold { after.is_valid() }
   }
 }

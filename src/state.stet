@@ -31,7 +31,8 @@ pub data Decision { manager_id: Text, made_at: Moment, note: Note, rewrite: Rewr
 // Who last rewrote a decision's note, and when.
 pub data Rewrite { manager_id: Text, made_at: Moment }
 
-// Who merged a request into another, and when.
+// Who merged a request into another, and when. If that one is merged too, `kept_id` moves on, so it
+// always names a request that's on the board.
 pub data Merge { kept_id: Text, manager_id: Text, made_at: Moment }
 
 pub data Request {
@@ -66,11 +67,14 @@ fn Request.shows_a_note(self) -> Bool {
   @decision is some(decision) and shows_something(decision.note)
 }
 
-pub data RequestIndexes { status: store.Index<Text> }
+pub data RequestIndexes { status: store.Index<Text>, kept: store.Index<Text> }
 
 pub RequestIndexes is store.Indexes<Text, Request> {
   fn add_keys(edit self, _id: Text, request: Request) {
-    if request.merge is none { @status.add(request.status.name) }
+    match request.merge {
+      none => @status.add(request.status.name)
+      some(merge) => @kept.add(merge.kept_id)
+    }
   }
 }
 
@@ -147,7 +151,13 @@ fn State.posts_on(self, day: time.Date, user_id: Str) -> PostCounts {
   @post_counts.get((user_id, day)) else PostCounts {}
 }
 
+// The requests that were merged into it go too.
 pub fn State.remove_request(edit self, id: Str) {
+  for merged_id in @merged_ids(id) { @remove_rows_of(merged_id) }
+  @remove_rows_of(id)
+}
+
+fn State.remove_rows_of(edit self, id: Str) {
   @requests.remove(id)
   _ = @comments.remove_range(:under(id))
   _ = @votes.remove_range(:under(id))

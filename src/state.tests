@@ -43,6 +43,10 @@ fn planned_at(frozen_at: Moment) -> Request {
   Request { ..request_by("ann"), status: :planned, frozen_at }
 }
 
+fn merged_into(kept_id: Str) -> Request {
+  Request { ..request_by("ann"), merge: Merge { kept_id, manager_id: "sam", made_at: long_ago } }
+}
+
 fn comment_by(author_id: Str, is_from_manager: Bool = false) -> Comment {
   Comment { author_id, is_from_manager, posted_at: today, text: "Yes, please." }
 }
@@ -63,6 +67,9 @@ fn sample_state() -> State {
   })
 
   sample.requests.insert("noted", Request { ..request_by("ann"), decision: sams_decision })
+  sample.requests.insert("kept", request_by("ann"))
+  sample.requests.insert("merged", merged_into("kept"))
+  sample.requests.insert("merged and declined", merged_into("declined"))
   sample.requests.insert("backed", request_by("ann"))
   sample.votes.insert(("backed", "bo"), :held(long_ago))
   sample.requests.insert("discussed", request_by("ann"))
@@ -351,6 +358,7 @@ test "a merge is of two open requests, and leaves the rest of each as it was" {
   rule = "a merge is of two open requests, and leaves the rest of each as it was"
   tx = saved_state.fake_tx("pat", today, Role.manager.rank())
   closed = each("planned", "declined")
+  expect broken_rule("pat", db => db.merge(tx, "open", "merged")) == rule
   expect broken_rule("pat", db => db.merge(tx, "open", closed)) == rule
   expect broken_rule("pat", db => db.merge(tx, closed, "open")) == rule
   expect broken_rule("pat", db => set_merge(edit db, each("backed", "open"), pats_merge)) == rule
@@ -377,6 +385,39 @@ test "a merge gives each voter their fresher vote, and changes no other" {
   })
 
   expect broken == "a merge gives each voter their fresher vote, and changes no other"
+}
+
+test "a merged request only changes to lead to the last one kept" {
+  rule = "a merged request only changes to lead to the last one kept"
+  tx = saved_state.fake_tx("pat", today, Role.manager.rank())
+  expect broken_rule("pat", db => db.merge(tx, "kept", "open")) is none
+  expect broken_rule("pat", db => decide(edit db, "merged", :planned)) == rule
+  expect broken_rule(
+    "pat",
+    db => set_merge(edit db, "merged", each(none, merged_into("open").merge)),
+  ) == rule
+}
+
+test "a merged request is only deleted along with a kept one that's declined" {
+  expect broken_rule("pat", db => db.remove_request(each("merged", "merged and declined")))
+    == "a request that others want isn't deleted unless it's declined"
+}
+
+test "a merged request leads to one that's on the board" {
+  rule = "a merged request leads to one that's on the board"
+  expect broken_rule("pat", db => db.remove_rows_of("declined")) == rule
+
+  broken = broken_rule("pat", db => {
+    db.merge(saved_state.fake_tx("pat", today, Role.manager.rank()), "kept", "open")
+    db.requests.put("merged", merged_into("kept"))
+  })
+
+  expect broken == rule
+
+  // Other rules refuse these in a change, but a release could still find them when it starts.
+  var found = sample_state()
+  found.requests.put("stray", merged_into(each("missing", "merged", "stray")))
+  expect not merges_lead_to_the_board(State {}, found)
 }
 
 test "nobody turns another's reminders on or off" {
