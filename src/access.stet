@@ -32,11 +32,13 @@ pub fn State.merged_ids(self, kept_id: Str) -> List<Text> {
   @requests.all_with_key(it => it.kept, kept_id).keys()
 }
 
+pub fn State.is_merged(self, id: Str) -> Bool { @requests.get(id)?.merge is not none }
+
 const merged_away = "This request has been merged into another."
 
 // This comes before any other refusal about a request.
 pub fn State.check_not_merged(self, id: Str) {
-  if @requests.get(id)?.merge is not none { fail calls.invalid(merged_away) }
+  if @is_merged(id) { fail calls.invalid(merged_away) }
 }
 
 pub fn State.check_may_merge(self, id: Str, kept_id: Str) {
@@ -56,6 +58,7 @@ fn check_is_open_to_merge(request: Request) {
 }
 
 pub fn State.check_voting_is_open(self, id: Str) {
+  @check_not_merged(id)
   status = @request(id).status
   if status != :open {
     fail calls.invalid("This request has been {status.name}, so voting is closed.")
@@ -66,6 +69,7 @@ pub fn State.check_voting_is_open(self, id: Str) {
 // it offers only what the server would allow.
 pub fn State.why_not_reword(self, user: User, id: Str) -> Text? {
   request = @request(id)
+  if request.merge is not none { return merged_away }
   if request.author_id != user.id { return "Only its author can change a request." }
   if request.status != :open {
     return "This request has been {request.status.name}, so it can't be changed."
@@ -84,16 +88,21 @@ pub fn State.why_not_reword(self, user: User, id: Str) -> Text? {
     return "A product manager has left a note on this request, so it can't be changed."
   }
 
+  if not @merged_ids(id).is_empty() {
+    return "Another request has been merged into this one, so it can't be changed."
+  }
+
   none
 }
 
 pub fn State.why_not_delete(self, user: User, id: Str) -> Text? {
-  if is_manager(user.role) and @request(id).status == :declined { return none }
+  request = @request(id)
+  if is_manager(user.role) and request.status == :declined and request.merge is none { return none }
   @why_not_reword(user, id)
 }
 
 // ## Comments
-// Everyone who is signed in may read and add to every discussion.
+// Everyone who is signed in may read every discussion, and add to it unless its request is merged.
 
 // Oldest first.
 pub fn State.comment_keys(self, request_id: Str) -> List<(Text, Text)> {
@@ -184,6 +193,7 @@ pub fn State.thawed_strength(self, user: User, request_id: Str, now: Moment) -> 
 
 // By voter id. Only an export that refuses customers has a Staff to pass.
 pub fn State.voters(self, _manager: Staff, request_id: Str) -> List<(Text, Vote)> {
+  if @is_merged(request_id) { return [] }
   @votes.all().under(request_id).map(row => (row.key().1, row.value()))
 }
 

@@ -58,9 +58,11 @@ export mutation add(
 ) {
   claim succeeds
     == ((old db).requests.row(seen.value.request_id)?.wording == seen.value.wording
+      and not (old db).is_merged(seen.value.request_id)
       and (old db).may_post(tx, :comment))
 
   request_id = seen.value.request_id
+  db.check_not_merged(request_id)
   seen.check_unchanged(
     Subject { request_id, wording: db.request(request_id).wording },
     message: "This request has been reworded. Read it again before you send your comment.",

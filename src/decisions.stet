@@ -33,6 +33,7 @@ export mutation decide(
 ) {
   claim succeeds
     == (requests.is_current(old db, seen.value)
+      and not (old db).is_merged(seen.value.id)
       and (old db).requests.row(seen.value.id)?.status.can_become(status) == true)
   claim if succeeds {
     db.requests.row(seen.value.id) is some(decided)
@@ -45,6 +46,7 @@ export mutation decide(
     db.support(seen.value.id, tx.now).strength == (old db).worth_at(seen.value.id, tx.now)
   }
 
+  db.check_not_merged(seen.value.id)
   request = requests.as_seen(db, seen)
   if not request.status.can_become(status) {
     fail calls.invalid("A request that's {request.status.name} can't be marked as {status.name}.")

@@ -47,6 +47,12 @@ fn keeps_merged_requests(before: State, after: State) -> Bool {
   })
 }
 
+fn keeps_merged_discussions_closed(before: State, after: State) -> Bool {
+  after.comments.all_changes(before.comments, ((id, _), _, comment) => {
+    comment is none or not after.is_merged(id)
+  })
+}
+
 // In a merge, this takes the place of the rules that keep a vote in its owner's hands.
 fn moves_votes(before: State, after: State) -> Bool {
   after.requests.all_changes(before.requests, (id, old_row, new_row) => {

@@ -5,6 +5,7 @@ import ../share/status { Status }
 import ../share/wording { Wording }
 import ./account { joined, signed_in }
 import ./board
+import ./comments { Subject, comment_on }
 import ./decisions { mark }
 import ./main { play }
 import ./people { invited }
@@ -255,5 +256,70 @@ test "every request in a chain of merges leads to the last one kept, and is dele
     }
 
     expect ann.send(Server.votes.mine()).map(it => copy it.request_id) == [other]
+  })
+}
+
+test "that a request has been merged is the first reason for refusing anything there" {
+  play(() => {
+    Duplicates { ann, bo, di, pat, csv, sheet, .. } = duplicates()
+    (stale, was) = (seen_by(di, sheet), di.send(Server.requests.one(sheet)).wording)
+    unseen = Wording { title: "\u{200b}", details: "" }
+    merge_into(pat, sheet, csv)
+    for seen in [stale, seen_by(di, sheet)] {
+      for user in [ann, bo, di, pat] {
+        for call in [
+          Server.votes.back(seen),
+          Server.votes.renew(sheet),
+          Server.votes.let_go(sheet),
+          Server.comments.add(Seen.of(Subject { request_id: sheet, wording: was }), "Yes"),
+          Server.comments.add(Seen.of(Subject { request_id: sheet, wording: unseen }), "Yes"),
+          Server.requests.delete(seen),
+        ] {
+          expect user.send(call) fails e and e.message == merged_away
+        }
+
+        expect user.send(Server.requests.reword(sheet, Edit.of(was, unseen))) fails e
+          and e.message == merged_away
+      }
+
+      for status in Status.all {
+        expect pat.send(Server.decisions.decide(seen, status, "")) fails e
+          and e.message == merged_away
+      }
+    }
+
+    expect figures(ann, csv) == (19, 4)
+  })
+}
+
+test "a merged request keeps its comments until they're deleted, and has no figures" {
+  play(() => {
+    Duplicates { ann, di, pat, csv, sheet, .. } = duplicates()
+    for text in ["For Excel.", "Or Numbers."] { comment_on(di, sheet, text) }
+    merge_into(pat, sheet, csv)
+    expect figures(pat, sheet) == (0, 0) and chart(pat, sheet).is_empty()
+    expect pat.send(Server.decisions.voters(sheet)).is_empty()
+    expect ann.send(Server.comments.list(csv, 1)).comments.is_empty()
+
+    [first, second] = ann.send(Server.comments.list(sheet, 1)).comments else panic("both stay")
+    expect ann.send(Server.comments.delete(sheet, first.id)) fails e and e.kind is :forbidden
+    di.send(Server.comments.delete(sheet, first.id))
+    pat.send(Server.comments.delete(sheet, second.id))
+    expect ann.send(Server.comments.list(sheet, 1)).comments.is_empty()
+  })
+}
+
+test "when votes race with a merge, the kept request has just those that were accepted" {
+  play(() => {
+    (ann, admin) = (joined("ann"), signed_in("admin"))
+    (id, kept) = (posted(ann, "Download"), posted(ann, "Export"))
+    (seen, seen_kept) = (seen_by(admin, id), seen_by(admin, kept))
+    var racers = ["bo", "cy", "di"].map(name => joined(name).new_call(Server.votes.back(seen)))
+    place = each(0..4)
+    racers.insert(place, admin.new_call(Server.merges.merge(seen, seen_kept)))
+    replies = simulate(only: [], () => tasks.map_index(racers.size, i => racers[i].send()))
+    expect replies[place].status() == 200
+    voters = replies.count(reply => reply.status() == 200)  // The merge's own stands for Ann.
+    expect figures(ann, kept) == (6 * voters, voters)
   })
 }

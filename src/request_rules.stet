@@ -122,6 +122,8 @@ fn is_theirs_alone(db: State, tx: Tx, id: Str, request: Request) -> Bool {
     and db.votes.count_under(id) <= 1
     and not db.has_others_comment(id, tx.user_id)
     and not request.shows_a_note()
+    and request.merge is none
+    and db.merged_ids(id).is_empty()
 }
 
 // Whoever has voted for a request never finds that someone else has reworded it, or has deleted it

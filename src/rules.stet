@@ -146,6 +146,12 @@ pub State is saved_state.Stored {
     )
     proved require merged
 
+    discussions = tx.keeps_rule(
+      "nobody comments on a merged request",
+      keeps_merged_discussions_closed(before, after),
+    )
+    proved require discussions
+
     // And these in vote_rules.stet.
     own_votes = tx.keeps_rule(
       "nobody changes another's vote",

@@ -133,7 +133,7 @@ test "a request remembers everyone who voted" {
 }
 
 test "votes only change while their request is open" {
-  (id, voter_id) = (each("planned", "declined", "missing"), each("ann", "bo"))
+  (id, voter_id) = (each("planned", "declined", "merged", "missing"), each("ann", "bo"))
   expect broken_rule(voter_id, db => db.votes.put((id, voter_id), each(:held(today), :let_go)))
     == "votes only change while their request is open"
 }
@@ -238,14 +238,16 @@ test "only its author rewords a request, before anyone else acts on it" {
   rule = "only its author rewords a request, before anyone else acts on it"
   expect broken_rule("ann", db => reword(edit db, "open")) is none
   expect broken_rule(each("bo", "pat"), db => reword(edit db, "open")) == rule
-  id = each("backed", "discussed", "noted", "planned", "declined")
+  id = each("backed", "discussed", "noted", "kept", "merged", "planned", "declined")
   expect broken_rule("ann", db => reword(edit db, id)) == rule
 }
 
 test "a request that others want isn't deleted unless it's declined" {
   rule = "a request that others want isn't deleted unless it's declined"
-  (user_id, id) =
-    (each("ann", "bo", "pat"), each("open", "backed", "discussed", "noted", "planned", "declined"))
+  (user_id, id) = (
+    each("ann", "bo", "pat"),
+    each("open", "backed", "discussed", "noted", "kept", "merged", "planned", "declined"),
+  )
   broken = broken_rule(user_id, db => db.remove_request(id))
   expect if (user_id, id) is ("ann", "open") | ("pat", "declined") {
     broken is none
@@ -396,6 +398,11 @@ test "a merged request only changes to lead to the last one kept" {
     "pat",
     db => set_merge(edit db, "merged", each(none, merged_into("open").merge)),
   ) == rule
+}
+
+test "nobody comments on a merged request" {
+  expect broken_rule("ann", db => add_comment(edit db, "merged", "ann"))
+    == "nobody comments on a merged request"
 }
 
 test "a merged request is only deleted along with a kept one that's declined" {

@@ -88,6 +88,6 @@ export mutation let_go(user: User, edit db: State, edit tx: Tx, id: Text) {
   db.save_vote(tx, id, :let_go)
 }
 
-spec fn is_open(db: State, id: Str) -> Bool { db.requests.row(id)?.status == :open }
+spec fn is_open(db: State, id: Str) -> Bool { db.is_listed(id, :open) }
 
 const no_vote = "You haven't voted for this request."

@@ -39,7 +39,7 @@ view RewordScreen(id: Text) at "/requests/{id}/edit" in NarrowShell {
   <title>"Edit your request"</title>
   <hgroup>
     <h1>"Edit your request"</h1>
-    <p>"You can change it until someone else votes for it, comments on it or leaves a note on it."</p>
+    <p>"You can change it until someone else votes, comments, leaves a note or merges it."</p>
   </hgroup>
   <form
     class="card"

@@ -7,6 +7,7 @@ import ../account { joined, signed_in }
 import ../comments { comment_on, subject_seen_by }
 import ../decisions { mark }
 import ../main { play }
+import ../merges { figures, merge_into, merged_away }
 import ../requests { posted, seen_by }
 import ../votes { vote_for }
 
@@ -98,10 +99,27 @@ test "a request is fixed while it shows a manager's note that isn't blank" {
   })
 }
 
+const merged_in = "Another request has been merged into this one, so it can't be changed."
+
+test "a request is fixed once another is merged into it, which gives back no post" {
+  play(() => {
+    ann = joined("ann")
+    (id, kept) = (posted(ann, "Night mode"), posted(ann, "Dark mode"))
+    merge_into(signed_in("admin"), id, kept)
+    expect figures(ann, kept) == (6, 1)
+    expect_no_changing(ann, kept, merged_in)
+    expect_no_changing(ann, id, merged_away)
+    for number in 1..=18 { _ = posted(ann, "{number}") }
+    expect posted(ann, "19") fails e and e.message.starts_with("You can post up to 20 requests")
+  })
+}
+
 test "the reasons for refusing a change are given in order" {
   play(() => {
     (ann, bo) = (joined("ann"), joined("bo"))
     id = posted(ann, "Dark mode")
+    merge_into(signed_in("admin"), posted(ann, "Night mode"), id)
+    expect_no_changing(ann, id, merged_in)
     mark(signed_in("admin"), id, :open, "We will do this next year.")
     expect_no_changing(ann, id, noted)
     comment_on(bo, id, "Me too.")
