@@ -212,7 +212,7 @@ pub fn State.votes_to_remind_of(self, user_id: Str, now: Moment) -> List<WeakVot
   for row in @votes.all_with_key(it => it.voter, user_id) {
     request = @requests.get(row.key().0) else panic("votes are deleted with their request")
     points = row.value().points(now)
-    if request.status == :open and points is 1 | 2 {
+    if request.status == :open and request.merge is none and points is 1 | 2 {
       weak_votes.push(WeakVote { title: request.wording.title, points })
     }
   }

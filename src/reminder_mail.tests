@@ -3,6 +3,7 @@ import server/scenarios { Checkpoint, PeerResponse, checkpoint, day, kill, set_p
 import ./account { joined, signed_in }
 import ./decisions { mark }
 import ./main { play }
+import ./merges { Duplicates, duplicates, merge_into }
 import ./people { invited }
 import ./requests { posted }
 import ./votes
@@ -42,6 +43,20 @@ test "one email lists a person's weak votes, and comes at most once in thirty da
     // There's one more while they're worth a point, and none once they've faded out.
     wait(day * 70)
     expect mail_to("ann", since).size == 2
+  })
+}
+
+test "after a merge, a reminder goes by the vote that was kept, and lists its request once" {
+  play(() => {
+    Duplicates { pat, csv, sheet, .. } = duplicates()
+    since = checkpoint()
+    merge_into(pat, sheet, csv)
+    wait(day * 85 + 14h)  // It's now 23:00 on day 160.
+    expect mail_to("cy", since).is_empty()
+    wait(2h)
+    [first] = mail_to("cy", since) else panic("there should be one email")
+    expect first.lines().filter(line => line.starts_with("- "))
+      == ["- Export to CSV (2 points left)"]
   })
 }
 

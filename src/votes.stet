@@ -8,6 +8,7 @@ import ./requests { Version }
 import ./state { State }
 
 // `points` is what the vote adds to its request's score, so it's frozen when that is.
+// `merged_titles` names the requests that they had voted for, and that were merged into this one.
 pub data MyVote {
   key request_id: Text,
   title: Text,
@@ -15,13 +16,14 @@ pub data MyVote {
   vote: Vote,
   points: Points,
   next_drop: Moment?,
+  merged_titles: List<Text>,
 }
 
 export query mine(user: User, now: Now, db: State) -> List<MyVote> {
   claim if db.is_valid() { succeeds }
   claim if succeeds {
     every id: Text {
-      result.any(it => it.request_id == id) == (db.saved_vote(id, user.id) is not none)
+      result.any(it => it.request_id == id) == (db.saved_vote(id, user.id) is not none and not db.is_merged(id))
     }
   }
 
@@ -36,7 +38,9 @@ export query mine(user: User, now: Now, db: State) -> List<MyVote> {
     }
   }
 
-  db.own_votes(user).map(((request_id, vote)) => {
+  own_votes = db.own_votes(user)
+  merged_titles = titles_by_kept_id(db, own_votes.map(it => copy it.0))
+  own_votes.filter(it => not db.is_merged(it.0)).map(((request_id, vote)) => {
     request = db.request(request_id)
     MyVote {
       request_id,
@@ -45,8 +49,21 @@ export query mine(user: User, now: Now, db: State) -> List<MyVote> {
       vote,
       points: vote.points(request.clock(now)),
       next_drop: if request.status.is_frozen() { none } else { vote.next_drop(now) },
+      merged_titles: merged_titles.get(request_id) else [],
     }
   })
+}
+
+// The titles of those of these requests that have been merged.
+fn titles_by_kept_id(db: State, ids: [Text]) -> Map<Text, List<Text>> {
+  var titles = Map<Text, List<Text>>()
+  for id in ids {
+    if db.requests.get(id) is some(request) and request.merge is some(merge) {
+      titles.get_or_insert(merge.kept_id, []).push(request.wording.title)
+    }
+  }
+
+  titles
 }
 
 // If they already have a vote for it, as from another device, this renews that one.

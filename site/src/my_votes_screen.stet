@@ -48,6 +48,9 @@ view VoteRow(mine: MyVote, needs_answer: Bool) {
     <div class="summary">
       <a href="/requests/{mine.request_id}">{mine.title}</a>
       <small>{outlook(mine)}</small>
+      for i, title in mine.merged_titles key i {
+        <small class="merged-in">"Includes your vote for “{title}”."</small>
+      }
     </div>
     if needs_answer {
       <div class="answers"><LetGoButton mine={mine}/><RenewButton mine={mine}/></div>
