@@ -32,6 +32,11 @@ pub fn State.merged_ids(self, kept_id: Str) -> List<Text> {
   @requests.all_with_key(it => it.kept, kept_id).keys()
 }
 
+// Each merged request's wording, with the id of the request that it leads to.
+pub fn State.merged_wordings(self) -> List<(Text, Wording)> {
+  @requests.all_by(it => it.kept).map(row => (row.walk_key(), row.value().wording))
+}
+
 pub fn State.is_merged(self, id: Str) -> Bool { @requests.get(id)?.merge is not none }
 
 const merged_away = "This request has been merged into another."

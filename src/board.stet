@@ -75,7 +75,9 @@ export query list(
   var found = copy all
   if not search.is_blank() {
     folded_search = text_search.fold(search)
-    found = all.filter(it => matches(db.request(it.id).wording, folded_search))
+    kept_ids = found_through_merges(db, folded_search)
+    found =
+      all.filter(it => kept_ids.has(it.id) or matches(db.request(it.id).wording, folded_search))
   }
 
   match order {
@@ -96,6 +98,11 @@ export query list(
     page_count: nearest.count,
     most_voters: all.map(it => it.support.ever_voted).max() else 0,
   }
+}
+
+// A search that matches a merged request finds the kept one instead.
+fn found_through_merges(db: State, folded_search: Str) -> Set<Text> {
+  Set.of(db.merged_wordings().filter(it => matches(it.1, folded_search)).map(it => copy it.0))
 }
 
 fn matches(wording: Wording, folded_search: Str) -> Bool {

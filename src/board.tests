@@ -2,6 +2,7 @@ import server/scenarios { TestClient, anonymous }
 import ./account { joined, signed_in }
 import ./decisions { mark }
 import ./main { play }
+import ./merges { merge_into }
 import ./requests { posted }
 import ./comments
 import ./similar
@@ -36,6 +37,24 @@ test "a search needs every word, in the title or the details, in any case" {
     expect titles(ann, search: "export") == ["Export", "Export to CSV"]
     expect titles(ann, search: " RESUME export") == ["Export"]
     expect titles(ann, search: "pdf csv").is_empty()
+  })
+}
+
+test "a search that matches a merged request gives the last one kept, once, under its status" {
+  play(() => {
+    (ann, admin) = (joined("ann"), signed_in("admin"))
+    _ = posted(ann, "Dark mode")
+    (csv, sheet) = (posted(ann, "Export to CSV"), posted(ann, "Download as spreadsheet"))
+    merge_into(admin, posted(ann, "Save a table", "To export it to Excel"), sheet)
+    merge_into(admin, sheet, csv)
+    for search in ["spreadsheet", "export", "Save a table", "excel"] {
+      expect titles(ann, search: search) == ["Export to CSV"]
+    }
+
+    expect titles(ann, search: "csv spreadsheet").is_empty()  // No one wording has both.
+    mark(admin, csv, :planned)
+    expect titles(ann, search: "excel").is_empty()
+    expect titles(ann, :planned, "excel") == ["Export to CSV"]
   })
 }
 

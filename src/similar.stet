@@ -11,10 +11,18 @@ const max_suggestions = 3
 export query to_title(db: State, title: Text) -> List<Lookalike> {
   wanted = keywords(title)
   if wanted.is_empty() { return [] }
+
+  // A kept request is as close as the closest of its own title and those that were merged into it.
+  var through_merges = Map<Text, Int>()
+  for (kept_id, wording) in db.merged_wordings() {
+    edit most = through_merges.get_or_insert(kept_id, 0)
+    most = max(most, shared_words(wording.title, wanted))
+  }
+
   var found = List<(Int, Lookalike)>()
   for id in Status.all.flat_map(status => db.request_ids(status)) {
     request = db.request(id)
-    shared = keywords(request.wording.title).count(word => wanted.has(word))
+    shared = max(shared_words(request.wording.title, wanted), through_merges.get(id) else 0)
     if shared > 0 {
       found.push((shared, Lookalike { id, title: request.wording.title, status: request.status }))
     }
@@ -23,6 +31,10 @@ export query to_title(db: State, title: Text) -> List<Lookalike> {
   found.sort_by(((shared, _)) => -shared)
   found.truncate(max_suggestions)
   found.map(((_, lookalike)) => copy lookalike)
+}
+
+fn shared_words(title: Str, wanted: Set<Text>) -> Int {
+  keywords(title).count(word => wanted.has(word))
 }
 
 const filler: List<Text> = [

@@ -3,6 +3,7 @@ import server/scenarios { wait }
 import ./account { joined, signed_in }
 import ./decisions { mark }
 import ./main { play }
+import ./merges { merge_into }
 import ./requests { posted }
 
 test "case, accents, plurals, punctuation and filler make no difference" {
@@ -27,5 +28,24 @@ test "someone who types a title is shown the three closest requests" with scenar
     expect tab.texts(css(".lookalikes a"))
       == ["Export a report as CSV", "CSV export", "Weekly reports"]
     expect tab.texts(css(".lookalikes .badge")) == ["Planned", "Open", "Open"]
+  })
+}
+
+test "a title that's like a merged request's suggests the kept one instead, once" with scenarios {
+  play(() => {
+    ann = joined("ann")
+    (_, csv) = (posted(ann, "Export photos"), posted(ann, "Export to CSV"))
+    for title in ["Download as spreadsheet", "Spreadsheet files"] {
+      merge_into(signed_in("admin"), posted(ann, title), csv)
+    }
+
+    (title, suggested) = each(
+      ("Export a spreadsheet", "Export photos, Export to CSV"),
+      ("Download or export a spreadsheet", "Export to CSV, Export photos"),
+      ("Spreadsheets", "Export to CSV"),
+      ("Photos", "Export photos"),
+    )
+
+    expect ann.send(Server.similar.to_title(title)).map(it => copy it.title).join(", ") == suggested
   })
 }
