@@ -1,33 +1,41 @@
 // A product manager's buttons for a request. Each opens a dialog that asks for a note.
-import calls
+import calls { Seen }
 import widgets/dialog
 import ../../share/status { Status }
 import ../../share/wording { Note }
 import ../../src/decisions
-import ../../src/requests { ShownRequest }
+import ../../src/requests { ShownRequest, Version }
 import ./words
 
 pub view DecisionPanel(request: ShownRequest) {
   live decision = calls.deciding_on(request.version)
   var chosen: Status? = none
 
-  <div class="card stack decisions">
-    <h2>"Decide"</h2>
-    for status in choices(request) key status {
-      <button on.click={@chosen = status}>{label(request.status, status)}</button>
-    }
-  </div>
+  if request.merge is none {
+    <div class="card stack decisions">
+      <h2>"Decide"</h2>
+      for status in choices(request) key status {
+        <button on.click={@chosen = status}>{label(request.status, status)}</button>
+      }
+    </div>
+  }
   if @chosen is some(status) {
     <NoteDialog
       request={request}
       status={status}
       on.close={@chosen = none}
       on.save={
-        await Server.decisions.decide(@decision.seen, status, value)
+        await Server.decisions.decide(seen_for(request, @decision.seen), status, value)
         if @chosen == status { @chosen = none }
       }
     />
   }
+}
+
+// The page itself stops a press that follows a change, and says only that there was one. After a
+// merge the press has to reach the server, which gives the real reason.
+fn seen_for(request: ShownRequest, seen: Seen<Version>) -> Seen<Version> {
+  if request.merge is none { seen } else { Seen.of(request.version) }
 }
 
 // Its own status comes last, and stands for rewriting the note.

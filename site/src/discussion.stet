@@ -6,10 +6,14 @@ import extra/data_table/pagination { Pagination }
 import widgets/dialog
 import ../../src/comments { ShownComment, Subject, Thread }
 
-pub view Discussion(subject: Subject, thread: Thread, on.turn: Int, on.add) {
+pub view Discussion(subject: Subject, thread: Thread, is_closed: Bool, on.turn: Int, on.add) {
+  var has_begun = false  // A comment that's half written stays if its request is merged.
+
   <section class="stack discussion">
     <h2>"Discussion"</h2>
-    if thread.comments.is_empty() {
+    if thread.comments.is_empty() and is_closed {
+      <p class="muted">"There are no comments here."</p>
+    } else if thread.comments.is_empty() {
       <p class="muted">"Nobody has commented yet. How would you use this?"</p>
     } else {
       <ol>
@@ -26,25 +30,29 @@ pub view Discussion(subject: Subject, thread: Thread, on.turn: Int, on.add) {
         on.change={on.turn(value)}
       />
     }
-    <form
-      on.submit={
-        // allow(unchecked-edit): a comment is accepted from any screen that has the new wording.
-        await Server.comments.add(Seen.of(subject), form)
-        form.reset()
-        await on.add()
-      }
-    >
-      <div>
-        <textarea
-          name="text"
-          rows="2"
-          aria-label="Your comment"
-          placeholder="Add a comment"
-          required
-        ></textarea>
-      </div>
-      <button>"Comment"</button>
-    </form>
+    if not is_closed or @has_begun {
+      <form
+        on.submit={
+          // allow(unchecked-edit): a comment is accepted from any screen that has the new wording.
+          await Server.comments.add(Seen.of(subject), form)
+          form.reset()
+          @has_begun = false
+          await on.add()
+        }
+      >
+        <div>
+          <textarea
+            name="text"
+            rows="2"
+            aria-label="Your comment"
+            placeholder="Add a comment"
+            required
+            on.input={@has_begun = true}
+          ></textarea>
+        </div>
+        <button>"Comment"</button>
+      </form>
+    }
   </section>
 }
 

@@ -12,6 +12,12 @@ aside { grid-area: panels }
 .decision { display: grid; gap: 0.25rem; padding: 0.8rem 1rem; border-radius: var(--radius); background: var(--muted) }
 .frozen .decision { background: color-mix(in srgb, var(--ice) 9%, var(--card)) }
 
+.merge-notice { display: grid; gap: 0.35rem; padding: 1rem 1.25rem; border: 1px solid var(--ember); border-radius: var(--radius); background: color-mix(in srgb, var(--ember) 11%, var(--background)) }
+.merge-notice a { display: flex; align-items: center; gap: 0.5rem; width: fit-content; font-size: 1.25rem; font-weight: 600 }
+
+.merged-in h2 { font-size: 1rem }
+.merged-in ul { margin: 0.35rem 0 0 }
+
 @media (width < 56rem) {
   .request { grid-template: "description" "panels" "more" / minmax(0, 1fr) }
 }

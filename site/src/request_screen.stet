@@ -7,7 +7,7 @@ import widgets/dialog
 import ../../share/status { Status }
 import ../../src/account
 import ../../src/comments { Subject }
-import ../../src/requests { ShownDecision, ShownRequest, Version }
+import ../../src/requests { Link, ShownDecision, ShownMerge, ShownRequest, Version }
 import ../../src/votes
 import ./decision_panel { DecisionPanel }
 import ./discussion { Discussion }
@@ -25,6 +25,7 @@ view RequestScreen(id: Text, edit page: Int = 1) at "/requests/{id}" in Shell {
   live thread = await Server.comments.list(id, @page)
   live my_votes = await Server.votes.mine()
   live is_staff = await Server.account.is_staff()
+  live is_merged = @request.merge is not none
 
   <title>{@request.wording.title}</title>
   <main class="flow" class.frozen={@request.status.is_frozen()}>
@@ -34,18 +35,21 @@ view RequestScreen(id: Text, edit page: Int = 1) at "/requests/{id}" in Shell {
     <div class="request">
       <article class="stack"><Description request={@request}/></article>
       <aside class="stack">
-        <ScorePanel request={@request} held={vote_control.held_vote(@my_votes, id)}/>
+        if not @is_merged {
+          <ScorePanel request={@request} held={vote_control.held_vote(@my_votes, id)}/>
+        }
         if @is_staff { <DecisionPanel request={@request}/> }
       </aside>
       <div class="more">
-        <TrendChart trend={@trend}/>
+        if not @is_merged { <TrendChart trend={@trend}/> }
         <Discussion
           subject={Subject { request_id: id, wording: @request.wording }}
           thread={@thread}
+          is_closed={@is_merged}
           on.turn={@page = value}
           on.add={@page = @thread.page_count}
         />
-        if @is_staff { <VotersTable request_id={id}/> }
+        if @is_staff and not @is_merged { <VotersTable request_id={id}/> }
       </div>
     </div>
   </main>
@@ -54,19 +58,45 @@ view RequestScreen(id: Text, edit page: Int = 1) at "/requests/{id}" in Shell {
 view Description(request: ShownRequest) {
   <h1>{request.wording.title}</h1>
   <p class="byline">
-    <StatusBadge status={request.status}/>
+    if request.merge is none {
+      <StatusBadge status={request.status}/>
+    } else {
+      <span class="badge">"Merged"</span>
+    }
     <span>"Posted by {request.author} on {locale.date_time(request.posted_at)}"</span>
     if request.may_reword {
       <a class="button small ghost" href="/requests/{request.version.id}/edit">
         <Icon name={icons.pencil}/>"Edit"
       </a>
     }
-    if request.may_delete { <DeleteButton version={request.version}/> }
+    if request.may_delete {
+      <DeleteButton version={request.version} merged_count={request.merged_in.size}/>
+    }
   </p>
+  if request.merge is some(merge) { <MergeNotice merge={merge}/> }
   if not request.wording.details.is_blank() { <p class="written">{request.wording.details}</p> }
   if request.decision is some(decision) {
     <DecisionNote status={request.status} decision={decision}/>
   }
+  if not request.merged_in.is_empty() { <MergedIn links={request.merged_in}/> }
+}
+
+view MergeNotice(merge: ShownMerge) {
+  <div class="merge-notice">
+    <p>
+      "Merged by {merge.manager} on {locale.moment_date(merge.made_at)}. Its votes now count for:"
+    </p>
+    <a href="/requests/{merge.kept.id}">{merge.kept.title}<Icon name={icons.arrow_right}/></a>
+  </div>
+}
+
+view MergedIn(links: List<Link>) {
+  <div class="merged-in">
+    <h2>"Merged into this request"</h2>
+    <ul>
+      for link in links { <li><a href="/requests/{link.id}">{link.title}</a></li> }
+    </ul>
+  </div>
 }
 
 view DecisionNote(status: Status, decision: ShownDecision) {
@@ -82,14 +112,13 @@ view DecisionNote(status: Status, decision: ShownDecision) {
   </div>
 }
 
-view DeleteButton(version: Version) {
+view DeleteButton(version: Version, merged_count: Int) {
   live decision = calls.deciding_on(version)
 
   fn delete() {
-    detail = "Everything that belongs to it goes too, and it can't be brought back."
     if await dialog.confirm(
       "Delete this request?",
-      detail,
+      what_goes_too(merged_count),
       accept: "Delete it",
       is_destructive: true,
     ) {
@@ -99,4 +128,13 @@ view DeleteButton(version: Version) {
   }
 
   <button class="small ghost" on.click={await delete()}><Icon name={icons.trash}/>"Delete"</button>
+}
+
+fn what_goes_too(merged_count: Int) -> Text {
+  if merged_count == 0 {
+    return "Everything that belongs to it goes too, and it can't be brought back."
+  }
+
+  "{merged_count.with_noun("merged request goes", "merged requests go")} too, with all the votes "
+    + "and comments. None of it can be brought back."
 }
