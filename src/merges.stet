@@ -1,8 +1,25 @@
 // A product manager's merging of a duplicate into the request that's kept.
 import calls { Seen }
-import server/backend { Staff, Tx }
+import server/backend { Now, Staff, Tx }
 import ./requests { Version }
-import ./state { State }
+import ./state { State, Support }
+
+// The kept request, with its figures before and after the merge.
+pub data Outcome { version: Version, title: Text, before: Support, after: Support }
+
+// A refusal is part of the reply, since a page goes on showing the last result of a query that fails.
+pub type Preview = possible(Outcome) | refused(reason: Text)
+
+export query preview(staff: Staff, now: Now, db: State, id: Text, kept_id: Text) -> Preview {
+  db.check_may_merge(id, kept_id) catch refusal { return :refused(refusal.message) }
+  kept = db.request(kept_id)
+  :possible(Outcome {
+    version: Version { id: kept_id, revision: kept.revision },
+    title: kept.wording.title,
+    before: db.support(kept_id, now),
+    after: db.support_if_merged(staff, id, kept_id, now),
+  })
+}
 
 export mutation merge(
   _: Staff,

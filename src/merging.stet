@@ -12,6 +12,19 @@ pub fn State.merge(edit self, tx: Tx, id: Str, kept_id: Str) {
   @move_votes(time.date(tx.now), id, kept_id)
 }
 
+// The figures that a merge would give the kept request. They show how many people voted for both,
+// so only a manager is told.
+pub fn State.support_if_merged(self, _manager: Staff, id: Str, kept_id: Str, now: Moment) -> Support {
+  var votes = Map<Text, Vote>()
+  for row in @votes.all().under(kept_id) { votes[row.key().1] = row.value() }
+  for row in @votes.all().under(id) {
+    voter_id = row.key().1
+    votes[voter_id] = row.value().merged_with(votes.get(voter_id))
+  }
+
+  tally(votes.values(), now)
+}
+
 // Has the requests that lead to one lead to the other.
 fn State.lead_on(edit self, id: Str, kept_id: Str) {
   for merged_id in @merged_ids(id) {

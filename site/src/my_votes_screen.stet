@@ -49,7 +49,7 @@ view VoteRow(mine: MyVote, needs_answer: Bool) {
       <a href="/requests/{mine.request_id}">{mine.title}</a>
       <small>{outlook(mine)}</small>
       for i, title in mine.merged_titles key i {
-        <small class="merged-in">"Includes your vote for “{title}”."</small>
+        <small>"Includes your vote for “{title}”."</small>
       }
     </div>
     if needs_answer {

@@ -12,6 +12,7 @@ import ../../src/votes
 import ./decision_panel { DecisionPanel }
 import ./discussion { Discussion }
 import ./layout { Shell }
+import ./merge_panel { MergePanel }
 import ./score_panel { ScorePanel }
 import ./status_badge { StatusBadge }
 import ./trend_chart { TrendChart }
@@ -38,7 +39,10 @@ view RequestScreen(id: Text, edit page: Int = 1) at "/requests/{id}" in Shell {
         if not @is_merged {
           <ScorePanel request={@request} held={vote_control.held_vote(@my_votes, id)}/>
         }
-        if @is_staff { <DecisionPanel request={@request}/> }
+        if @is_staff {
+          <DecisionPanel request={@request}/>
+          <MergePanel request={@request}/>
+        }
       </aside>
       <div class="more">
         if not @is_merged { <TrendChart trend={@trend}/> }

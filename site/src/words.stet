@@ -10,3 +10,4 @@ pub table status_label(status: Status) -> Str {
 
 pub fn points(count: Int) -> Text { count.with_noun("point", "points") }
 pub fn people(count: Int) -> Text { count.with_noun("person", "people") }
+pub fn voters(count: Int) -> Text { count.with_noun("voter", "voters") }
