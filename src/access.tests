@@ -54,7 +54,9 @@ test "a customer can't tell which of two others has voted" with scenarios {
       () => cy.post_call(backing),
     )
 
-    _ = ann.post_call(Server.merges.merge(seen, seen_by(ann, posted(ann, "Night mode"))))
+    other = seen_by(ann, posted(ann, "Night mode"))
+    _ = ann.post_call(Server.merges.preview(seen.value.id, other.value.id))
+    _ = ann.post_call(Server.merges.merge(seen, other))
 
     // The test can't make up a mailed code, so this has an outsider set a password with a real one.
     _ = invited("di")

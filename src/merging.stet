@@ -14,7 +14,13 @@ pub fn State.merge(edit self, tx: Tx, id: Str, kept_id: Str) {
 
 // The figures that a merge would give the kept request. They show how many people voted for both,
 // so only a manager is told.
-pub fn State.support_if_merged(self, _manager: Staff, id: Str, kept_id: Str, now: Moment) -> Support {
+pub fn State.support_if_merged(
+  self,
+  _manager: Staff,
+  id: Str,
+  kept_id: Str,
+  now: Moment,
+) -> Support {
   var votes = Map<Text, Vote>()
   for row in @votes.all().under(kept_id) { votes[row.key().1] = row.value() }
   for row in @votes.all().under(id) {

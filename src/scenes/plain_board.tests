@@ -11,6 +11,7 @@ import ../board
 import ../comments { subject_seen_by }
 import ../decisions
 import ../main { play }
+import ../merges
 import ../people { invited }
 import ../requests { posted, seen_by }
 import ../state { Support }
@@ -32,7 +33,8 @@ type Act =
   | delete
   | decide(Status, has_note: Bool)
 
-data VoteEvent { on: Int, voter: Person, is_held: Bool }
+// `renewed_on` is none for a vote that's let go. It's only earlier than `on` after a merge.
+data VoteEvent { on: Int, voter: Person, renewed_on: Int? }
 
 data PlainRequest {
   id: Text,
@@ -43,6 +45,8 @@ data PlainRequest {
   status: Status = :open,
   has_note: Bool = false,
   frozen_on: Int? = none,
+  merged_into: Text? = none,  // the one that the manager chose, even if that's merged since
+  is_kept: Bool = false,
 }
 
 fn PlainRequest.latest(self, voter: Person, on: Int) -> VoteEvent? {
@@ -52,8 +56,8 @@ fn PlainRequest.latest(self, voter: Person, on: Int) -> VoteEvent? {
 // None if they hadn't voted by then.
 fn PlainRequest.points(self, voter: Person, on: Int) -> Int? {
   event = try @latest(voter, on)
-  age = min(on, @frozen_on else on) - event.on
-  if event.is_held { max(0, 6 - age / 30) } else { 0 }
+  renewed_on = event.renewed_on else return 0
+  max(0, 6 - (min(on, @frozen_on else on) - renewed_on) / 30)
 }
 
 fn PlainRequest.support(self, on: Int) -> Support {
@@ -62,15 +66,17 @@ fn PlainRequest.support(self, on: Int) -> Support {
 }
 
 fn PlainRequest.allows(self, person: Person, act: Act, today: Int) -> Bool {
+  if @merged_into is not none and act != :delete_comment { return false }
   is_open = @status == :open
   is_theirs_alone = is_open
     and person == @author
     and @events.all(it => it.voter == person)
     and @commenters.all(it => it == person)
     and not @has_note
+    and not @is_kept
   match act {
     :back => is_open
-    :renew => is_open and @latest(person, today)?.is_held == true
+    :renew => is_open and @latest(person, today)?.renewed_on is not none
     :let_go => is_open and @latest(person, today) is not none
     :comment => true
     :delete_comment => person == :pat or @commenters.last() == person
@@ -92,7 +98,12 @@ table Pause      | days: Int {
 }
 
 // `which` picks one of the requests.
-type Step = post(Person) | act(Person, Act, which: u8) | pause(Pause) | restart
+type Step =
+  | post(Person)
+  | act(Person, Act, which: u8)
+  | merge(Person, which: u8, into: u8)
+  | pause(Pause)
+  | restart
 
 // The requests are oldest first.
 type Game {
@@ -110,15 +121,19 @@ fn Game.new() -> Game {
 }
 
 fn Game.take_step(edit self, step: Step) {
+  title: Text = "Export {@requests.size}"
   match step {
     :post(author) => @requests.push(PlainRequest {
-      id: posted(@clients[Int(author)], "Export"),
-      title: "Export",
+      id: posted(@clients[Int(author)], title),
+      title,
       author,
-      events: [VoteEvent { on: @today, voter: author, is_held: true }],
+      events: [VoteEvent { on: @today, voter: author, renewed_on: @today }],
     })
     :act(person, act, which) => if not @requests.is_empty() {
       @act(person, act, Int(which) % @requests.size)
+    }
+    :merge(person, which, into) => if not @requests.is_empty() {
+      @merge(person, Int(which) % @requests.size, Int(into) % @requests.size)
     }
     :pause(pause) => {
       wait(day * pause.days)
@@ -134,9 +149,52 @@ fn Game.take_step(edit self, step: Step) {
   @compare_boards()
   @compare_own_votes()
   for request in @requests {
+    @compare_links(request)
+    if request.merged_into is not none { continue }
     @compare_request(request)
     @compare_chart(request)
   }
+}
+
+// The request on the board that this one leads to, which may be itself.
+fn Game.last_kept(self, id: Str) -> Text {
+  request = @requests.first_where(it => it.id == id) else panic("it leads nowhere")
+  if request.merged_into is some(next) { @last_kept(next) } else { id }
+}
+
+fn Game.merged_in(self, id: Str) -> List<PlainRequest> {
+  @requests.filter(it => it.id != id and @last_kept(it.id) == id)
+}
+
+fn Game.on_board(self) -> List<PlainRequest> { @requests.filter(it => it.merged_into is none) }
+
+fn Game.merge(edit self, person: Person, index: Int, kept_index: Int) {
+  (client, today) = (@clients[Int(person)], @today)
+  (request, kept) = (copy @requests[index], copy @requests[kept_index])
+  preview = @clients[Int(Person.pat)].send(Server.merges.preview(request.id, kept.id))
+  reply =
+    client.post_call(Server.merges.merge(seen_by(client, request.id), seen_by(client, kept.id)))
+  are_mergeable =
+    index != kept_index and [request, kept].all(it => it.status == :open and it.merged_into is none)
+  expect (preview is :possible(_)) == are_mergeable
+  if person != :pat or not are_mergeable {
+    expect 400 <= reply.status() < 500
+    return
+  }
+
+  expect reply.status() == 200
+  @requests[index].merged_into = kept.id
+  @requests[kept_index].is_kept = true
+  for voter in Person.all {
+    theirs = [request, kept].filter_map(it => it.latest(voter, today))
+    if theirs.is_empty() { continue }
+    renewed_on = theirs.filter_map(it => it.renewed_on).max()
+    @requests[kept_index].events.push(VoteEvent { on: today, voter, renewed_on })
+  }
+
+  expect preview is :possible(outcome)
+    and (outcome.before, outcome.after)
+      == (kept.support(today), @requests[kept_index].support(today))
 }
 
 fn Game.act(edit self, person: Person, act: Act, index: Int) {
@@ -167,12 +225,14 @@ fn Game.act(edit self, person: Person, act: Act, index: Int) {
 
   expect reply.status() == 200
   match act {
-    :back | :renew | :let_go =>
-      @requests[index].events.push(VoteEvent { on: today, voter: person, is_held: act != :let_go })
+    :back | :renew =>
+      @requests[index].events.push(VoteEvent { on: today, voter: person, renewed_on: today })
+    :let_go =>
+      @requests[index].events.push(VoteEvent { on: today, voter: person, renewed_on: none })
     :comment => @requests[index].commenters.push(person)
     :delete_comment => _ = @requests[index].commenters.pop()
     :reword => @requests[index].title = new_title
-    :delete => _ = @requests.remove(index)
+    :delete => @requests = @requests.filter(it => @last_kept(it.id) != id)
     :decide(status, has_note) => {
       edit request = @requests[index]
       request.status = status
@@ -192,7 +252,7 @@ fn titled(title: Str) -> Wording { Wording { title, details: "" } }
 
 fn Game.compare_boards(self) {
   for status in Status.all {
-    all = @requests.filter(it => it.status == status).map(it => (copy it.id, it.support(@today)))
+    all = @on_board().filter(it => it.status == status).map(it => (copy it.id, it.support(@today)))
     by_strength = all.sorted_by(((_, it)) => (-it.strength, -it.ever_voted))
     by_voters = all.sorted_by(((_, it)) => (-it.ever_voted, -it.strength))
     for order in board.Order.all {
@@ -213,9 +273,21 @@ fn Game.compare_boards(self) {
 fn Game.compare_own_votes(self) {
   for person in Person.all {
     expect @clients[Int(person)].send(Server.votes.mine())
-        .map(it => (copy it.request_id, Int(it.points)))
-      == @requests.filter_map(it => some((copy it.id, try it.points(person, @today))))
+        .map(it => (copy it.request_id, Int(it.points), copy it.merged_titles))
+      == @on_board().filter_map(request => {
+        voted_for = @merged_in(request.id).filter(it => it.latest(person, @today) is not none)
+        some(
+          (copy request.id, try request.points(person, @today), voted_for.map(it => copy it.title))
+        )
+      })
   }
+}
+
+fn Game.compare_links(self, request: PlainRequest) {
+  shown = @clients[0].send(Server.requests.one(request.id))
+  expect shown.wording.title == request.title
+  expect shown.merge?.kept.id == request.merged_into.map(id => @last_kept(id))
+  expect shown.merged_in.map(it => copy it.id) == @merged_in(request.id).map(it => copy it.id)
 }
 
 fn Game.compare_request(self, request: PlainRequest) {
@@ -255,7 +327,7 @@ fn Game.day_number(self, date: time.Date) -> Int {
 
 fn random_step(edit rng: random.Rng) -> Step {
   (person, which) = (Person.all[rng.below(3)], u8(rng.below(256)))
-  match rng.below(24) {
+  match rng.below(29) {
     0 => :post(person)
     1..=4 => :act(person, :back, which)
     5..=6 => :act(person, :renew, which)
@@ -267,16 +339,45 @@ fn random_step(edit rng: random.Rng) -> Step {
     15..=18 => :pause(Pause.all[rng.below(4)])
     19..=20 => :act(person, :comment, which)
     21..=22 => :act(person, :delete_comment, which)
+    23 => :post(person)
+    24 => :merge(person, which, u8(rng.below(256)))
+    25..=27 => :merge(:pat, which, u8(rng.below(256)))
     else => :restart
   }
 }
 
-test "the server agrees with a plain model, through months of votes and decisions" {
+test "the server agrees with a plain model, through months of votes, decisions and merges" {
   set_time_limit(5m)
   seed = each(0..16)  // Each game takes a few seconds. Raise this for a longer search.
   play(() => {
     var game = Game(), rng = random.new(seed)
-    for author in [Person.ann, :bo] { game.take_step(:post(author)) }
-    for _ in 0..60 { game.take_step(random_step(edit rng)) }
+    for author in [Person.ann, :bo, :ann, :pat] { game.take_step(:post(author)) }
+    for _ in 0..75 { game.take_step(random_step(edit rng)) }
+  })
+}
+
+// The games above seldom merge two requests that both have several votes.
+test "it also agrees while requests with many votes are merged, down to the last one" {
+  set_time_limit(5m)
+  seed = each(0..8)
+  play(() => {
+    var game = Game(), rng = random.new(seed), left: List<u8> = [0, 1, 2, 3]
+    for _ in left { game.take_step(:post(Person.all[rng.below(3)])) }
+    while left.size > 1 {
+      for _ in 0..12 {
+        (person, which) = (Person.all[rng.below(3)], left[rng.below(left.size)])
+        game.take_step(match rng.below(6) {
+          0..=2 => :act(person, :back, which)
+          3..=4 => :act(person, :let_go, which)
+          else => :pause(Pause.all[rng.below(4)])
+        })
+      }
+
+      rng.shuffle(edit left)
+      game.take_step(:merge(:pat, left.remove(0), left[0]))
+    }
+
+    expect game.on_board().size == 1
+    game.take_step(:pause(:a_month))
   })
 }

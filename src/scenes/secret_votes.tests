@@ -9,7 +9,7 @@ import ../account { joined, signed_in }
 import ../comments { comment_on, subject_seen_by }
 import ../decisions { mark }
 import ../main { play }
-import ../merges
+import ../merges { merge_into }
 import ../people { invited }
 import ../requests { posted, seen_by }
 import ../votes { vote_for }
@@ -47,6 +47,7 @@ fn try_each_write(outsider: TestClient, id: Str) {
   (seen, was) = (seen_by(outsider, id), outsider.send(Server.requests.one(id)).wording)
   rewording = Edit.of(was, Wording { title: "Reworded", details: "" })
   _ = outsider.post_call(Server.requests.reword(id, rewording))
+  _ = outsider.post_call(Server.merges.preview(id, id))
   for call in [
     Server.requests.delete(seen),
     Server.decisions.decide(seen, :planned, ""),
@@ -87,6 +88,28 @@ test "a customer can't tell whose votes faded, were renewed or were let go, at a
     for id in ids { try_each_write(ann, id) }
 
     // The test can't make up a mailed code, so this has an outsider set a password with a real one.
+    _ = invited("flo")
+  })
+}
+
+// How many voted for both shows in the totals, so that's the same in the two worlds.
+test "a customer can't tell whose votes a merge moved" {
+  set_time_limit(10m)
+  two_worlds.run(play, worlds => {
+    (admin, ann) = (signed_in("admin"), joined("ann"))
+    people = ["bo", "cy", "di", "ed"].map(name => joined(name))
+    (id, kept) = (posted(ann, "Export"), posted(ann, "Export"))
+    _ = worlds.secretly_either(
+      owner: admin,
+      outsiders: [ann, anonymous()],
+      () => vote_and_change_minds([parts(id, people, 0), parts(kept, people, 1)]),
+      () => vote_and_change_minds([parts(id, people, 2), parts(kept, people, 3)]),
+    )
+
+    merge_into(admin, id, kept)
+    wait(day * 35)
+    _ = ann.post_call(Server.merges.preview(id, kept))
+    for request_id in [id, kept] { try_each_write(ann, request_id) }
     _ = invited("flo")
   })
 }
