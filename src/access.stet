@@ -29,6 +29,8 @@ pub fn State.merged_ids(self, kept_id: Str) -> List<Text> {
     result.has(id) == (@requests.row(id)?.merge?.kept_id == kept_id)
   }
 
+  claim if not result.is_empty() { @requests.row(result[0])?.merge?.kept_id == kept_id }
+
   @requests.all_with_key(it => it.kept, kept_id).keys()
 }
 
@@ -150,6 +152,10 @@ pub type PostKind = request | comment
 pub spec fn State.may_post(self, tx: Tx, kind: PostKind) -> Bool {
   counts = @post_counts.row((tx.user_id, time.date(tx.now))) else return true
   is_manager(tx.role) or if kind == :request { counts.requests < 20 } else { counts.comments < 100 }
+}
+
+pub spec fn State.has_same_post_counts(self, other: State) -> Bool {
+  identical(@post_counts, other.post_counts)
 }
 
 // Counts a post that this change is adding, or refuses it if it's one too many.

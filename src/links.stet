@@ -56,10 +56,16 @@ fn leaves_nothing_behind(before: State, after: State) -> Bool {
 
 // This could be broken by a change to the merged request, or to the kept one.
 fn merges_lead_to_the_board(before: State, after: State) -> Bool {
-  after.requests.all_changes(before.requests, (id, _, row) => {
-    if row is some(request) and request.merge is none { return true }
-    if not after.merged_ids(id).is_empty() { return false }
+  new_merges_lead_there = after.requests.all_changes(before.requests, (_, _, row) => {
     merge = row?.merge else return true
-    after.requests.get(merge.kept_id) is some(kept) and kept.merge is none
+    is_on_the_board(after.requests.get(merge.kept_id))
   })
+
+  kept_requests_stay = after.requests.all_changes(before.requests, (id, old_row, new_row) => {
+    not is_on_the_board(old_row) or is_on_the_board(new_row) or after.merged_ids(id).is_empty()
+  })
+
+  new_merges_lead_there and kept_requests_stay
 }
+
+fn is_on_the_board(row: Request?) -> Bool { row is some(request) and request.merge is none }

@@ -33,15 +33,83 @@ pub fn State.support_if_merged(
 
 // Has the requests that lead to one lead to the other.
 fn State.lead_on(edit self, id: Str, kept_id: Str) {
-  for merged_id in @merged_ids(id) {
+  claim identical(self, State { ..old self, requests: @requests })
+  claim every other: Text {
+    @requests.row(other) == match (old @requests).row(other) {
+      some(request) if request.merge?.kept_id == id => some(request.led_to(kept_id))
+      row => row
+    }
+  }
+
+  claim @requests.sum_change(old @requests, one_if_merged) == 0
+
+  spec before = @requests
+  merged_ids = @merged_ids(id)
+  for done, merged_id in merged_ids {
+    invariant every other: Text {
+      @requests.row(other) == match before.row(other) {
+        some(request) if merged_ids[..done].has(other) => some(request.led_to(kept_id))
+        row => row
+      }
+    }
+
+    invariant @requests.sum_change(before, one_if_merged) == 0
+
     request = @requests.get(merged_id) else panic("the id came from the table")
-    merge = request.merge.map(it => Merge { ..it, kept_id })
-    @requests.put(merged_id, Request { ..request, merge, revision: request.revision + 1 })
+    @requests.put(merged_id, request.led_to(kept_id))
   }
 }
 
+fn Request.led_to(self, kept_id: Str) -> Request {
+  Request { ..self, merge: @merge.map(it => Merge { ..it, kept_id }), revision: @revision + 1 }
+}
+
 fn State.move_votes(edit self, today: time.Date, id: Str, kept_id: Str) {
-  for ((_, voter_id), vote) in @votes.all().under(id).to_list() {
-    @put_vote(today, kept_id, voter_id, vote.merged_with(@votes.get((kept_id, voter_id))))
+  require id != kept_id
+
+  claim identical(self, State { ..old self, votes: @votes, history: @history })
+  claim @has_moved(old self, today, id, kept_id, [])
+
+  spec before = self
+  keys = @votes.keys_in(:under(id))
+  for done, key in keys {
+    invariant identical(self, State { ..before, votes: @votes, history: @history })
+    invariant @has_moved(before, today, id, kept_id, keys[done..])
+
+    vote = @votes.get(key) else panic("the key came from the table")
+    @put_vote(today, kept_id, key.1, vote.merged_with(@votes.get((kept_id, key.1))))
   }
+}
+
+// Whether the only change to the votes and the history is that one request's votes have been moved,
+// apart from those that are waiting.
+spec fn State.has_moved(
+  self,
+  before: State,
+  today: time.Date,
+  id: Str,
+  kept_id: Str,
+  waiting: [(Text, Text)],
+) -> Bool {
+  has_votes = every key: (Text, Text) {
+    @votes.row(key) == match before.votes.row((id, key.1)) {
+      some(vote) if key.0 == kept_id and not waiting.has((id, key.1)) =>
+        some(vote.merged_with(before.votes.row(key)))
+      else => before.votes.row(key)
+    }
+  }
+
+  has_history = every key: (Text, time.Date, Text) {
+    is_moved = before.votes.row((id, key.2)) is not none and not waiting.has((id, key.2))
+    @history.row(key)
+      == if key.0 != kept_id or key.1 < today or not is_moved {
+        before.history.row(key)
+      } else if key.1 == today {
+        @votes.row((kept_id, key.2))
+      } else {
+        none
+      }
+  }
+
+  has_votes and has_history
 }

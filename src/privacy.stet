@@ -40,6 +40,12 @@ pub fn the_ranking_hides_its_voters(
   claim result
 
   proof db.support_hides_voters(other, now)
+  (ids, other_ids) = (db.request_ids(status), other.request_ids(status))
+  prove identical(ids, other_ids)
+  supports = ids.map(id => db.support(id, now))
+  other_supports = ids.map(id => other.support(id, now))
+  prove every i in 0..ids.size { db.requests.row(ids[i]) is not none }
+  prove every i in 0..ids.size { identical(supports[i], other_supports[i]) }
   (ours, theirs) = (ranking.standings(db, status, now), ranking.standings(other, status, now))
   proof_only(identical(ours, theirs))
 }

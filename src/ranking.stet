@@ -9,9 +9,7 @@ pub data Standing { id: Text, support: Support, rank: Int, headcount_rank: Int }
 
 // The requests that have this status, strongest first.
 pub fn standings(db: State, status: Status, now: Moment) -> List<Standing> {
-  claim every id: Text {
-    result.any(it => it.id == id) == db.is_listed(id, status)
-  }
+  claim every id: Text { result.any(it => it.id == id) == db.is_listed(id, status) }
 
   claim every it in result { db.has_support(it.id, now, it.support) }
   claim is_ranked(result) and result.size == db.request_ids(status).size

@@ -196,6 +196,8 @@ pub State is saved_state.Stored {
       proved require if before.is_valid() { keeps_what_others_backed(before, after, tx) }
       proved require keeps_what_others_discussed(before, after, tx)
       proved require keeps_what_managers_noted(before, after)
+      proved require keeps_what_merged_votes_are_worth(before, after)
+      proved require keeps_third_scores(before, after)
     }
   }
 

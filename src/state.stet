@@ -153,8 +153,43 @@ fn State.posts_on(self, day: time.Date, user_id: Str) -> PostCounts {
 
 // The requests that were merged into it go too.
 pub fn State.remove_request(edit self, id: Str) {
-  for merged_id in @merged_ids(id) { @remove_rows_of(merged_id) }
-  @remove_rows_of(id)
+  var ids = @merged_ids(id)
+  ids.push(id)
+  @remove_requests(ids)
+}
+
+fn State.remove_requests(edit self, ids: [Text]) {
+  claim @is_without(old self, ids)
+
+  spec before = self
+  for done, id in ids {
+    invariant @is_without(before, ids[..done])
+
+    @remove_rows_of(id)
+  }
+}
+
+// Whether this is the earlier board, less these requests and all that belongs to them.
+spec fn State.is_without(self, before: State, ids: [Text]) -> Bool {
+  identical(self, State {
+    ..before,
+    requests: @requests,
+    comments: @comments,
+    votes: @votes,
+    history: @history,
+  })
+    and (every id: Text {
+      @requests.row(id) == if ids.has(id) { none } else { before.requests.row(id) }
+    })
+    and (every key: (Text, Text) {
+      @comments.row(key) == if ids.has(key.0) { none } else { before.comments.row(key) }
+    })
+    and (every key: (Text, Text) {
+      @votes.row(key) == if ids.has(key.0) { none } else { before.votes.row(key) }
+    })
+    and (every key: (Text, time.Date, Text) {
+      @history.row(key) == if ids.has(key.0) { none } else { before.history.row(key) }
+    })
 }
 
 fn State.remove_rows_of(edit self, id: Str) {

@@ -23,7 +23,8 @@ export query mine(user: User, now: Now, db: State) -> List<MyVote> {
   claim if db.is_valid() { succeeds }
   claim if succeeds {
     every id: Text {
-      result.any(it => it.request_id == id) == (db.saved_vote(id, user.id) is not none and not db.is_merged(id))
+      result.any(it => it.request_id == id)
+        == (db.saved_vote(id, user.id) is not none and not db.is_merged(id))
     }
   }
 

@@ -35,7 +35,10 @@ pub view DecisionPanel(request: ShownRequest) {
 // The page itself stops a press that follows a change, and says only that there was one. After a
 // merge the press has to reach the server, which gives the real reason.
 fn seen_for(request: ShownRequest, seen: Seen<Version>) -> Seen<Version> {
-  if request.merge is none { seen } else { Seen.of(request.version) }
+  if request.merge is none { return seen }
+
+  // allow(unchecked-edit): the server refuses every decision on a merged request.
+  Seen.of(request.version)
 }
 
 // Its own status comes last, and stands for rewriting the note.

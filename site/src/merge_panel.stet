@@ -50,7 +50,8 @@ view Chooser(request: ShownRequest, on.pick: Listing, on.close) {
   <div class="stack">
     <h2>"Merge into another request"</h2>
     <p>"Which one should be kept in place of “{request.wording.title}”?"</p>
-    // Combobox's own input can't be a search field, so the page would take its text for unsaved work.
+    // Combobox's own input can't be a search field, so the page would take its text for unsaved
+    // work.
     <input
       type="search"
       role="combobox"
@@ -78,7 +79,9 @@ view Chooser(request: ShownRequest, on.pick: Listing, on.close) {
     if @answer.failure is some(failure) {
       <p class="alert danger" role="alert">{failure.message}</p>
     } else if @found.value is some(shown) {
-      if @others.is_empty() { <p class="muted" role="status">"No other open request was found."</p> }
+      if @others.is_empty() {
+        <p class="muted" role="status">"No other open request was found."</p>
+      }
       if shown.page_count > 1 {
         <Pagination
           label="Pages of requests"
@@ -131,7 +134,9 @@ view Confirmation(title: Text, duplicate: Seen<Version>, kept: Listing, on.back,
       }
     </div>
     <p class="alert warning">
-      <span>"“{title}” leaves the board, and its votes move. " <strong>"This can't be undone."</strong></span>
+      <span>
+        "“{title}” leaves the board, and its votes move. " <strong>"This can't be undone."</strong>
+      </span>
     </p>
     <footer>
       <button type="button" class="ghost" on.click={on.back()}>"Choose another"</button>
