@@ -10,6 +10,7 @@ import ./decisions { mark }
 import ./main { play }
 import ./people { invited }
 import ./requests { posted, seen_by }
+import ./similar
 import ./votes { vote_for }
 
 with scenarios
@@ -79,7 +80,7 @@ test "a merge counts each voter once, and their votes go on fading from their ow
   })
 }
 
-test "a merged request stays out of every tab and count, through a restart" {
+test "after a restart, a merged request is still off the board and found through the kept one" {
   play(() => {
     Duplicates { ann, pat, csv, sheet, .. } = duplicates()
     merge_into(pat, sheet, csv)
@@ -90,6 +91,9 @@ test "a merged request stays out of every tab and count, through a restart" {
     expect ann.send(Server.board.list(:open, :strongest, "", 1)).listings
         .map(it => (copy it.title, it.standing.support.strength))
       == [("Export to CSV", 19)]
+    found = ann.send(Server.board.list(:open, :strongest, "spreadsheet", 1)).listings
+    expect found.map(it => copy it.title) == ["Export to CSV"]
+    expect ann.send(Server.similar.to_title("Export a spreadsheet")).map(it => copy it.id) == [csv]
   })
 }
 
@@ -321,5 +325,17 @@ test "when votes race with a merge, the kept request has just those that were ac
     expect replies[place].status() == 200
     voters = replies.count(reply => reply.status() == 200)  // The merge's own stands for Ann.
     expect figures(ann, kept) == (6 * voters, voters)
+  })
+}
+
+test "a crash or a failing disk leaves a merge either whole or not made" {
+  play(() => {
+    (ann, admin) = (joined("ann"), signed_in("admin"))
+    (id, kept) = (posted(joined("bo"), "Download"), posted(ann, "Export"))
+    call = Server.merges.merge(seen_by(admin, id), seen_by(admin, kept))
+    is_unconfirmed = simulate(() => admin.send(call) fails _)
+    is_merged = ann.send(Server.requests.one(id)).merge is not none
+    expect is_merged or is_unconfirmed
+    expect figures(ann, kept) == if is_merged { (12, 2) } else { (6, 1) }
   })
 }

@@ -121,6 +121,10 @@ test "a comment that was begun before a merge is refused, and its text stays" {
     press_after(tab, "Comment", each(true, false), () => merge_into(pat, sheet, csv))
     expect tab.has_text(css(".discussion form"), merged_away)
     expect tab.value("Your comment") == "For Excel." and tab.count(css(".discussion li")) == 0
+
+    // There's then no box to put it back in, so the page quotes it.
+    tab.reload()
+    expect tab.screen().contains("For Excel.")
   })
 }
 
