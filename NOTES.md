@@ -71,7 +71,7 @@ The brief doesn't settle these. Each says what the app does today.
 - A note is blank if it has no character that can be seen.
 - A manager merges from the duplicate's screen, and searches the other open requests for the one to keep. The dialog names both, gives the kept one's score and voters before and after, and warns that it can't be undone. One that's sent again after a lost reply happens once, and is reported as done.
 - A merged request is in no tab or count. A search or a suggestion that matches its wording gives the kept request instead, once.
-- A merged request's screen has its wording, author, comments and any note, who merged it and when, and a link to the kept request. It has no score, chart or voters, and only has a comment box for someone who had begun a comment.
+- A merged request's screen has its wording, author, comments and any note, who merged it and when, and a link to the kept request. It has no score, chart or voters, and only has a comment box for someone who was writing in it at the time.
 - A kept request's screen links to every request that was merged into it, directly or not, and the confirmation for deleting it says how many go too.
 - "Your votes" and reminders list a kept request once. Its row in "Your votes" names each merged request that this person had voted for.
 - A search can have up to 200 characters.
