@@ -3,8 +3,7 @@
 ## Open questions
 The brief doesn't settle these. Each says what the app does today.
 
-- **Does a vote that a merge moved count as having voted for the kept request?** It does. If Ann voted for A, which is merged into B and then into C, her row in "Your votes" names both A and B.
-- **Is an out-of-date screen, or a bad title, one of "today's refusals" that come before a note's?** No. Those are checked last, as they were, since mending them wouldn't let the change through.
+- **Should a customer see the vote label on someone else's comment?** They don't. The ticket for labels asks for one on each comment, but that would show customers whose the votes are, which a rule below forbids. So a product manager sees every label, and a customer only those on their own comments.
 
 ## Rules that must always hold
 ### Votes
@@ -16,6 +15,8 @@ The brief doesn't settle these. Each says what the app does today.
 - Votes can only change while their request is open and unmerged.
 - Nobody who has voted drops out of "everyone who ever voted". Someone who lets go counts there once, however often they come back.
 - Each change to a vote is in the history that its request's chart is drawn from, and no earlier change comes after it there.
+- The vote label on a comment always agrees with what its writer's vote adds to the request's score.
+- Writing or reading a comment changes no vote.
 
 ### Requests
 - A request's score is the sum of its own votes, one of which is its author's.
@@ -45,7 +46,7 @@ The brief doesn't settle these. Each says what the app does today.
 
 ### Who sees and does what
 - A **visitor** can join and sign in, and sees nothing of the board.
-- A **customer** sees every request, with its author, its totals and its comments. They post, vote and comment. They see their own votes, and aren't shown whose the others are.
+- A **customer** sees every request, with its author, its totals and its comments. They post, vote and comment. They see their own votes, and aren't shown whose the others are, even by a comment's label.
 - A **product manager** also decides on requests, merges them, sees who backs each, and invites or disables customers.
 - An **admin** is a product manager who also gives out roles.
 
@@ -69,14 +70,16 @@ The brief doesn't settle these. Each says what the app does today.
 - Declining doesn't freeze a score. Voting closes, and the votes go on fading.
 - Requests are ranked among those with the same status. A tie goes to the one that more people ever voted for, and then to the older one.
 - A note is blank if it has no character that can be seen.
+- When a request is reworded, deleted or merged, an out-of-date screen or a bad title is checked last, since mending it wouldn't get past any other refusal.
 - A manager merges from the duplicate's screen, and searches the other open requests for the one to keep. The dialog names both, gives the kept one's score and voters before and after, and warns that it can't be undone. One that's sent again after a lost reply happens once, and is reported as done.
 - A merged request is in no tab or count. A search or a suggestion that matches its wording gives the kept request instead, once.
 - A merged request's screen has its wording, author, comments and any note, who merged it and when, and a link to the kept request. It has no score, chart or voters, and only has a comment box for someone who was writing in it at the time.
 - A kept request's screen links to every request that was merged into it, directly or not, and the confirmation for deleting it says how many go too.
-- "Your votes" and reminders list a kept request once. Its row in "Your votes" names each merged request that this person had voted for.
+- "Your votes" and reminders list a kept request once. Its row in "Your votes" names each merged request that this person had voted for. A vote that a merge moved counts as having voted for the kept request, so if Ann voted for A, which went into B and then into C, her row names both A and B.
 - A search can have up to 200 characters.
 - A request's chart over time goes by days in UTC. Once it's over 180 days old, its past is drawn from evenly spaced days. If a plan is undone, its past is drawn as though it had never frozen.
 - People can comment on a request whatever its status. A comment that a manager wrote is marked as the product team's.
 - Comments are shown fifty to a page, oldest first.
+- A comment's label gives its writer's vote for that request as it stands now: "Backs this · 4 points" while it's worth something, "Vote faded out" if it's held and worth nothing, or "Let go". There's none if they never voted for it, or under a merged request. It comes after any "Product team" badge, and changes on an open screen when the score does.
 - At midnight UTC, anyone who has votes worth one or two points on open requests is emailed a list of them, at most once in thirty days. One that an outage holds up is sent when the relay is back, or at the next midnight. They can turn that off.
 - Disabling an account stops its reminders. Its votes stay, and fade as usual.
