@@ -195,6 +195,20 @@ pub fn State.own_votes(self, user: User) -> List<(Text, Vote)> {
   @votes.all_with_key(it => it.voter, user.id).map(row => (row.key().0, row.value()))
 }
 
+// How someone's vote for a request stands, in what it adds to the score. A held vote that has
+// faded out is `held(0)`.
+pub type Backing = held(Points) | let_go
+
+// For the label on this person's comments. Everyone reads those, so a customer is only told of
+// their own vote, and can't tell anyone else's from no vote at all.
+pub fn State.backing(self, user: User, request_id: Str, voter_id: Str, now: Moment) -> Backing? {
+  if voter_id != user.id and not is_manager(user.role) { return none }
+  request = try @requests.get(request_id)
+  if request.merge is not none { return none }
+  vote = try @votes.get((request_id, voter_id))
+  if vote is :let_go { Backing.let_go } else { Backing.held(vote.points(request.clock(now))) }
+}
+
 // What a planned request would score if its freeze ended now. Only a manager can end one, so only
 // they're told.
 pub fn State.thawed_strength(self, user: User, request_id: Str, now: Moment) -> Int? {

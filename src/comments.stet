@@ -1,16 +1,17 @@
 // The discussion under a request.
 import calls { Seen }
-import server/backend { Tx, User }
+import server/backend { Now, Tx, User }
 import ../share/wording { CommentText, Wording }
 import ./account
 import ./paging
 import ./roles
-import ./state { Comment, State }
+import ./state { Backing, Comment, State }
 
 pub data ShownComment {
   key id: Text,
   author: Text,
   is_from_manager: Bool,
+  backing: Backing?,
   posted_at: Moment,
   text: Text,
   may_delete: Bool,
@@ -21,25 +22,26 @@ pub data Thread { comments: List<ShownComment>, page: Size, page_count: Size }
 const page_size = 50
 
 // Oldest first. If there's no such page, this gives the nearest one.
-export query list(user: User, db: State, request_id: Text, page: Int) -> Thread {
+export query list(user: User, now: Now, db: State, request_id: Text, page: Int) -> Thread {
   // However much anyone writes, the request's screen still loads.
   claim succeeds and result.comments.size <= 50
 
   keys = db.comment_keys(request_id)
   nearest = paging.nearest(page, keys.size, page_size)
   Thread {
-    comments: keys[nearest.start..nearest.end].map(key => shown(user, db, key)),
+    comments: keys[nearest.start..nearest.end].map(key => shown(user, now, db, key)),
     page: nearest.number,
     page_count: nearest.count,
   }
 }
 
-fn shown(user: User, db: State, key: (Text, Text)) -> ShownComment {
+fn shown(user: User, now: Moment, db: State, key: (Text, Text)) -> ShownComment {
   comment = db.comments.get(key) else panic("the key came from the table")
   ShownComment {
     id: key.1,
     author: account.name_of(db, comment.author_id),
     is_from_manager: comment.is_from_manager,
+    backing: db.backing(user, key.0, comment.author_id, now),
     posted_at: comment.posted_at,
     text: comment.text,
     may_delete: comment.may_be_deleted_by(user),

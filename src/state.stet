@@ -18,7 +18,7 @@ import server/backend { Staff, User }
 import server/members
 import server/saved_state { Tx }
 import server/store
-import ../share/fading { Vote }
+import ../share/fading { Points, Vote }
 import ../share/status { Status }
 import ../share/wording { CommentText, Note, Wording, is_one_visible_line, shows_something }
 import ./roles { Role, is_manager }

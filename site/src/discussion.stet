@@ -5,6 +5,8 @@ import locale
 import extra/data_table/pagination { Pagination }
 import widgets/dialog
 import ../../src/comments { ShownComment, Subject, Thread }
+import ../../src/state { Backing }
+import ./words
 
 pub view Discussion(subject: Subject, thread: Thread, is_closed: Bool, on.turn: Int, on.add) {
   var has_begun = false  // A comment that's half written stays if its request is merged.
@@ -74,6 +76,7 @@ view CommentRow(request_id: Text, comment: ShownComment) {
       <p class="heading">
         <strong>{comment.author}</strong>
         if comment.is_from_manager { <span class="badge primary">"Product team"</span> }
+        if comment.backing is some(backing) { <small class="backing">{label_of(backing)}</small> }
         <small class="muted">{locale.date_time(comment.posted_at)}</small>
         if comment.may_delete {
           <button
@@ -88,4 +91,12 @@ view CommentRow(request_id: Text, comment: ShownComment) {
       <p class="written">{comment.text}</p>
     </div>
   </li>
+}
+
+fn label_of(backing: Backing) -> Text {
+  match backing {
+    :held(0) => "Vote faded out"
+    :held(points) => "Backs this · {words.points(points)}"
+    :let_go => "Let go"
+  }
 }
