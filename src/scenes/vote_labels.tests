@@ -202,6 +202,10 @@ test "a label fits on a phone, beside the longest name and the team's badge" {
     for part in ["html", "main", ".discussion .heading", ".backing"] {
       expect not tab.overflows_horizontally(css(part))
     }
+
+    // The list of voters has the name too, and a table that's too wide scrolls in a box of its own.
+    last_cell = tab.bounding_box(css("tbody td:last-child"))
+    expect last_cell.x + last_cell.width <= 320.0
   })
 }
 
