@@ -15,6 +15,8 @@ aside { grid-area: panels }
 .merge-notice { display: grid; gap: 0.35rem; padding: 1rem 1.25rem; border: 1px solid var(--ember); border-radius: var(--radius); background: color-mix(in srgb, var(--ember) 11%, var(--background)) }
 .merge-notice a { display: flex; align-items: center; gap: 0.5rem; width: fit-content; font-size: 1.25rem; font-weight: 600 }
 
+/* With the article's gap, this has as much room above it as the chart's heading. */
+.merged-in { margin-top: calc(2rem - var(--gap)) }
 .merged-in h2 { font-size: 1rem }
 .merged-in ul { margin: 0.35rem 0 0 }
 

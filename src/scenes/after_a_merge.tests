@@ -73,6 +73,22 @@ test "a merged request's screen has its words and a link to the kept one, and no
   })
 }
 
+fn space_between(tab: BrowserTab, upper: Str, lower: Str) -> F64 {
+  above = tab.bounding_box(css(upper))
+  (tab.bounding_box(css(lower)).y - above.y - above.height).round()
+}
+
+test "the heading over the merged requests has as much space above it as the next one" {
+  set_time_limit(120s)
+  play(() => {
+    Duplicates { ann, pat, csv, sheet, .. } = duplicates()
+    merge_into(pat, sheet, csv)
+    tab = ann.open_tab("/requests/{csv}")
+    expect space_between(tab, ".byline", ".merged-in h2")
+      == space_between(tab, ".merged-in", ".trend h2")
+  })
+}
+
 test "the last request kept links to all the others, and deleting it says how many go too" {
   play(() => {
     (a, b, c) = chain()
