@@ -14,7 +14,7 @@ import ../main { play }
 import ../merges
 import ../people { invited }
 import ../requests { posted, seen_by }
-import ../state { Support }
+import ../state { Backing, Support }
 import ../votes
 
 with scenarios
@@ -63,6 +63,14 @@ fn PlainRequest.points(self, voter: Person, on: Int) -> Int? {
 fn PlainRequest.support(self, on: Int) -> Support {
   points = Person.all.filter_map(voter => @points(voter, on))
   Support { strength: points.sum(), backers: points.count(it => it > 0), ever_voted: points.size }
+}
+
+// What a reader sees beside a writer's comments.
+fn PlainRequest.label(self, reader: Person, writer: Person, today: Int) -> Backing? {
+  if @merged_into is not none or (reader != :pat and reader != writer) { return none }
+  event = try @latest(writer, today)
+  if event.renewed_on is none { return Backing.let_go }
+  Backing.held(try @points(writer, today))
 }
 
 fn PlainRequest.allows(self, person: Person, act: Act, today: Int) -> Bool {
@@ -150,6 +158,7 @@ fn Game.take_step(edit self, step: Step) {
   @compare_own_votes()
   for request in @requests {
     @compare_links(request)
+    @compare_labels(request)
     if request.merged_into is not none { continue }
     @compare_request(request)
     @compare_chart(request)
@@ -290,6 +299,15 @@ fn Game.compare_links(self, request: PlainRequest) {
   expect shown.merged_in.map(it => copy it.id) == @merged_in(request.id).map(it => copy it.id)
 }
 
+fn Game.compare_labels(self, request: PlainRequest) {
+  if request.commenters.is_empty() { return }
+  for reader in Person.all {
+    expect @clients[Int(reader)].send(Server.comments.list(request.id, 1)).comments
+        .map(it => it.backing)
+      == request.commenters.map(writer => request.label(reader, writer, @today))
+  }
+}
+
 fn Game.compare_request(self, request: PlainRequest) {
   for person in Person.all {
     shown = @clients[Int(person)].send(Server.requests.one(request.id))
@@ -363,6 +381,10 @@ test "it also agrees while requests with many votes are merged, down to the last
   play(() => {
     var game = Game(), rng = random.new(seed), left: List<u8> = [0, 1, 2, 3]
     for _ in left { game.take_step(:post(Person.all[rng.below(3)])) }
+    for which in left {
+      for writer in Person.all { game.take_step(:act(writer, :comment, which)) }
+    }
+
     while left.size > 1 {
       for _ in 0..12 {
         (person, which) = (Person.all[rng.below(3)], left[rng.below(left.size)])

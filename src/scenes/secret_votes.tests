@@ -41,6 +41,18 @@ fn vote_and_change_minds(requests: [Parts]) -> Reply {
   replies[0]
 }
 
+// A comment's label mustn't give its writer's vote away, so the scenes have everyone comment.
+fn discuss(ids: [Text], writers: [TestClient]) {
+  for id in ids {
+    for writer in writers { comment_on(writer, id, "Export") }
+  }
+}
+
+// The test can't try every id with every page number, so the scene asks for the one that matters.
+fn read_discussion(outsider: TestClient, id: Str) {
+  expect not outsider.send(Server.comments.list(id, 1)).comments.is_empty()
+}
+
 // The test can't make up a write whose id and revision agree, so the scene sends those. Most are
 // refused, and it's the refusals that are compared.
 fn try_each_write(outsider: TestClient, id: Str) {
@@ -67,7 +79,7 @@ test "a customer can't tell whose votes faded, were renewed or were let go, at a
     (admin, ann) = (signed_in("admin"), joined("ann"))
     people = ["bo", "cy", "di", "ed"].map(name => joined(name))
     ids = Status.all.map(_ => posted(ann, "Export"))
-    for id in ids { comment_on(people[0], id, "Export") }
+    discuss(ids, people)
 
     // In one world each person has the same part in every request. In the other, none of them has
     // that part in any, and it varies from one request to the next.
@@ -85,7 +97,10 @@ test "a customer can't tell whose votes faded, were renewed or were let go, at a
     mark(admin, shipped, :shipped)
     mark(admin, declined, :declined)
     wait(day * 60)
-    for id in ids { try_each_write(ann, id) }
+    for id in ids {
+      read_discussion(ann, id)
+      try_each_write(ann, id)
+    }
 
     // The test can't make up a mailed code, so this has an outsider set a password with a real one.
     _ = invited("flo")
@@ -99,6 +114,7 @@ test "a customer can't tell whose votes a merge moved" {
     (admin, ann) = (signed_in("admin"), joined("ann"))
     people = ["bo", "cy", "di", "ed"].map(name => joined(name))
     (id, kept) = (posted(ann, "Export"), posted(ann, "Export"))
+    discuss([id, kept], people)
     _ = worlds.secretly_either(
       owner: admin,
       outsiders: [ann, anonymous()],
@@ -109,7 +125,11 @@ test "a customer can't tell whose votes a merge moved" {
     merge_into(admin, id, kept)
     wait(day * 35)
     _ = ann.post_call(Server.merges.preview(id, kept))
-    for request_id in [id, kept] { try_each_write(ann, request_id) }
+    for request_id in [id, kept] {
+      read_discussion(ann, request_id)
+      try_each_write(ann, request_id)
+    }
+
     _ = invited("flo")
   })
 }
@@ -126,6 +146,7 @@ test "a customer can't tell whether it was the author who let go, even after a p
     (admin, ann, bo, cy) = (signed_in("admin"), joined("ann"), joined("bo"), joined("cy"))
     id = posted(bo, "Export")
     vote_for(cy, id)
+    discuss([id], [bo, cy])
     wait(day * 35)
     _ = worlds.secretly_either(
       owner: admin,
@@ -137,6 +158,7 @@ test "a customer can't tell whether it was the author who let go, even after a p
     mark(admin, id, :planned)
     wait(day * 35)
     mark(admin, id, :open)
+    read_discussion(ann, id)
     try_each_write(ann, id)
     _ = invited("di")
   })
