@@ -26,6 +26,21 @@ export query list(user: User, now: Now, db: State, request_id: Text, page: Int) 
   // However much anyone writes, the request's screen still loads.
   claim succeeds and result.comments.size <= 50
 
+  // A manager is sent every label, and anyone else their own.
+  claim succeeds and every it in result.comments {
+    db.comments.row((request_id, it.id)) is some(comment)
+      and if roles.is_manager(user.role) or comment.author_id == user.id {
+        db.has_backing(request_id, comment.author_id, now, it.backing)
+      }
+  }
+
+  // Commenting never shows a person's vote to another customer.
+  claim succeeds and every it in result.comments {
+    if it.backing is not none and not roles.is_manager(user.role) {
+      db.comments.row((request_id, it.id))?.author_id == user.id
+    }
+  }
+
   keys = db.comment_keys(request_id)
   nearest = paging.nearest(page, keys.size, page_size)
   Thread {
@@ -62,6 +77,7 @@ export mutation add(
     == ((old db).requests.row(seen.value.request_id)?.wording == seen.value.wording
       and not (old db).is_merged(seen.value.request_id)
       and (old db).may_post(tx, :comment))
+  claim db.has_same_votes_as(old db)
 
   request_id = seen.value.request_id
   db.check_not_merged(request_id)

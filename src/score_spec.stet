@@ -22,6 +22,10 @@ pub spec fn State.has_same_votes_except(self, before: State, request_id: Str) ->
   }
 }
 
+pub spec fn State.has_same_votes_as(self, before: State) -> Bool {
+  identical(@votes, before.votes) and identical(@history, before.history)
+}
+
 // One for each person who has voted for the request, even if they've let go.
 spec fn State.saved_votes(self, request_id: Str) -> [Vote] {
   @vote_rows(request_id).map(row => row.1)
@@ -35,6 +39,24 @@ pub spec fn State.has_support(self, request_id: Str, now: Moment, support: Suppo
   support.strength == votes.sum(vote => Int(vote.points(at)))
     and support.backers == votes.count(vote => vote.points(at) > 0)
     and support.ever_voted == votes.size
+}
+
+// Whether this is the right label for a person's comments. Its points are their term in the sum
+// that `has_support` makes the score.
+pub spec fn State.has_backing(
+  self,
+  request_id: Str,
+  voter_id: Str,
+  now: Moment,
+  backing: Backing?,
+) -> Bool {
+  request = @requests.row(request_id) else return backing is none
+  if request.merge is not none { return backing is none }
+  match @saved_vote(request_id, voter_id) {
+    none => backing is none
+    some(:let_go) => backing is some(:let_go)
+    some(vote) => backing is some(:held(points)) and points == vote.points(request.clock(now))
+  }
 }
 
 // What the request's votes are worth at this moment, whether or not its score is frozen.
