@@ -4,7 +4,7 @@ A feature request board whose ranking shows what people still want. A vote start
 
 - **Customers** post, back and discuss requests, with up to 20 requests and 100 comments a day. They see which of their votes are fading, renew them or let them go, and get an email before one runs out.
 - **The board** charts each request's present strength against everyone who ever voted for it. A request's own screen charts its past, and what follows if nobody renews.
-- **Product managers** mark requests as planned, shipped or declined. Planning one freezes its score, and they're warned of what it will lose before they undo that. They also merge a duplicate into the request that's kept, which gets its voters.
+- **Product managers** mark requests as planned, shipped or declined. Planning one freezes its score, and they're warned of what it will lose before they undo that. They also merge a duplicate into the request that's kept, which gets its voters. Beside each comment, they see whether its writer still backs the request. A customer only sees that on their own comments.
 
 NOTES.md has all the rules, and the questions that the brief leaves open.
 
@@ -19,7 +19,7 @@ A mailbox can join once, so ann+1@example.com is refused if ann@example.com has 
     stet prove --thorough
     stet test --thorough --scripts
 
-The tests and `--watch` need Node 22.15 or later. Two tests need Chromium, unless you pass `--skip-without-chromium`.
+The tests and `--watch` need Node 22.15 or later. Four tests need Chromium, unless you pass `--skip-without-chromium`.
 
 ## What's proved
 The proofs trust Stet's own store, and its sign-in to say who is calling and what their role is. They cover the calls that return, and stop at the server's replies.
@@ -58,12 +58,14 @@ The store also checks those at run time, before it saves a change. Only the last
 - Only posting, backing, renewing and letting go call the function that saves a person's own vote, and each leaves the votes for every other request alone. Only merging calls the one that moves votes.
 - Joining is refused if any other account that the library lists has the same mailbox, and adding a "+" tag to an address doesn't change its mailbox. That the list has disabled and invited accounts, that case is ignored, that other addresses can join, and that the mailed code is checked first, are only tested.
 - A request's screen is sent at most fifty comments. Which ones is only tested.
+- A comment's label has just the points that its writer's vote adds to the score at that moment, or says that they let go. There's none if they never voted for the request, or if it's merged. A manager is sent every label, and a customer only their own. The label's words, and that an open screen changes it along with the score, are only tested.
+- Writing a comment changes no vote, and nor does reading one.
 - The ranking, and a request's details and totals, are the same whoever its votes belong to (src/privacy.stet). For every other reply, including the chart over time, the rest of a board's page and the refusal of a change, that's only tested.
 
 ## What's only tested
-Everything else: that other allowed changes go through, all that the screens show, working out the chart from the history, a manager's list of voters, search and suggestions, the words and order of refusals, the emails, accounts, and who may see what. The tests run the real page and server through months of simulated time, with stale screens, races, lost replies, mail outages and restarts. Two take about 1,600 generated steps, and after each compare the boards, votes and charts with a plain model of the rules.
+Everything else: that other allowed changes go through, all that the screens show, working out the chart from the history, a manager's list of voters, search and suggestions, the words and order of refusals, the emails, accounts, and who may see what. The tests run the real page and server through months of simulated time, with stale screens, races, lost replies, mail outages and restarts. Two take about 1,700 generated steps, and after each compare the boards, votes, charts and comments' labels with a plain model of the rules.
 
-Four tests change only whose the votes are, and find no difference in all that a customer or a visitor is sent. They have votes that are fresh, faded, renewed and let go, on requests of every status and through a merge. Totals are public, though, and so is who posted a request, so on a quiet one people can guess. A merge's totals also show how many voted for both. Nothing checks how long a reply takes.
+Four tests change only whose the votes are, and find no difference in all that a customer or a visitor is sent. They have votes that are fresh, faded, renewed and let go, on requests of every status and through a merge, and voters who have commented. Totals are public, though, and so is who posted a request, so on a quiet one people can guess. A merge's totals also show how many voted for both. Nothing checks how long a reply takes.
 
 The history goes by the server's dates. If its clock is set back, a change to a vote replaces what the history has for that vote on later days. Scores don't use the history.
 
