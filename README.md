@@ -22,45 +22,74 @@ A mailbox can join once, so ann+1@example.com is refused if ann@example.com has 
 The tests and `--watch` need Node 22.15 or later. Four tests need Chromium, unless you pass `--skip-without-chromium`.
 
 ## What's proved
-The proofs trust Stet's own store, and its sign-in to say who is calling and what their role is. They cover the calls that return, and stop at the server's replies.
+The proofs are about what the server saves and sends, in calls that finish. They trust Stet's own store, and its sign-in to say who is calling and what their role is. The page is only tested, both in what it shows and in telling the server which version of a request someone saw.
 
-**Every change that the server's code can make** keeps these rules (src/rules.stet), and none may skip the proof:
+### Every change to the saved data keeps these rules
+They're in src/rules.stet, and no change may skip their proof.
+
+**Votes**
 - Except in a merge, nobody casts, renews or lets go of another person's vote, and a renewal is dated when it's saved.
-- Only a product manager merges, in their own name, and only two different requests that are open and unmerged. Both keep their wording, author, date and decision.
-- A merge gives everyone who had voted for either request one vote on the kept one. It's the most recently renewed that they hadn't let go, so at any later time it's worth just what the stronger of their two would have been. No other request's votes, history or frozen score change.
-- A merged request takes no vote, comment, rewording or decision, and is only deleted along with a kept one that's declined.
 - A vote only changes while its request is open, and is only removed along with its request.
-- Each change to a vote is saved in that day's history, as the last that it has for that vote. No earlier day's is rewritten.
-- Planning a request keeps the score that it had just then. Neither time nor any change moves that score while it's planned or shipped.
-- Only a product manager decides on a request, and the decision has their name and the time that it was saved. Those stay if its note is rewritten, and the rewrite has its own.
+- Each change to a vote is saved in the chart's history, under that day, as the vote's latest entry. Earlier days aren't rewritten.
+
+**Decisions**
+- Only a product manager decides on a request, and the decision has their name and the time. Rewriting its note keeps both, and records who rewrote it and when.
+- Planning a request freezes the score that it has just then. Nothing moves that score while it's planned or shipped.
 - Only a planned request is shipped, and a shipped one can only go back to planned.
-- Nobody posts or comments in another's name, changes or misdates a comment, or changes who posted a request or when.
-- Each new request or comment is added to its writer's count for that UTC day. No count ever goes down, and a customer can't take theirs past 20 requests or 100 comments. What was posted before there were counts isn't in them.
-- Only its author rewords a request, while it's open, nobody else has voted for it or has a comment on it, it shows no manager's note and nothing has been merged into it. Only they can delete it then, and otherwise only a manager can, once it or the request that it leads to is declined. Which notes count as blank is only tested.
-- Each new title has passed the check that it's one visible line. Which characters that check refuses is only tested.
+
+**Merging**
+- Only a product manager merges, in their own name, and only two different requests that are open and unmerged. Both keep their wording, author, date and decision.
+- Everyone who had voted for either request gets one vote on the kept one. Until they next act, it's worth just what the stronger of their two would have been. No other request's votes, history or frozen score change.
+- A merged request takes no vote, comment, rewording or decision. It's only deleted along with the kept one.
+
+**Requests and comments**
+- Nobody posts or comments in another's name or with a false date. A request's author and date never change, and nor does a comment.
+- Only its author rewords a request, and only while it's theirs alone: it's open, nobody else has voted for it or has a comment on it, it shows no manager's note, and nothing has been merged into it. Which notes count as blank is only tested.
+- A request is only deleted by its author, while it's theirs alone, or by a manager, once it's declined. Those that were merged into it go too.
 - Only its author or a manager deletes a comment, unless its request goes too.
+- Each new request or comment counts toward its writer's limit for that UTC day. No count ever goes down, and a customer can't take theirs past 20 requests or 100 comments. That nothing else uses up their limit is only tested.
+- Each new title has passed the check that it's one visible line. Which characters that check refuses is only tested.
+
+**Accounts**
 - Nobody turns another's reminders on or off, and only a manager sets another's name.
-- The times saved for a person's reminders are at least thirty days apart. That each is saved when its email is sent is only tested. If the server or the relay fails just as an email is handed over, it can arrive twice.
-- Every request has its author's vote, and every vote, comment and row of history has its request.
+- The dates saved for a person's reminders are at least thirty days apart. The spacing of the emails themselves is only tested, and one can arrive twice if the server or the relay fails just as it's handed over.
+
+**The data as a whole**
+- Every request has its author's vote, and no vote, comment or history outlives its request.
 - Every merged request leads to exactly one that's on the board.
 
-The store also checks those at run time, before it saves a change. Only the last two are checked on the data that a new release starts with.
+The store also checks these rules before it saves a change. When a new release starts, it checks only the last two on the data that it finds.
 
-**For every input,** these hold too:
+### These hold for every input
+**Scores**
 - A vote is worth six points less one for each full thirty days since its last renewal. It's never worth less than zero or more than six, even if the clock is set back.
-- On the board and on its own screen, a request's score is the sum of all its votes and no others. They're valued at the moment that it was planned if it's planned or shipped, and otherwise now. "Everyone who ever voted" counts each of those people once. A merged request's screen is sent zeros.
-- A manager who looks at a planned request is sent the score that reopening or declining it at that moment would give it. That the dialogs show it is only tested.
-- The ranking has just the unmerged requests with one status, strongest first, and numbers them from 1. A tie goes to more voters, and then to the lower id. A page of the board that's sorted by strength keeps that order, and with no search, those pages go through the whole ranking twenty at a time. Which requests a search finds, the other two orders, and that a lower id is older, are only tested.
-- "Your votes" is sent all of a person's votes for unmerged requests and nobody else's, each with its request's title, what it adds to the score, and when it next drops. Which merged requests a row names is only tested.
-- Posting, backing, renewing, letting go and deciding are accepted just when they should be, and save the wording, vote or decision that was asked for. Backing or deciding on a request that has changed since it was seen is refused. A save can still fail, as on a full disk.
-- A merge is accepted just when its two requests are different, open, unmerged and unchanged since they were seen. It goes in the direction that was asked for, and changes no comment and no daily count. The figures that its dialog gives beforehand are only tested.
-- A comment is accepted just when its request isn't merged, the wording that's sent with it is the request's, and its writer is a manager or under the day's limit. That the page sends the wording that it shows is only tested.
-- Only posting, backing, renewing and letting go call the function that saves a person's own vote, and each leaves the votes for every other request alone. Only merging calls the one that moves votes.
-- Joining is refused if any other account that the library lists has the same mailbox, and adding a "+" tag to an address doesn't change its mailbox. That the list has disabled and invited accounts, that case is ignored, that other addresses can join, and that the mailed code is checked first, are only tested.
+- On the board and on its own screen, a request's score is the sum of all its votes and no others. They're valued now or, if it's planned or shipped, at the moment that it was planned. "Everyone who ever voted" counts each voter once. A merged request has zero for both.
+- A manager who looks at a planned request is told the score that reopening or declining it would give it just then.
+- Each status has its own ranking, of all its unmerged requests, strongest first. A tie goes to the one with more voters, and then to the lower id, which is only tested to be the older. Sorted by strength, the board's pages keep that order, and with no search they cover the whole ranking. Search, the other two orders and the rank "by headcount" are only tested.
+- "Your votes" has all of a person's votes for unmerged requests, and nobody else's. Each has its request's title, what it adds to the score, and when it next drops. Which merged requests a row names is only tested.
+- A comment's label has just the points that its writer's vote adds to the score, or says that they let go. There's none if they never voted for the request, or if it's merged.
+
+**What's accepted**
+
+Each of these is accepted when it meets the conditions here, and refused otherwise. Text also has to fit its length limit, and a save can still fail, as on a full disk.
+- A new request needs a title that passes the check, and a writer who is a manager or under the day's limit. It's saved as it was sent, with its author's vote.
+- Backing, renewing and letting go need an open, unmerged request. Backing also needs it to be unchanged since it was seen, renewing needs a vote that hasn't been let go, and letting go needs a vote. Each saves the vote that was asked for.
+- A manager's decision needs an unmerged request that's unchanged since it was seen, and a status that it may go to. It's saved with that status and note.
+- A manager's merge needs two different requests that are open, unmerged and unchanged since they were seen. It keeps the one that was chosen, and changes no comment or daily count. The figures that its dialog gives beforehand are only tested.
+- A comment needs an unmerged request that still has the wording that its writer saw, and a writer who is a manager or under the day's limit. That it's then saved as it was typed is only tested.
+
+**No vote changes by accident**
+- Posting, backing, renewing and letting go leave the votes for every other request alone. Writing or reading a comment changes no vote.
+- Nothing but those four and a merge uses the code that saves a vote. The proof doesn't forbid new code that changes the caller's own vote in another way.
+
+**Who voted stays private**
+- The ranking, and a request's details and totals, are the same whoever its votes belong to (src/privacy.stet).
+- A manager is sent every comment's label, and a customer only their own.
+- That nothing else gives a voter away is only tested. That includes the chart over time, the rest of the board's page and the refusal of a change.
+
+**Other**
+- Joining is refused if another account has the same mailbox, and a "+" tag doesn't make a new mailbox. It's only tested that disabled and invited accounts count, that case is ignored, that other addresses can join, and that the mailed code is checked first.
 - A request's screen is sent at most fifty comments. Which ones is only tested.
-- A comment's label has just the points that its writer's vote adds to the score at that moment, or says that they let go. There's none if they never voted for the request, or if it's merged. A manager is sent every label, and a customer only their own. The label's words, and that an open screen changes it along with the score, are only tested.
-- Writing a comment changes no vote, and nor does reading one.
-- The ranking, and a request's details and totals, are the same whoever its votes belong to (src/privacy.stet). For every other reply, including the chart over time, the rest of a board's page and the refusal of a change, that's only tested.
 
 ## What's only tested
 Everything else: that other allowed changes go through, all that the screens show, working out the chart from the history, a manager's list of voters, search and suggestions, the words and order of refusals, the emails, accounts, and who may see what. The tests run the real page and server through months of simulated time, with stale screens, races, lost replies, mail outages and restarts. Two take about 1,700 generated steps, and after each compare the boards, votes, charts and comments' labels with a plain model of the rules.
