@@ -1,6 +1,8 @@
+import random
+import tasks
 import test_tabs { open_tab }
-import server/scenarios { TestClient, anonymous, checkpoint, kill, start }
-import ../account { joined, mailed_code, signed_in }
+import server/scenarios { Call, TestClient, anonymous, checkpoint, kill, start }
+import ../account { address_of, joined, signed_in }
 import ../main { play }
 import ../people { id_of, invited, link_for }
 import ../reset
@@ -65,5 +67,146 @@ test "an invitation belongs to whoever last sent it or changed its role" {
     admin.send(Server.people.set_role(pat_id, :admin))
     admin.send(Server.people.set_disabled(eve_id, true))
     expect [dis_link, flos_link, guss_link].map(code => accepts(code)) == [false, true, true]
+  })
+}
+
+test "an invitation that races with its sender's removal is either refused or withdrawn" {
+  play(() => {
+    (admin, (eve, eve_id)) = (signed_in("admin"), invited("eve", :admin))
+    var racers: List<Call> = [
+      eve.new_call(Server.people.invite("spare", "spare@example.com", :admin)),
+    ]
+    place = each(0, 1)
+    racers.insert(
+      place,
+      admin.new_call(
+        each(Server.people.set_disabled(eve_id, true), Server.people.set_role(eve_id, :manager))
+      ),
+    )
+    replies = simulate(only: [], () => tasks.map_index(2, i => racers[i].send()))
+    expect replies[place].status() == 200
+    expect listed(admin) == ["Admin", "eve"]
+  })
+}
+
+test "if a link is used just as its sender is disabled, either the account stays or the link is dead" {
+  play(() => {
+    (admin, (eve, eve_id)) = (signed_in("admin"), invited("eve", :admin))
+    code = link_for(eve, "spare", :admin)
+    var racers: List<Call> = [anonymous().new_call(Server.reset.set_password(code, "a-password"))]
+    place = each(0, 1)
+    racers.insert(place, admin.new_call(Server.people.set_disabled(eve_id, true)))
+    replies = simulate(only: [], () => tasks.map_index(2, i => racers[i].send()))
+    expect replies[place].status() == 200
+    expect listed(admin).has("spare") == (replies[1 - place].status() == 200)
+  })
+}
+
+// ## A plain model of who has an account
+
+// `code` is none once the person who was invited has been disabled.
+data PlainInvitation { sender: Text, code: Text? }
+
+data PlainAccount {
+  name: Text,
+  role: Role,
+  is_disabled: Bool = false,
+  invitation: PlainInvitation? = none,  // until it's accepted
+}
+
+fn PlainAccount.may_change(self, other: PlainAccount) -> Bool {
+  @name != other.name and (@role == :admin or other.role == :customer)
+}
+
+type Office { accounts: List<PlainAccount> = [PlainAccount { name: "admin", role: :admin }] }
+
+fn Office.invite(edit self, actor: PlainAccount, name: Str, role: Role) {
+  place = @accounts.find_where(it => it.name == name)
+  if place is some(i) {
+    earlier = @accounts[i]
+    if earlier.invitation is none or earlier.is_disabled or not actor.may_change(earlier) { return }
+  }
+
+  code = link_for(signed_in(actor.name), name, role)
+  account = PlainAccount { name, role, invitation: PlainInvitation { sender: actor.name, code } }
+  if place is some(i) { @accounts[i] = account } else { @accounts.push(account) }
+}
+
+fn Office.accept(edit self, which: Int) {
+  expect accepts(@accounts[which].invitation?.code else return)
+  @accounts[which].invitation = none
+}
+
+fn Office.set_role(edit self, actor: PlainAccount, which: Int, role: Role) {
+  (client, was) = (signed_in(actor.name), copy @accounts[which])
+  client.send(Server.people.set_role(id_of(client, was.name), role))
+  @accounts[which].role = role
+  if role != was.role and edit @accounts[which].invitation is some(it) { it.sender = actor.name }
+  if Int(role) < Int(was.role) { @withdraw(it => it.invitation?.sender == was.name) }
+}
+
+fn Office.set_disabled(edit self, actor: PlainAccount, which: Int, is_disabled: Bool) {
+  (client, name) = (signed_in(actor.name), copy @accounts[which].name)
+  client.send(Server.people.set_disabled(id_of(client, name), is_disabled))
+  @accounts[which].is_disabled = is_disabled
+  if not is_disabled { return }
+  if edit @accounts[which].invitation is some(it) { it.code = none }
+  @withdraw(it => it.invitation?.sender == name)
+}
+
+fn Office.withdraw(edit self, is_withdrawn: fn(PlainAccount) -> Bool) {
+  for account in @accounts {
+    if is_withdrawn(account) and account.invitation?.code is some(code) { expect not accepts(code) }
+  }
+
+  @accounts = @accounts.filter(it => not is_withdrawn(it))
+}
+
+fn Office.staff(self) -> List<PlainAccount> {
+  @accounts.filter(it => it.role != :customer and not it.is_disabled and it.invitation is none)
+}
+
+fn Office.take_step(edit self, edit rng: random.Rng) {
+  staff = @staff()
+  (actor, which) = (copy staff[rng.below(staff.size)], rng.below(@accounts.size))
+  (target, role) = (copy @accounts[which], Role.all[rng.below(3)])
+  may_change = actor.may_change(target)
+  match rng.below(12) {
+    0..=3 =>
+      @invite(actor, "guest{rng.below(6)}", if actor.role == :admin { role } else { :customer })
+    4 => @accept(which)
+    5..=7 => if may_change and actor.role == :admin { @set_role(actor, which, role) }
+    8..=9 => if may_change { @set_disabled(actor, which, not target.is_disabled) }
+    10 => if may_change and target.invitation is not none {
+      client = signed_in(actor.name)
+      client.send(Server.people.withdraw(id_of(client, target.name)))
+      @withdraw(it => it.name == target.name)
+    }
+    else => {
+      kill()
+      start([])
+    }
+  }
+
+  expect signed_in(@staff()[0].name)
+      .send(Server.people.list())
+      .map(it => (copy it.email, it.role, it.is_disabled, it.is_invited))
+    == @accounts.map(
+      it => (address_of(it.name), it.role, it.is_disabled, it.invitation is not none)
+    )
+}
+
+test "a link works until whoever is behind it is disabled or demoted, whatever else the staff do" {
+  set_time_limit(5m)
+  seed = each(0..12)
+  play(() => {
+    var office = Office {}, rng = random.new(seed)
+    for (name, role) in [("eve", Role.admin), ("sam", :admin), ("pat", :manager)] {
+      _ = invited(name, role)
+      office.accounts.push(PlainAccount { name, role })
+    }
+
+    for _ in 0..60 { office.take_step(edit rng) }
+    for which in 0..office.accounts.size { office.accept(which) }
   })
 }
