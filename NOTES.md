@@ -43,6 +43,7 @@ The brief doesn't settle these. Each says what the app does today.
 ### Accounts
 - Nobody gets a second account for one mailbox by joining, even if the first is disabled or only invited. Two addresses are one mailbox if they match, ignoring case, once everything from the first "+" up to the "@" is dropped.
 - Only someone who has given the mailed code is told that a mailbox has an account.
+- An invitation can't be accepted once the person behind it has been disabled or given a lower role. That's whoever last sent it or changed its role. One that an earlier release sent has nobody behind it until then, and just expires.
 
 ### Who sees and does what
 - A **visitor** can join and sign in, and sees nothing of the board.
@@ -53,6 +54,7 @@ The brief doesn't settle these. Each says what the app does today.
 ## Other rules
 - Joining needs no invitation.
 - A product manager may invite any address, and accounts that share a mailbox all work. Signing in and mail go by the whole address. Withdrawing an invitation frees its mailbox.
+- Disabling or demoting someone withdraws each of their invitations that hasn't been accepted, even one that has expired or been disabled. Enabling or promoting them doesn't bring it back. Giving an invitation the role that it already has doesn't change whose it is.
 - Names needn't be unique, so only the "Product team" badge tells a manager's comment from that of a customer with the same name.
 - Posting a request votes for it.
 - A post that's over the daily limit is refused, and what was typed stays. A refused attempt doesn't count, and one that's sent again after a lost reply counts once. Backing, renewing, letting go and rewording are never limited.

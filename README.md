@@ -12,7 +12,7 @@ NOTES.md has all the rules, and the questions that the brief leaves open.
 
     ADMIN_EMAIL=you@example.com ADMIN_PASSWORD=choose-a-password stet run --watch
 
-Then open http://127.0.0.1:8081. The two settings add an admin, who is also a product manager and appoints others on the People screen. Admins can demote or disable each other. Anyone else can join as a customer, with a mailed code that `stet run` prints. To allow only invitations, change share/joining.stet.
+Then open http://127.0.0.1:8081. The two settings add an admin, who is also a product manager and appoints others on the People screen. Admins can demote or disable each other, and anyone who is demoted or disabled loses the invitations that they have out. Anyone else can join as a customer, with a mailed code that `stet run` prints. To allow only invitations, change share/joining.stet.
 
 A mailbox can join once, so ann+1@example.com is refused if ann@example.com has an account. Only case and a "+" tag are ignored. No other alias is guessed at, so someone who also has a.nn@example.com or ann@example.org can join with each, and vote with each.
 
@@ -52,6 +52,7 @@ They're in src/rules.stet, and no change may skip their proof.
 
 **Accounts**
 - Nobody turns another's reminders on or off, and only a manager sets another's name.
+- Only a manager is saved as being behind an invitation, and only by their own doing. Nothing but the People screen's calls disables or demotes anyone. That those withdraw the person's invitations is only tested.
 - The dates saved for a person's reminders are at least thirty days apart. The spacing of the emails themselves is only tested, and one can arrive twice if the server or the relay fails just as it's handed over.
 
 **The data as a whole**

@@ -10,6 +10,7 @@ import server/compression
 import server/config
 import server/earlier_pages
 import server/http
+import server/members
 import server/saved_state
 import ./merges
 import ./people
@@ -28,6 +29,11 @@ claim never uses state.State.save_vote except [requests.post, votes.back, votes.
 
 // Nothing but a merge saves a vote for someone else.
 claim never uses state.State.merge except [merges.merge]
+
+// Disabling or demoting someone has to withdraw their invitations, and these are the places that
+// do. Sending an invitation only sets the role of someone who has never signed in.
+claim never uses members.disable except [people.set_disabled]
+claim never uses members.set_role except [people.set_role, people.Invitation.save]
 
 fn main() {
   system.private_file_modes()  // so that this machine's other users can't read what it saves

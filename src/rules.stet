@@ -11,6 +11,7 @@ pub State is saved_state.Stored {
     // A new table won't compile until it's listed here, as a reminder to give it a rule.
     State {
       names,
+      inviters,
       requests: _,
       comments: _,
       votes: _,
@@ -26,6 +27,14 @@ pub State is saved_state.Stored {
       only_own_name or is_manager(tx.role),
     )
     proved require naming
+
+    invites_as_self = inviters.all_changes(before.inviters, (_, _, inviter_id) => {
+      is_manager(tx.role) and (inviter_id is none or inviter_id == tx.user_id)
+    })
+
+    inviting =
+      tx.keeps_rule("only a manager is behind an invitation, in their own name", invites_as_self)
+    proved require inviting
 
     only_own_choice =
       reminder_choices.all_changes(before.reminder_choices, (id, _, _) => id == tx.user_id)

@@ -104,9 +104,19 @@ pub CommentIndexes is store.Indexes<(Text, Text), Comment> {
 // How much someone posted in a day, including what has since been deleted.
 pub data PostCounts { requests: Size = 0, comments: Size = 0 }
 
+pub data InviterIndexes { inviter: store.Index<Text> }
+
+pub InviterIndexes is store.Indexes<Text, Text> {
+  fn add_keys(edit self, _invitee_id: Text, inviter_id: Text) { @inviter.add(inviter_id) }
+}
+
 pub type State {
   // By user id. Others are shown these, and not email addresses.
   pub names: store.Table<Text, UserName> = store.Table(),
+
+  // By the id of someone who was invited, the id of whoever last sent that invitation or changed
+  // its role. The row stays once it's accepted. Earlier releases didn't save one.
+  pub inviters: store.Table<Text, Text, store.InMemory, InviterIndexes> = store.Table(),
 
   // By id, which sorts by age.
   pub requests: store.Table<Text, Request, store.InMemory, RequestIndexes> = store.Table(),

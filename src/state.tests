@@ -76,6 +76,7 @@ fn sample_state() -> State {
   for id in ["open", "discussed"] { sample.comments.insert((id, "first"), comment_by("ann")) }
   sample.comments.insert(("discussed", "second"), comment_by("bo"))
   set_counts(edit sample, "di", requests: 25, comments: 5)  // Di was a manager this morning.
+  sample.inviters.insert("di", "sam")
   sample.reminded_at.insert("ann", today - 24h * 30)
   sample.reminded_at.insert("bo", today - 24h * 30 + 1ms)
   for id in sample.requests.all().keys() { sample.votes.insert((id, "ann"), :held(long_ago)) }
@@ -102,6 +103,15 @@ test "only a manager can set someone else's name" {
   expect broken_rule(each("ann", "pat"), db => db.names.put("ann", "Ann")) is none
   expect broken_rule("bo", db => db.names.put("ann", "Ann"))
     == "only a manager can set someone else's name"
+}
+
+test "only a manager is behind an invitation, in their own name" {
+  rule = "only a manager is behind an invitation, in their own name"
+  expect broken_rule("pat", db => db.inviters.put(each("cy", "di"), "pat")) is none
+  expect broken_rule("pat", db => db.inviters.remove("di")) is none
+  expect broken_rule("pat", db => db.inviters.put("cy", "sam")) == rule
+  expect broken_rule("ann", db => db.inviters.put("di", "ann")) == rule
+  expect broken_rule("ann", db => db.inviters.remove("di")) == rule
 }
 
 test "nobody posts a request in another's name" {
