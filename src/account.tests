@@ -51,18 +51,22 @@ pub fn join_by_form(tab: BrowserTab, name: Str) {
     return sign_in_by_form(tab, name, "a-password")
   }
 
-  tab.click("Create an account")
-  tab.type("Email", "{name}@example.com")
-  tab.type("Name", name)
-  tab.type("Password", "a-password")
   since = checkpoint()
-  tab.click("Join")
+  ask_to_join(tab, name)
   tab.type("Code", mailed_code(name, since))
   tab.click("Join")
 }
 
+pub fn ask_to_join(tab: BrowserTab, name: Str) {
+  tab.click("Create an account")
+  tab.type("Email", address_of(name))
+  tab.type("Name", name)
+  tab.type("Password", "a-password")
+  tab.click("Join")
+}
+
 pub fn sign_in_by_form(tab: BrowserTab, name: Str, password: Str) {
-  tab.type("Email", "{name}@example.com")
+  tab.type("Email", address_of(name))
   tab.type("Password", password)
   tab.click("Sign in")
 }

@@ -1,8 +1,11 @@
 import random
 import tasks
-import test_tabs { open_tab }
+import test_tabs { BrowserTab, open_tab }
 import server/scenarios { Reply, anonymous, checkpoint, kill, start, wait }
-import ../account { code_to_join, join_by_form, join_call, joined, mailed_code, signed_in }
+import ../account {
+  ask_to_join, code_to_join, join_by_form, join_call, joined, mailed_code, sign_in_by_form,
+  signed_in,
+}
 import ../main { play }
 import ../people { invited }
 import ../reset
@@ -67,6 +70,78 @@ test "when two addresses for a mailbox send their codes at once, just one joins"
     expect replies.count(reply => reply.status() == 200) == 1
     expect replies.count(reply => reply.contains(refusal)) == 1
     expect addresses().size == 1
+  })
+}
+
+const not_plain = "Write the part after the @ in plain letters, or ask for an invitation."
+
+test "joining refuses a domain that isn't in plain letters, whether or not it has an account"
+    with test_tabs {
+  set_time_limit(2m)
+  play(() => {
+    (_, since) = (joined("ann"), checkpoint())
+    for address in ["ann@ｅxample.com", "bo@bücher.example", "zed@ｅxample.com"] {
+      expect join_call(address, none).send().contains(not_plain)
+      tab = open_tab("/", browser: address)
+      ask_to_join(tab, address)
+      expect tab.is_visible(not_plain) and not tab.is_visible("Code")
+      expect ["Email", "Name", "Password"].map(it => tab.value(it))
+        == [address, address, "a-password"]
+    }
+
+    wait(1m)
+    expect since.outgoing_calls("MAIL").is_empty()
+  })
+}
+
+test "a plain domain can join, with any letters before the @, and can sign in again"
+    with test_tabs {
+  set_time_limit(2m)
+  play(() => {
+    for address in ["bo@xn--bcher-kva.example", "éva@example.com"] {
+      tab = open_tab("/", browser: address)
+      join_by_form(tab, address)
+      expect tab.is_visible("Account menu")
+      reset_and_sign_in(open_tab("/", browser: "{address} again"), address, address)
+    }
+  })
+}
+
+fn reset_and_sign_in(tab: BrowserTab, typed: Str, mailed_to: Str) {
+  since = checkpoint()
+  tab.click("Forgot your password?")
+  tab.type("Email", typed)
+  tab.click("Send a link")
+  anonymous().send(Server.reset.set_password(mailed_code(mailed_to, since), "another-password"))
+  tab.visit("/")
+  sign_in_by_form(tab, typed, "another-password")
+  expect tab.is_visible("Account menu")
+}
+
+test "a manager may invite any domain, and that account signs in and resets its password" {
+  play(() => {
+    (cy, for_the_relay) = ("cy@bücher.example", "cy@xn--bcher-kva.example")
+    ((pat, _), before_inviting) = (invited("pat", :manager), checkpoint())
+    pat.send(Server.people.invite("Cy", cy, :customer))
+    invitation = mailed_code(for_the_relay, before_inviting)
+    anonymous().send(Server.reset.set_password(invitation, "a-password"))
+    expect signed_in(cy).send(Server.account.my_name()) == "Cy"
+
+    since = checkpoint()
+    anonymous().send(Server.reset.send_link(cy))
+    anonymous()
+      .send(Server.reset.set_password(mailed_code(for_the_relay, since), "another-password"))
+    anonymous().send(Server.account.sign_in(cy, "another-password"))
+  })
+}
+
+// Chromium's email field has always sent such a domain in its plain spelling.
+test "an account that a browser respelled still opens with the address as it was typed"
+    with test_tabs {
+  set_time_limit(2m)
+  play(() => {
+    _ = joined("bo@xn--bcher-kva.example")
+    reset_and_sign_in(open_tab("/"), "bo@bücher.example", "bo@xn--bcher-kva.example")
   })
 }
 
