@@ -35,6 +35,16 @@ claim never uses state.State.merge except [merges.merge]
 claim never uses members.disable except [people.set_disabled]
 claim never uses members.set_role except [people.set_role, people.Invitation.save]
 
+// A domain has any number of spellings outside ASCII, and each would give its owner another vote.
+// So none of them is mailed a code to join, or can use one.
+claim before backend.sign_up_with_code(email: address) {
+  every at in 0..address.size {
+    if address[at] == '@' {
+      every later in at..address.size { address[later] < 128 }
+    }
+  }
+}
+
 fn main() {
   system.private_file_modes()  // so that this machine's other users can't read what it saves
   host = settings.host("HOST") else "127.0.0.1"
