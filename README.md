@@ -16,6 +16,8 @@ Then open http://127.0.0.1:8081. The two settings add an admin, who is also a pr
 
 A mailbox can join once, so ann+1@example.com is refused if ann@example.com has an account. Only case and a "+" tag are ignored. No other alias is guessed at, so someone who also has a.nn@example.com or ann@example.org can join with each, and vote with each.
 
+Joining needs plain ASCII after the "@", since a domain has many other spellings. A manager can still invite an address such as cy@bücher.example, and accounts that have one keep working. But those accounts aren't matched with their plain spelling, so their owner can also join as cy@xn--bcher-kva.example, and vote with both.
+
     stet prove --thorough
     stet test --thorough --scripts
 
@@ -90,6 +92,7 @@ Each of these is accepted when it meets the conditions here, and refused otherwi
 
 **Other**
 - Joining is refused if another account has the same mailbox, and a "+" tag doesn't make a new mailbox. It's only tested that disabled and invited accounts count, that case is ignored, that other addresses can join, and that the mailed code is checked first.
+- No code to join is asked for or accepted for an address that has a character outside ASCII after its "@".
 - A request's screen is sent at most fifty comments. Which ones is only tested.
 
 ## What's only tested

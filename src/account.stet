@@ -31,6 +31,7 @@ export mutation join(
 
   if not anyone_may_join { fail calls.forbidden("You need an invitation to join.") }
   account_mail.check_can_send()
+  mailboxes.check_plain_domain(email)
   backend.sign_up_with_code(edit session, email, password, code, database, (draft, user) => {
     claim if succeeds { mailboxes.check_first_for_mailbox(newcomer: user) returned _ }
 

@@ -1,4 +1,5 @@
 // Which email addresses reach the same person, who would otherwise get a vote with each.
+import calls
 import error
 import unicode
 import server/members { Members, NewMember }
@@ -14,6 +15,16 @@ pub proof fn a_tag_makes_no_new_mailbox(plain: Str, tagged: Str, name: Str, tag:
   require not name.has('@') and not tag.has('@')
 
   claim mailbox(tagged) == mailbox(plain)
+}
+
+// A domain has many spellings outside ASCII, and `mailbox` doesn't guess which of them match.
+pub fn check_plain_domain(address: Str) {
+  if address.cut('@').1 is some(domain) and not domain.is_ascii() {
+    fail calls.invalid(
+      "Write the part after the @ in plain letters, or ask for an invitation.",
+      field: "email",
+    )
+  }
 }
 
 // `everyone` has the newcomer already, and those who are disabled or only invited.

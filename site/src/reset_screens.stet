@@ -2,21 +2,32 @@
 import router
 import ../../src/reset
 import ./layout { Field, VisitorPage }
+import ./sign_in { stumps_browsers }
 
 view ForgotPassword() at "/forgot-password" in VisitorPage {
   var is_sent = false
+  var typed_email = ""
 
   <title>"Forgot your password?"</title>
   <h1>"Forgot your password?"</h1>
   <form
     class="card"
+    novalidate={stumps_browsers(@typed_email)}
     on.submit={
       @is_sent = false
       await Server.reset.send_link(form)
       @is_sent = true
     }
   >
-    <Field label="Email" name="email" type="email" required autocomplete="email" autofocus/>
+    <Field
+      label="Email"
+      name="email"
+      type="email"
+      required
+      autocomplete="email"
+      autofocus
+      on.input={@typed_email = value}
+    />
     <button class="primary">"Send a link"</button>
     <p role="status">
       if @is_sent {

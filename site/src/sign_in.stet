@@ -4,8 +4,12 @@ import ../../share/joining { anyone_may_join }
 import ../../src/account
 import ./layout { Field }
 
+// An account can have a letter like "é" before its "@", but a browser's email field refuses that.
+pub fn stumps_browsers(address: Str) -> Bool { not address.cut('@').0.is_ascii() }
+
 pub view SignInForm() {
   var is_joining = false
+  var typed_email = ""
 
   <div class="card stack sign-in">
     <h2>
@@ -14,8 +18,18 @@ pub view SignInForm() {
     if @is_joining {
       <JoinForm/>
     } else {
-      <form on.submit={await Server.account.sign_in(form)}>
-        <Field label="Email" name="email" type="email" required autocomplete="username"/>
+      <form
+        novalidate={stumps_browsers(@typed_email)}
+        on.submit={await Server.account.sign_in(form)}
+      >
+        <Field
+          label="Email"
+          name="email"
+          type="email"
+          required
+          autocomplete="username"
+          on.input={@typed_email = value}
+        />
         <Field
           label="Password"
           name="password"
@@ -43,7 +57,7 @@ view JoinForm() {
   action join(name: account.UserName, email: Text, password: Text, code: Text?) {
     skip if running
 
-    await Server.account.join(name, email, password, code) catch error {
+    await Server.account.join(name, email.trim(), password, code) catch error {
       if error.kind is :uncertain and code is not none {
         fail calls.invalid("Your account may have been created. If you can't sign in, try again.")
       }
@@ -55,10 +69,13 @@ view JoinForm() {
   }
 
   <form on.submit={join(form)}>
+    // An email field would respell the domain unasked, and refuse an "é" before the "@".
     <Field
       label="Email"
       name="email"
-      type="email"
+      inputmode="email"
+      autocapitalize="none"
+      spellcheck="false"
       required
       readonly={@needs_code}
       autocomplete="username"

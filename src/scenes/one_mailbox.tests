@@ -1,6 +1,6 @@
 import random
 import tasks
-import test_tabs { BrowserTab, open_tab }
+import test_tabs { BrowserTab, css, open_tab }
 import server/scenarios { Reply, anonymous, checkpoint, kill, start, wait }
 import ../account {
   ask_to_join, code_to_join, join_by_form, join_call, joined, mailed_code, sign_in_by_form,
@@ -132,6 +132,24 @@ test "a manager may invite any domain, and that account signs in and resets its 
     anonymous()
       .send(Server.reset.set_password(mailed_code(for_the_relay, since), "another-password"))
     anonymous().send(Server.account.sign_in(cy, "another-password"))
+  })
+}
+
+test "the forms still point out a blank address, and joining ignores a space around one"
+    with test_tabs {
+  play(() => {
+    tab = open_tab("/forgot-password")
+    tab.click("Send a link")
+    expect tab.is_visible("This is required.")
+    tab.visit("/")
+    tab.click("Sign in")
+    expect tab.count(css(".field-error")) == 2
+
+    since = checkpoint()
+    ask_to_join(tab, " ann@example.com ")
+    tab.type("Code", mailed_code("ann", since))
+    tab.click("Join")
+    expect addresses() == ["ann@example.com"]
   })
 }
 
