@@ -128,6 +128,13 @@ fn check_title(title: Str) {
 }
 
 export mutation delete(user: User, edit db: State, seen: Seen<Version>) {
+  // A manager can always take a merged request down, and nobody else can.
+  claim if (old db).is_merged(seen.value.id) {
+    succeeds == (roles.is_manager(user.role) and is_current(old db, seen.value))
+  }
+
+  claim if succeeds { db.requests.row(seen.value.id) is none }
+
   id = seen.value.id
   if db.why_not_delete(user, id) is some(reason) { fail calls.forbidden(reason) }
   _ = as_seen(db, seen)

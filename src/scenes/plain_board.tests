@@ -74,7 +74,10 @@ fn PlainRequest.label(self, reader: Person, writer: Person, today: Int) -> Backi
 }
 
 fn PlainRequest.allows(self, person: Person, act: Act, today: Int) -> Bool {
-  if @merged_into is not none and act != :delete_comment { return false }
+  if @merged_into is not none and act != :delete_comment {
+    return act == :delete and person == :pat
+  }
+
   is_open = @status == :open
   is_theirs_alone = is_open
     and person == @author
@@ -241,7 +244,7 @@ fn Game.act(edit self, person: Person, act: Act, index: Int) {
     :comment => @requests[index].commenters.push(person)
     :delete_comment => _ = @requests[index].commenters.pop()
     :reword => @requests[index].title = new_title
-    :delete => @requests = @requests.filter(it => @last_kept(it.id) != id)
+    :delete => @delete(index)
     :decide(status, has_note) => {
       edit request = @requests[index]
       request.status = status
@@ -253,6 +256,23 @@ fn Game.act(edit self, person: Person, act: Act, index: Int) {
       }
     }
   }
+}
+
+// Those that were merged into it go too, unless it's merged itself.
+fn Game.delete(edit self, index: Int) {
+  PlainRequest { id, merged_into, .. } = copy @requests[index]
+  if merged_into is none {
+    @requests = @requests.filter(it => @last_kept(it.id) != id)
+    return
+  }
+
+  _ = @requests.remove(index)
+  for edit other in @requests {
+    if other.merged_into == id { other.merged_into = copy merged_into }
+  }
+
+  kept_ids = @requests.filter_map(it => copy it.merged_into)
+  for edit other in @requests { other.is_kept = kept_ids.has(other.id) }
 }
 
 fn titled(title: Str) -> Wording { Wording { title, details: "" } }
@@ -297,6 +317,11 @@ fn Game.compare_links(self, request: PlainRequest) {
   expect shown.wording.title == request.title
   expect shown.merge?.kept.id == request.merged_into.map(id => @last_kept(id))
   expect shown.merged_in.map(it => copy it.id) == @merged_in(request.id).map(it => copy it.id)
+  if request.merged_into is none { return }
+  for person in Person.all {
+    expect @clients[Int(person)].send(Server.requests.one(request.id)).may_delete
+      == request.allows(person, :delete, @today)
+  }
 }
 
 fn Game.compare_labels(self, request: PlainRequest) {
@@ -375,7 +400,7 @@ test "the server agrees with a plain model, through months of votes, decisions a
 }
 
 // The games above seldom merge two requests that both have several votes.
-test "it also agrees while requests with many votes are merged, down to the last one" {
+test "it also agrees while requests with many votes are merged into one, and then deleted" {
   set_time_limit(5m)
   seed = each(0..8)
   play(() => {
@@ -400,6 +425,19 @@ test "it also agrees while requests with many votes are merged, down to the last
     }
 
     expect game.on_board().size == 1
+    game.take_step(:pause(:a_month))
+
+    kept = u8(game.requests.find_where(it => it.merged_into is none) else panic("one is left"))
+    for status in [Status.planned, :shipped, :planned, :declined][..seed % 5] {
+      game.take_step(:act(:pat, :decide(status, false), kept))
+    }
+
+    while game.requests.size > 1 {
+      which = rng.below(game.requests.size)
+      if game.requests[which].merged_into is none { continue }
+      for person in Person.all { game.take_step(:act(person, :delete, u8(which))) }
+    }
+
     game.take_step(:pause(:a_month))
   })
 }
