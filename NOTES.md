@@ -27,7 +27,7 @@ The brief doesn't settle these. Each says what the app does today.
 - No customer posts more than 20 requests or 100 comments in a UTC day. Deleting gives nothing back, whoever does it, and nor does a restart.
 - A title is one line, with no control codes and at least one character that can be seen.
 - Only its author can reword a request, and only while it's open, nobody else has voted for it or has a comment on it, it shows no manager's note that isn't blank, and no request has been merged into it. If several of those fail, the refusal names the first.
-- A request can only be deleted by its author, while they could still reword it, or by a product manager, once it's declined. Its votes, history and comments go with it, and so do the requests that were merged into it.
+- A request can only be deleted by its author, while they could still reword it, or by a product manager, once it's declined or merged. Its votes, history and comments go with it. Deleting a kept request also deletes those that lead to it.
 - A comment is refused if its writer's screen shows other wording than the request now has, and what they typed stays. A new status or note doesn't refuse it, and nor does a rewording that their screen has followed.
 - A comment can't be changed. Only its author or a product manager can delete it, unless its request is deleted.
 
@@ -38,7 +38,8 @@ The brief doesn't settle these. Each says what the app does today.
 - A merge never moves a frozen score or any third request's, and doesn't touch anyone's daily limit.
 - The kept request keeps its wording, author, date, decision and comments. Its chart is unchanged before the day of the merge, and has the combined votes from then on.
 - Every merged request leads to exactly one that's on the board, which is the last one kept.
-- Voting, commenting, rewording, deleting, deciding and merging are refused on a merged request, with "This request has been merged into another." That comes ahead of any other refusal about that request, and what was typed stays. Its comments can be deleted like any others.
+- Only a product manager deletes a merged request, which they can whatever the kept one's status. That changes no other request's score, voters, chart or comments, and those that had been merged into it still lead to the kept one.
+- Voting, commenting, rewording, deciding, merging and a customer's deleting are refused on a merged request, with "This request has been merged into another." That comes ahead of any other refusal about that request, and what was typed stays. Its comments can be deleted like any others.
 
 ### Accounts
 - Nobody gets a second account for one mailbox by joining, even if the first is disabled or only invited. Two addresses are one mailbox if they match, ignoring case, once everything from the first "+" up to the "@" is dropped.
@@ -77,6 +78,7 @@ The brief doesn't settle these. Each says what the app does today.
 - A manager merges from the duplicate's screen, and searches the other open requests for the one to keep. The dialog names both, gives the kept one's score and voters before and after, and warns that it can't be undone. One that's sent again after a lost reply happens once, and is reported as done.
 - A merged request is in no tab or count. A search or a suggestion that matches its wording gives the kept request instead, once.
 - A merged request's screen has its wording, author, comments and any note, who merged it and when, and a link to the kept request. It has no score, chart or voters, and only has a comment box for someone who was writing in it at the time.
+- The confirmation for deleting a merged request says that its wording and comments go for good, and that its votes stay with the kept one. Once it's deleted, no search, suggestion, list or row of "Your votes" has it, and it no longer stops the kept one's author from rewording or deleting that.
 - A kept request's screen links to every request that was merged into it, directly or not, and the confirmation for deleting it says how many go too.
 - "Your votes" and reminders list a kept request once. Its row in "Your votes" names each merged request that this person had voted for. A vote that a merge moved counts as having voted for the kept request, so if Ann voted for A, which went into B and then into C, her row names both A and B.
 - A search can have up to 200 characters.

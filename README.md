@@ -4,7 +4,7 @@ A feature request board whose ranking shows what people still want. A vote start
 
 - **Customers** post, back and discuss requests, with up to 20 requests and 100 comments a day. They see which of their votes are fading, renew them or let them go, and get an email before one runs out.
 - **The board** charts each request's present strength against everyone who ever voted for it. A request's own screen charts its past, and what follows if nobody renews.
-- **Product managers** mark requests as planned, shipped or declined. Planning one freezes its score, and they're warned of what it will lose before they undo that. They also merge a duplicate into the request that's kept, which gets its voters. Beside each comment, they see whether its writer still backs the request. A customer only sees that on their own comments.
+- **Product managers** mark requests as planned, shipped or declined. Planning one freezes its score, and they're warned of what it will lose before they undo that. They also merge a duplicate into the request that's kept, which gets its voters, and can then delete the duplicate. Beside each comment, they see whether its writer still backs the request. A customer only sees that on their own comments.
 
 NOTES.md has all the rules, and the questions that the brief leaves open.
 
@@ -42,12 +42,12 @@ They're in src/rules.stet, and no change may skip their proof.
 **Merging**
 - Only a product manager merges, in their own name, and only two different requests that are open and unmerged. Both keep their wording, author, date and decision.
 - Everyone who had voted for either request gets one vote on the kept one. Until they next act, it's worth just what the stronger of their two would have been. No other request's votes, history or frozen score change.
-- A merged request takes no vote, comment, rewording or decision. It's only deleted along with the kept one.
+- A merged request takes no vote, comment, rewording or decision. Only a manager deletes it, and that changes no request that stays, nor its votes, history or comments.
 
 **Requests and comments**
 - Nobody posts or comments in another's name or with a false date. A request's author and date never change, and nor does a comment.
 - Only its author rewords a request, and only while it's theirs alone: it's open, nobody else has voted for it or has a comment on it, it shows no manager's note, and nothing has been merged into it. Which notes count as blank is only tested.
-- A request is only deleted by its author, while it's theirs alone, or by a manager, once it's declined. Those that were merged into it go too.
+- A request is only deleted by its author, while it's theirs alone, or by a manager, once it's declined or merged. A kept request takes those that lead to it.
 - Only its author or a manager deletes a comment, unless its request goes too.
 - Each new request or comment counts toward its writer's limit for that UTC day. No count ever goes down, and a customer can't take theirs past 20 requests or 100 comments. That nothing else uses up their limit is only tested.
 - Each new title has passed the check that it's one visible line. Which characters that check refuses is only tested.
@@ -79,6 +79,7 @@ Each of these is accepted when it meets the conditions here, and refused otherwi
 - Backing, renewing and letting go need an open, unmerged request. Backing also needs it to be unchanged since it was seen, renewing needs a vote that hasn't been let go, and letting go needs a vote. Each saves the vote that was asked for.
 - A manager's decision needs an unmerged request that's unchanged since it was seen, and a status that it may go to. It's saved with that status and note.
 - A manager's merge needs two different requests that are open, unmerged and unchanged since they were seen. It keeps the one that was chosen, and changes no comment or daily count. The figures that its dialog gives beforehand are only tested.
+- Deleting a merged request needs a manager, and a request that's unchanged since it was seen. It removes that request and no other.
 - A comment needs an unmerged request that still has the wording that its writer saw, and a writer who is a manager or under the day's limit. That it's then saved as it was typed is only tested.
 
 **No vote changes by accident**

@@ -104,7 +104,10 @@ pub fn State.why_not_reword(self, user: User, id: Str) -> Text? {
 
 pub fn State.why_not_delete(self, user: User, id: Str) -> Text? {
   request = @request(id)
-  if is_manager(user.role) and request.status == :declined and request.merge is none { return none }
+  if is_manager(user.role) and (request.status == :declined or request.merge is not none) {
+    return none
+  }
+
   @why_not_reword(user, id)
 }
 

@@ -55,6 +55,20 @@ fn keeps_merged_discussions_closed(before: State, after: State) -> Bool {
   })
 }
 
+// A change that deletes a merged request only touches the rows of requests that it deletes.
+fn spares_remaining_requests(before: State, after: State) -> Bool {
+  State { requests, votes, history, comments, .. } = after
+  deletes_no_merged_request = requests.all_changes(before.requests, (_, old_row, new_row) => {
+    old_row?.merge is none or new_row is not none
+  })
+
+  deletes_no_merged_request
+    or (requests.all_changes(before.requests, (_, _, row) => row is none)
+      and votes.all_changes(before.votes, (key, _, _) => not requests.has(key.0))
+      and history.all_changes(before.history, (key, _, _) => not requests.has(key.0))
+      and comments.all_changes(before.comments, (key, _, _) => not requests.has(key.0)))
+}
+
 // In a merge, this takes the place of the rules that keep a vote in its owner's hands.
 fn moves_votes(before: State, after: State) -> Bool {
   after.requests.all_changes(before.requests, (id, old_row, new_row) => {
@@ -111,6 +125,17 @@ spec fn keeps_third_scores(before: State, after: State) -> Bool {
         and third != merge.kept_id {
       has_same_votes(before, after, third)
         and after.requests.row(third)?.frozen_at == before.requests.row(third)?.frozen_at
+    }
+  }
+}
+
+// Whoever voted for a merged request never finds that deleting it has cost them their vote on the
+// kept one, unless that had been declined.
+spec fn keeps_moved_votes(before: State, after: State) -> Bool {
+  every id: Text, voter_id: Text {
+    if before.requests.row(id)?.merge is some(merge) and after.requests.row(id) is none {
+      after.saved_vote(merge.kept_id, voter_id) == before.saved_vote(merge.kept_id, voter_id)
+        or before.requests.row(merge.kept_id)?.status == :declined
     }
   }
 }

@@ -277,7 +277,6 @@ test "that a request has been merged is the first reason for refusing anything t
           Server.votes.let_go(sheet),
           Server.comments.add(Seen.of(Subject { request_id: sheet, wording: was }), "Yes"),
           Server.comments.add(Seen.of(Subject { request_id: sheet, wording: unseen }), "Yes"),
-          Server.requests.delete(seen),
         ] {
           expect user.send(call) fails e and e.message == merged_away
         }
@@ -286,12 +285,17 @@ test "that a request has been merged is the first reason for refusing anything t
           and e.message == merged_away
       }
 
+      for customer in [ann, bo, di] {
+        expect customer.send(Server.requests.delete(seen)) fails e and e.message == merged_away
+      }
+
       for status in Status.all {
         expect pat.send(Server.decisions.decide(seen, status, "")) fails e
           and e.message == merged_away
       }
     }
 
+    expect pat.send(Server.requests.delete(stale)) fails e and e.code == "changed_elsewhere"
     expect figures(ann, csv) == (19, 4)
   })
 }

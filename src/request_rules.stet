@@ -105,14 +105,12 @@ fn keeps_requests(before: State, after: State, tx: Tx) -> Bool {
     request = old_row else return true
     new_row is not none
       or is_theirs_alone(before, tx, id, request)
-      or (is_manager(tx.role) and is_cleared_away(before, after, request))
+      or (is_manager(tx.role) and is_set_aside(request))
   })
 }
 
-// Whether a request that's being deleted was declined, or goes with a kept one that was.
-fn is_cleared_away(before: State, after: State, request: Request) -> Bool {
-  merge = request.merge else return request.status == :declined
-  before.requests.get(merge.kept_id)?.status == :declined and not after.requests.has(merge.kept_id)
+fn is_set_aside(request: Request) -> Bool {
+  request.status == :declined or request.merge is not none
 }
 
 // A request always has its author's vote (links.stet), so a lone one is theirs.
@@ -127,8 +125,7 @@ fn is_theirs_alone(db: State, tx: Tx, id: Str, request: Request) -> Bool {
 }
 
 // Whoever has voted for a request never finds that someone else has reworded it, or has deleted it
-// without its being declined, or merged into one that is. This doesn't count votes, as the rules
-// do.
+// without its being declined or merged. This doesn't count votes, as the rules do.
 spec fn keeps_what_others_backed(before: State, after: State, tx: Tx) -> Bool {
   every id: Text, voter_id: Text {
     if before.votes.row((id, voter_id)) is not none
@@ -136,15 +133,14 @@ spec fn keeps_what_others_backed(before: State, after: State, tx: Tx) -> Bool {
         and before.requests.row(id) is some(backed) {
       match after.requests.row(id) {
         some(request) => request.wording == backed.wording
-        none => is_turned_down(before, backed)
+        none => is_turned_down_or_merged(backed)
       }
     }
   }
 }
 
-spec fn is_turned_down(db: State, request: Request) -> Bool {
-  merge = request.merge else return request.status == :declined
-  db.requests.row(merge.kept_id)?.status == :declined
+spec fn is_turned_down_or_merged(request: Request) -> Bool {
+  request.merge is not none or request.status == :declined
 }
 
 // Nor does anyone whose comment is on a request.
@@ -155,7 +151,7 @@ spec fn keeps_what_others_discussed(before: State, after: State, tx: Tx) -> Bool
         and before.requests.row(key.0) is some(discussed) {
       match after.requests.row(key.0) {
         some(request) => request.wording == discussed.wording
-        none => is_turned_down(before, discussed)
+        none => is_turned_down_or_merged(discussed)
       }
     }
   }
@@ -169,7 +165,7 @@ spec fn keeps_what_managers_noted(before: State, after: State) -> Bool {
         and shows_something(decision.note) {
       match after.requests.row(id) {
         some(request) => request.wording == noted.wording
-        none => is_turned_down(before, noted)
+        none => is_turned_down_or_merged(noted)
       }
     }
   }

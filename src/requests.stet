@@ -88,7 +88,7 @@ export query one(user: User, now: Now, db: State, id: Text) -> ShownRequest {
 }
 
 fn link_to(db: State, id: Str) -> Link {
-  request = db.requests.get(id) else panic("merged and kept requests are deleted together")
+  request = db.requests.get(id) else panic("a kept request is deleted with those merged into it")
   Link { id, title: request.wording.title }
 }
 
@@ -134,6 +134,9 @@ export mutation delete(user: User, edit db: State, seen: Seen<Version>) {
   }
 
   claim if succeeds { db.requests.row(seen.value.id) is none }
+  claim if (old db).is_valid() and (old db).is_merged(seen.value.id) {
+    every other: Text { other == seen.value.id or db.requests.row(other) == (old db).requests.row(other) }
+  }
 
   id = seen.value.id
   if db.why_not_delete(user, id) is some(reason) { fail calls.forbidden(reason) }

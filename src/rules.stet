@@ -88,7 +88,7 @@ pub State is saved_state.Stored {
     proved require rewording
 
     deleting = tx.keeps_rule(
-      "a request that others want isn't deleted unless it's declined",
+      "a request that others want isn't deleted unless it's declined or merged",
       keeps_requests(before, after, tx),
     )
     proved require deleting
@@ -161,6 +161,12 @@ pub State is saved_state.Stored {
     )
     proved require discussions
 
+    sparing = tx.keeps_rule(
+      "deleting a merged request changes no request that stays",
+      spares_remaining_requests(before, after),
+    )
+    proved require sparing
+
     // And these in vote_rules.stet.
     own_votes = tx.keeps_rule(
       "nobody changes another's vote",
@@ -207,6 +213,7 @@ pub State is saved_state.Stored {
       proved require keeps_what_managers_noted(before, after)
       proved require keeps_what_merged_votes_are_worth(before, after)
       proved require keeps_third_scores(before, after)
+      proved require if before.is_valid() { keeps_moved_votes(before, after) }
     }
   }
 

@@ -170,6 +170,11 @@ pub fn State.remove_request(edit self, id: Str) {
 
 fn State.remove_requests(edit self, ids: [Text]) {
   claim @is_without(old self, ids)
+  claim every id in ids {
+    @votes.count_in(:under(id)) == 0
+      and @history.count_in(:under(id)) == 0
+      and @comments.count_in(:under(id)) == 0
+  }
 
   spec before = self
   for done, id in ids {

@@ -252,14 +252,14 @@ test "only its author rewords a request, before anyone else acts on it" {
   expect broken_rule("ann", db => reword(edit db, id)) == rule
 }
 
-test "a request that others want isn't deleted unless it's declined" {
-  rule = "a request that others want isn't deleted unless it's declined"
+test "a request that others want isn't deleted unless it's declined or merged" {
+  rule = "a request that others want isn't deleted unless it's declined or merged"
   (user_id, id) = (
     each("ann", "bo", "pat"),
     each("open", "backed", "discussed", "noted", "kept", "merged", "planned", "declined"),
   )
   broken = broken_rule(user_id, db => db.remove_request(id))
-  expect if (user_id, id) is ("ann", "open") | ("pat", "declined") {
+  expect if (user_id, id) is ("ann", "open") | ("pat", "declined" | "merged") {
     broken is none
   } else {
     broken == rule
@@ -415,9 +415,21 @@ test "nobody comments on a merged request" {
     == "nobody comments on a merged request"
 }
 
-test "a merged request is only deleted along with a kept one that's declined" {
-  expect broken_rule("pat", db => db.remove_request(each("merged", "merged and declined")))
-    == "a request that others want isn't deleted unless it's declined"
+test "deleting a merged request changes no request that stays" {
+  id = each("merged", "merged and declined")
+  expect broken_rule("pat", db => db.remove_request(id)) is none
+
+  broken = broken_rule("pat", db => {
+    db.remove_request(id)
+    match each("a request", "a vote", "the history", "a comment") {
+      "a request" => decide(edit db, "kept", :declined)
+      "a vote" => db.votes.remove(("backed", "bo"))
+      "the history" => db.history.remove(cys_row)
+      else => db.comments.remove(("discussed", "second"))
+    }
+  })
+
+  expect broken == "deleting a merged request changes no request that stays"
 }
 
 test "a merged request leads to one that's on the board" {

@@ -74,7 +74,7 @@ view Description(request: ShownRequest) {
       </a>
     }
     if request.may_delete {
-      <DeleteButton version={request.version} merged_count={request.merged_in.size}/>
+      <DeleteButton version={request.version} warning={what_goes(request)}/>
     }
   </p>
   if request.merge is some(merge) { <MergeNotice merge={merge}/> }
@@ -116,13 +116,13 @@ view DecisionNote(status: Status, decision: ShownDecision) {
   </div>
 }
 
-view DeleteButton(version: Version, merged_count: Int) {
+view DeleteButton(version: Version, warning: Text) {
   live decision = calls.deciding_on(version)
 
   fn delete() {
     if await dialog.confirm(
       "Delete this request?",
-      what_goes_too(merged_count),
+      warning,
       accept: "Delete it",
       is_destructive: true,
     ) {
@@ -134,7 +134,13 @@ view DeleteButton(version: Version, merged_count: Int) {
   <button class="small ghost" on.click={await delete()}><Icon name={icons.trash}/>"Delete"</button>
 }
 
-fn what_goes_too(merged_count: Int) -> Text {
+fn what_goes(request: ShownRequest) -> Text {
+  if request.merge is some(merge) {
+    return "Its wording and comments go for good. "
+      + "Its votes stay with the kept request, “{merge.kept.title}”."
+  }
+
+  merged_count = request.merged_in.size
   if merged_count == 0 {
     return "Everything that belongs to it goes too, and it can't be brought back."
   }

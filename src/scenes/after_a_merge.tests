@@ -53,9 +53,11 @@ test "a merged request's screen has its words and a link to the kept one, and no
     Duplicates { bo, di, pat, csv, sheet, .. } = duplicates()
     comment_on(di, sheet, "For Excel.")
     merge_into(pat, sheet, csv)
-    tab = each(bo, pat).open_tab("/requests/{sheet}")
+    (reader, buttons): (TestClient, List<Text>) = each((bo, []), (pat, ["Delete"]))
+    tab = reader.open_tab("/requests/{sheet}")
     expect tab.texts(css("h1")) == ["Download as spreadsheet"]
-    expect tab.texts(css(".byline > *")) == ["Merged", "Posted by bo on Apr 10, 2027, 9:00 AM"]
+    expect tab.texts(css(".byline > *"))
+      == ["Merged", "Posted by bo on Apr 10, 2027, 9:00 AM"] + buttons
     expect tab.texts(css(".merge-notice > *"))
       == ["Merged by pat on May 15, 2027. Its votes now count for:", "Export to CSV"]
     expect tab.texts(css(".discussion .written")) == ["For Excel."]

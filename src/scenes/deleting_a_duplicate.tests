@@ -1,6 +1,6 @@
-import test_tabs { BrowserTab, css }
+import test_tabs { css }
 import server/scenarios { TestClient, day, kill, start, wait }
-import ../account { joined }
+import ../account { joined, signed_in }
 import ../board
 import ../comments { comment_on }
 import ../decisions { mark }
@@ -33,12 +33,21 @@ fn leak() -> Leak {
   Leak { bo, cy, pat, csv, download, sheet }
 }
 
-fn delete_by_form(tab: BrowserTab) {
+fn delete_by_form(manager: TestClient, id: Str) {
+  tab = manager.open_tab("/requests/{id}")
   tab.click(css(".byline button", text: "Delete"))
   expect tab.texts(css("dialog p")) == [
     "Its wording and comments go for good. Its votes stay with the kept request, “Export to CSV”.",
   ]
   tab.click("Delete it")
+  tab.close()
+}
+
+fn own_votes(voter: TestClient) -> List<Text> {
+  tab = voter.open_tab("/votes")
+  lines = tab.texts(css(".summary > *"))
+  tab.close()
+  lines
 }
 
 test "a manager deletes a merged request by itself, and its votes stay with the kept one" {
@@ -51,7 +60,7 @@ test "a manager deletes a merged request by itself, and its votes stay with the 
     expect bo.send(Server.requests.delete(seen_by(bo, download))) fails e
       and e.message == merged_away
 
-    delete_by_form(pat.open_tab("/requests/{download}"))
+    delete_by_form(pat, download)
     tab.reload()
     expect tab.is_visible("That request isn't on the board. It may have been deleted.")
     expect bo.send(Server.comments.list(download, 1)).comments.is_empty()
@@ -62,10 +71,10 @@ test "a manager deletes a merged request by itself, and its votes stay with the 
     tab.visit("/requests/{sheet}")
     tab.click("Export to CSV")
     expect tab.texts(css(".merged-in a")) == ["Spreadsheet"]
+    tab.close()
     row: List<Text> = ["Export to CSV", "Worth 6 points, and drops to 5 on May 10."]
-    expect bo.open_tab("/votes").texts(css(".summary > *")) == row
-    expect cy.open_tab("/votes").texts(css(".summary > *"))
-      == row + ["Includes your vote for “Spreadsheet”."]
+    expect own_votes(bo) == row
+    expect own_votes(cy) == row + ["Includes your vote for “Spreadsheet”."]
 
     wait(day * 30)
     kill()
@@ -79,13 +88,31 @@ test "deleting one leaves a frozen score alone, and it no longer counts as merge
     Leak { pat, csv, download, .. } = leak()
     mark(pat, csv, :planned)
     wait(day * 30)
-    tab = pat.open_tab("/requests/{download}")
-    delete_by_form(tab)
+    delete_by_form(pat, download)
     expect figures(pat, csv) == (17, 3)
 
     mark(pat, csv, :declined)
-    tab.visit("/requests/{csv}")
+    tab = pat.open_tab("/requests/{csv}")
     tab.click("Delete")
     expect tab.has_text(css("dialog"), "1 merged request goes too")
+  })
+}
+
+test "a manager who was asked about deleting an open request doesn't delete it once it's merged" {
+  play(() => {
+    (pat, _) = invited("pat", :manager)
+    (id, kept) = (posted(pat, "Night mode"), posted(pat, "Dark mode"))
+    tab = pat.open_tab("/requests/{id}")
+    tab.click("Delete")
+    merge_into(signed_in("admin"), id, kept)
+    wait(2s)
+    tab.click("Delete it")
+    expect pat.send(Server.requests.one(kept)).merged_in.size == 1
+
+    tab.click("Delete")
+    expect tab.has_text(css("dialog"), "Its votes stay with the kept request")
+    tab.click("Delete it")
+    shown = pat.send(Server.requests.one(kept))
+    expect shown.merged_in.is_empty() and shown.may_reword
   })
 }
