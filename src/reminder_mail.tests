@@ -1,5 +1,7 @@
 import test_tabs
-import server/scenarios { Checkpoint, PeerResponse, checkpoint, day, kill, set_peer, start, wait }
+import server/scenarios {
+  Checkpoint, PeerResponse, checkpoint, day, kill, move_clock, set_peer, start, wait,
+}
 import ./account { joined, signed_in }
 import ./decisions { mark }
 import ./main { play }
@@ -133,5 +135,47 @@ test "an address that the relay refuses is logged, and isn't tried every night" 
     wait(day * 10)
     expect since.log_lines().count(line => line.contains("a reminder was refused")) == 1
     expect not since.was_logged("ann@example.com")
+  })
+}
+
+// Sets the clock this far ahead for ten minutes.
+fn run_fast(by: Duration) {
+  move_clock(by)
+  wait(10m)
+  move_clock(-by)
+}
+
+// The days on which Ann is emailed, from 9:00 on the first until her vote has run out.
+fn days_with_mail(first_day: Int) -> List<Int> {
+  var days = List<Int>()
+  for today in first_day + 1..=185 {
+    since = checkpoint()
+    wait(day, jumps: 4)
+    for _ in mail_to("ann", since) { days.push(today) }
+  }
+
+  days
+}
+
+test "after ten minutes of a fast clock, reminders come on the days that they would have" {
+  set_time_limit(5m)
+  play(() => {
+    _ = posted(joined("ann"), "Dark mode")
+    wait(day * 10)
+    run_fast(day * each(150, 125))
+    expect days_with_mail(10) == [121, 152]
+  })
+}
+
+test "a clock that's set back over midnight doesn't send that night's email twice" {
+  play(() => {
+    _ = posted(joined("ann"), "Dark mode")
+    wait(day * 120)
+    since = checkpoint()
+    wait(15h + 5m)
+    expect mail_to("ann", since).size == 1
+    move_clock(-10m)
+    wait(day)
+    expect mail_to("ann", since).size == 1
   })
 }
