@@ -29,6 +29,12 @@ fn queue_reminders(edit db: State, edit tx: Tx) {
 }
 
 fn is_due(db: State, user_id: Str, now: Moment) -> Bool {
+  // Whatever date was saved, nobody is kept waiting for an email for over 31 days. A vote is weak
+  // for sixty.
+  claim if not result {
+    db.reminded_at.row(user_id) is some(last) and now - 24h * 30 <= last <= now + 24h
+  }
+
   last_time = db.reminded_at.get(user_id) else return true
   now - last_time >= fading.period
 }

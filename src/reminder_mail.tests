@@ -145,10 +145,10 @@ fn run_fast(by: Duration) {
   move_clock(-by)
 }
 
-// The days on which Ann is emailed, from 9:00 on the first until her vote has run out.
-fn days_with_mail(first_day: Int) -> List<Int> {
+// The days on which Ann is emailed, from now until her vote has run out. Each ends at 9:00.
+fn days_with_mail(this_day: Int) -> List<Int> {
   var days = List<Int>()
-  for today in first_day + 1..=185 {
+  for today in this_day + 1..=185 {
     since = checkpoint()
     wait(day, jumps: 4)
     for _ in mail_to("ann", since) { days.push(today) }
@@ -164,6 +164,48 @@ test "after ten minutes of a fast clock, reminders come on the days that they wo
     wait(day * 10)
     run_fast(day * each(150, 125))
     expect days_with_mail(10) == [121, 152]
+  })
+}
+
+test "however far ahead the clock was, and whatever failed meanwhile, no warning is lost" {
+  set_time_limit(10m)
+  (days_ahead, relay, restarts) =
+    (each(60, 111, 112, 169, 400), each(PeerResponse.ok, :down, :stall), each(false, true))
+  play(() => {
+    _ = posted(joined("ann"), "Dark mode")
+    wait(day * 10)
+    set_peer("smtp", relay, optional: true)
+    run_fast(day * days_ahead)
+    if restarts {
+      kill()
+      start([])
+    }
+
+    set_peer("smtp", :ok)
+    wait(day * 108)
+
+    // If the clock showed day 121, that night's round has been made, with or without an email.
+    expect days_with_mail(118) == match (days_ahead, relay) {
+      (111, :ok) => [152]
+      (111, _) => [122, 153]
+      else => [121, 152]
+    }
+  })
+}
+
+test "nor is one that an outage was already holding up when the clock jumped" {
+  set_time_limit(5m)
+
+  // The first email goes that morning, unless the jump makes the queue give up until midnight.
+  (days_ahead, second_day) = each((2, 152), (20, 152), (150, 153))
+  play(() => {
+    _ = posted(joined("ann"), "Dark mode")
+    wait(day * 120)
+    set_peer("smtp", :down)
+    wait(day)
+    run_fast(day * days_ahead)
+    set_peer("smtp", :ok)
+    expect days_with_mail(121) == [122, second_day]
   })
 }
 
