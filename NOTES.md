@@ -87,4 +87,5 @@ The brief doesn't settle these. Each says what the app does today.
 - Comments are shown fifty to a page, oldest first.
 - A comment's label gives its writer's vote for that request as it stands now: "Backs this · 4 points" while it's worth something, "Vote faded out" if it's held and worth nothing, or "Let go". There's none if they never voted for it, or under a merged request. It comes after any "Product team" badge, and changes on an open screen when the score does.
 - At midnight UTC, anyone who has votes worth one or two points on open requests is emailed a list of them, at most once in thirty days. One that an outage holds up is sent when the relay is back, or at the next midnight. They can turn that off.
+- A reminder that's dated more than a day after the present holds back no other, so a wrong clock can bring an extra email. The day that a fast clock showed has no round of its own when it really comes, so its reminders go the next midnight.
 - Disabling an account stops its reminders. Its votes stay, and fade as usual.

@@ -55,7 +55,7 @@ They're in src/rules.stet, and no change may skip their proof.
 **Accounts**
 - Nobody turns another's reminders on or off, and only a manager sets another's name.
 - Only a manager is saved as being behind an invitation, and only by their own doing. Nothing but the People screen's calls disables or demotes anyone. That those withdraw the person's invitations is only tested.
-- The dates saved for a person's reminders are at least thirty days apart. The spacing of the emails themselves is only tested, and one can arrive twice if the server or the relay fails just as it's handed over.
+- The dates saved for a person's reminders are at least thirty days apart, unless the one that's replaced is more than a day after the present, as a fast clock leaves it. The spacing of the emails themselves is only tested, and one can arrive twice if the server or the relay fails just as it's handed over.
 
 **The data as a whole**
 - Every request has its author's vote, and no vote, comment or history outlives its request.
@@ -94,6 +94,7 @@ Each of these is accepted when it meets the conditions here, and refused otherwi
 **Other**
 - Joining is refused if another account has the same mailbox, and a "+" tag doesn't make a new mailbox. It's only tested that disabled and invited accounts count, that case is ignored, that other addresses can join, and that the mailed code is checked first.
 - No code to join is asked for or accepted for an address that has a character outside ASCII after its "@".
+- A person's last reminder only holds back the next if it's dated in the past thirty days or the coming day. That the next is then sent is only tested.
 - A request's screen is sent at most fifty comments. Which ones is only tested.
 
 ## What's only tested

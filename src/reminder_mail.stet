@@ -36,7 +36,9 @@ fn is_due(db: State, user_id: Str, now: Moment) -> Bool {
   }
 
   last_time = db.reminded_at.get(user_id) else return true
-  now - last_time >= fading.period
+
+  // One that's dated well ahead was sent by a fast clock, and an extra email is better than none.
+  now - last_time >= fading.period or last_time - now > fading.day
 }
 
 type Outcome = sent | refused | skipped

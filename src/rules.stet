@@ -41,8 +41,14 @@ pub State is saved_state.Stored {
     reminders = tx.keeps_rule("nobody turns another's reminders on or off", only_own_choice)
     proved require reminders
 
+    // With a right clock, no saved date is after the present.
     is_spaced_out = reminded_at.all_changes(before.reminded_at, (_, last_time, new_time) => {
-      new_time == tx.now and if last_time is some(last) { tx.now - last >= 24h * 30 } else { true }
+      new_time == tx.now
+        and if last_time is some(last) {
+          tx.now - last >= 24h * 30 or last - tx.now > 24h
+        } else {
+          true
+        }
     })
 
     spacing = tx.keeps_rule("reminders are at least thirty days apart", is_spaced_out)

@@ -79,6 +79,8 @@ fn sample_state() -> State {
   sample.inviters.insert("di", "sam")
   sample.reminded_at.insert("ann", today - 24h * 30)
   sample.reminded_at.insert("bo", today - 24h * 30 + 1ms)
+  sample.reminded_at.insert("ed", tomorrow)  // These two were sent by a fast clock.
+  sample.reminded_at.insert("fay", tomorrow + 1ms)
   for id in sample.requests.all().keys() { sample.votes.insert((id, "ann"), :held(long_ago)) }
   for (id, voter_id) in sample.votes.all().keys() {
     sample.history.insert((id, time.date(long_ago), voter_id), :held(long_ago))
@@ -457,8 +459,8 @@ test "nobody turns another's reminders on or off" {
 
 test "reminders are at least thirty days apart" {
   rule = "reminders are at least thirty days apart"
-  expect broken_rule("", db => db.reminded_at.put(each("ann", "cy"), today)) is none
-  expect broken_rule("", db => db.reminded_at.put("bo", today)) == rule
+  expect broken_rule("", db => db.reminded_at.put(each("ann", "cy", "fay"), today)) is none
+  expect broken_rule("", db => db.reminded_at.put(each("bo", "ed"), today)) == rule
   expect broken_rule("", db => db.reminded_at.put("cy", long_ago)) == rule
   expect broken_rule("", db => db.reminded_at.remove("bo")) == rule
 }
