@@ -20,7 +20,7 @@ fn offered(tab: BrowserTab) -> List<Text> { tab.texts(css("[role=option] strong"
 fn warns_of_lost_text(tab: BrowserTab) -> Bool { tab.screen().contains("You had typed") }
 
 // Opens the duplicate's screen, and goes as far as the last question.
-fn about_to_merge(manager: TestClient, id: Str, kept_title: Str) -> BrowserTab {
+pub fn about_to_merge(manager: TestClient, id: Str, kept_title: Str) -> BrowserTab {
   tab = manager.open_tab("/requests/{id}")
   tab.click(start_merging)
   tab.type(search_box, kept_title)
