@@ -8,7 +8,15 @@ pub type Title = Text
 // A title is the link to its request, and a line in other people's email. This isn't in Title's
 // `where`, since a title that's already saved has to stay readable even if it fails.
 pub fn is_one_visible_line(title: Str) -> Bool {
+  claim if result { leaves_other_words_alone(title) }
+
   shows_something(title) and not title.chars.any(disturbs_a_line)
+}
+
+// Whether it's without Unicode's embeddings, overrides and isolates, which can turn the words that
+// follow it backwards.
+pub spec fn leaves_other_words_alone(text: Str) -> Bool {
+  text.chars.all(c => not (0x202a <= Int(c) <= 0x202e or 0x2066 <= Int(c) <= 0x2069))
 }
 
 pub fn shows_something(text: Str) -> Bool { text.chars.any(is_visible) }
