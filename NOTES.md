@@ -25,7 +25,8 @@ The brief doesn't settle these. Each says what the app does today.
 - Only a planned request can be shipped, and a shipped one can only go back to planned.
 - Nobody can post a request or a comment in another person's name.
 - No customer posts more than 20 requests or 100 comments in a UTC day. Deleting gives nothing back, whoever does it, and nor does a restart.
-- A title is one line, with no control codes and at least one character that can be seen.
+- A new title is one line, with at least one character that can be seen and no control codes but a tab. The direction codes U+202A to U+202E and U+2066 to U+2069 count as control codes.
+- No name or title is shown with a direction code, on a screen or in an email.
 - Only its author can reword a request, and only while it's open, nobody else has voted for it or has a comment on it, it shows no manager's note that isn't blank, and no request has been merged into it. If several of those fail, the refusal names the first.
 - A request can only be deleted by its author, while they could still reword it, or by a product manager, once it's declined or merged. Its votes, history and comments go with it. Deleting a kept request also deletes those that lead to it.
 - A comment is refused if its writer's screen shows other wording than the request now has, and what they typed stays. A new status or note doesn't refuse it, and nor does a rewording that their screen has followed.
@@ -73,6 +74,7 @@ The brief doesn't settle these. Each says what the app does today.
 - A planned request's Reopen and Decline dialogs say that this ends the freeze. If its score would fall, they say from what to what, and that planning it again won't bring those points back. No other dialog does.
 - Declining doesn't freeze a score. Voting closes, and the votes go on fading.
 - Requests are ranked among those with the same status. A tie goes to the one that more people ever voted for, and then to the older one.
+- A name that has direction codes is accepted. A saved title that has nothing else is shown as "Untitled". Rewording starts from the title as it's shown.
 - A note is blank if it has no character that can be seen.
 - When a request is reworded, deleted or merged, an out-of-date screen or a bad title is checked last, since mending it wouldn't get past any other refusal.
 - A manager merges from the duplicate's screen, and searches the other open requests for the one to keep. The dialog names both, gives the kept one's score and voters before and after, and warns that it can't be undone. One that's sent again after a lost reply happens once, and is reported as done.

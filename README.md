@@ -50,7 +50,7 @@ They're in src/rules.stet, and no change may skip their proof.
 - A request is only deleted by its author, while it's theirs alone, or by a manager, once it's declined or merged. A kept request takes those that lead to it.
 - Only its author or a manager deletes a comment, unless its request goes too.
 - Each new request or comment counts toward its writer's limit for that UTC day. No count ever goes down, and a customer can't take theirs past 20 requests or 100 comments. That nothing else uses up their limit is only tested.
-- Each new title has passed the check that it's one visible line. Which characters that check refuses is only tested.
+- Each new title has passed the check that it's one visible line. That check refuses the direction codes, U+202A to U+202E and U+2066 to U+2069. Which other characters it refuses is only tested.
 
 **Accounts**
 - Nobody turns another's reminders on or off, and only a manager sets another's name.
@@ -80,7 +80,7 @@ Each of these is accepted when it meets the conditions here, and refused otherwi
 - A manager's decision needs an unmerged request that's unchanged since it was seen, and a status that it may go to. It's saved with that status and note.
 - A manager's merge needs two different requests that are open, unmerged and unchanged since they were seen. It keeps the one that was chosen, and changes no comment or daily count. The figures that its dialog gives beforehand are only tested.
 - Deleting a merged request needs a manager, and a request that's unchanged since it was seen. It removes that request and no other.
-- A comment needs an unmerged request that still has the wording that its writer saw, and a writer who is a manager or under the day's limit. That it's then saved as it was typed is only tested.
+- A comment needs an unmerged request that is still shown with the wording that its writer saw, and a writer who is a manager or under the day's limit. That it's then saved as it was typed is only tested.
 
 **No vote changes by accident**
 - Posting, backing, renewing and letting go leave the votes for every other request alone. Writing or reading a comment changes no vote.
@@ -95,6 +95,7 @@ Each of these is accepted when it meets the conditions here, and refused otherwi
 - Joining is refused if another account has the same mailbox, and a "+" tag doesn't make a new mailbox. It's only tested that disabled and invited accounts count, that case is ignored, that other addresses can join, and that the mailed code is checked first.
 - No code to join is asked for or accepted for an address that has a character outside ASCII after its "@".
 - A person's last reminder only holds back the next if it's dated in the past thirty days or the coming day. That the next is then sent is only tested.
+- The titles on the board and the main title of each row in "Your votes" have no direction code, and are as they were saved if that had none. That no other title or name is sent with one is only tested.
 - A request's screen is sent at most fifty comments. Which ones is only tested.
 
 ## What's only tested

@@ -30,12 +30,40 @@ fn is_visible(c: Char) -> Bool {
 }
 
 fn disturbs_a_line(c: Char) -> Bool {
-  c != '\t' and unicode.category(c) is :control | :line_separator | :paragraph_separator
+  is_direction_code(c)
+    or (c != '\t' and unicode.category(c) is :control | :line_separator | :paragraph_separator)
+}
+
+fn is_direction_code(c: Char) -> Bool { c is '\u{202a}'..='\u{202e}' | '\u{2066}'..='\u{2069}' }
+
+// Names and titles are shown among our own words, so they go through this first.
+pub fn without_direction_codes(text: Str) -> Text {
+  claim leaves_other_words_alone(result)
+  claim if leaves_other_words_alone(text) { result == text }
+
+  if not text.chars.any(is_direction_code) { return text }
+  var kept = ""
+  for c in text.chars {
+    if not is_direction_code(c) { kept.push_char(c) }
+  }
+
+  kept
 }
 
 pub type Details = Text where it.char_count() <= 4_000, "Keep the details to 4,000 characters."
 
 pub data Wording { title: Title, details: Details }
+
+// An earlier release may have saved a title that has direction codes, or even nothing else.
+pub fn Wording.shown_title(self) -> Title {
+  claim leaves_other_words_alone(result)
+  claim if leaves_other_words_alone(@title) { result == @title }
+
+  Title.of(without_direction_codes(@title)) else "Untitled"
+}
+
+// A page is sent this, so it's also what a comment or a rewording has to have seen.
+pub fn Wording.as_shown(self) -> Wording { Wording { ..self, title: @shown_title() } }
 
 // A product manager's reason for a decision.
 pub type Note = Text where it.char_count() <= 1_000, "Keep the note to 1,000 characters."

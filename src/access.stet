@@ -59,7 +59,7 @@ pub fn State.check_may_merge(self, id: Str, kept_id: Str) {
 fn check_is_open_to_merge(request: Request) {
   if request.status != :open {
     fail calls.invalid(
-      "“{request.wording.title}” has been {request.status.name}, and only open requests can be merged."
+      "“{request.wording.shown_title()}” has been {request.status.name}, and only open requests can be merged."
     )
   }
 }
@@ -241,7 +241,7 @@ pub fn State.votes_to_remind_of(self, user_id: Str, now: Moment) -> List<WeakVot
     request = @requests.get(row.key().0) else panic("votes are deleted with their request")
     points = row.value().points(now)
     if request.status == :open and request.merge is none and points is 1 | 2 {
-      weak_votes.push(WeakVote { title: request.wording.title, points })
+      weak_votes.push(WeakVote { title: request.wording.shown_title(), points })
     }
   }
 

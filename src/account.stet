@@ -2,6 +2,7 @@
 import calls
 import server/backend { Password, Session, User }
 import ../share/joining { anyone_may_join }
+import ../share/wording { without_direction_codes }
 import ./account_mail
 import ./mailboxes
 import ./roles { Role }
@@ -9,7 +10,9 @@ import ./state { database, State }
 
 pub type UserName = state.UserName
 
-pub fn name_of(db: State, user_id: Str) -> Text { db.names.get(user_id) else "" }
+pub fn name_of(db: State, user_id: Str) -> Text {
+  without_direction_codes(db.names.get(user_id) else "")
+}
 
 export query my_name(user: User, db: State) -> Text { name_of(db, user.id) }
 

@@ -50,7 +50,7 @@ export query list(
   claim if succeeds {
     every it in result.listings {
       db.requests.row(it.version.id) is some(request)
-        and (request.status, request.wording.title) == (status, it.title)
+        and (request.status, request.wording.shown_title()) == (status, it.title)
         and db.has_support(it.version.id, now, it.standing.support)
     }
   }
@@ -90,6 +90,7 @@ export query list(
   nearest = paging.nearest(page, found.size, page_size)
   shown = found[nearest.start..nearest.end]
   prove every it in shown { all.has(it) }
+  prove every it in shown { db.requests.row(it.id) is not none }
   prove if order == :strongest { shown.strictly_sorted(ranking.is_ahead) }
   BoardPage {
     status,
@@ -111,10 +112,14 @@ fn matches(wording: Wording, folded_search: Str) -> Bool {
 }
 
 fn listing(db: State, standing: Standing) -> Listing {
-  request = db.request(standing.id)
+  proved require db.requests.row(standing.id) is not none
+  claim (result.version.id, result.standing) == (standing.id, standing)
+  claim db.requests.row(standing.id)?.wording.shown_title() == result.title
+
+  request = db.requests.get(standing.id) else panic("the ranking came from the table")
   Listing {
     version: Version { id: standing.id, revision: request.revision },
-    title: request.wording.title,
+    title: request.wording.shown_title(),
     author: account.name_of(db, request.author_id),
     posted_at: request.posted_at,
     standing,

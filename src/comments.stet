@@ -74,7 +74,7 @@ export mutation add(
   text: CommentText,
 ) {
   claim succeeds
-    == ((old db).requests.row(seen.value.request_id)?.wording == seen.value.wording
+    == ((old db).requests.row(seen.value.request_id)?.wording.as_shown() == seen.value.wording
       and not (old db).is_merged(seen.value.request_id)
       and (old db).may_post(tx, :comment))
   claim db.has_same_votes_as(old db)
@@ -82,7 +82,7 @@ export mutation add(
   request_id = seen.value.request_id
   db.check_not_merged(request_id)
   seen.check_unchanged(
-    Subject { request_id, wording: db.request(request_id).wording },
+    Subject { request_id, wording: db.request(request_id).wording.as_shown() },
     message: "This request has been reworded. Read it again before you send your comment.",
   )
 

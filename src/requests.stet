@@ -60,7 +60,7 @@ export query one(user: User, now: Now, db: State, id: Text) -> ShownRequest {
   request = db.request(id)
   ShownRequest {
     version: Version { id, revision: request.revision },
-    wording: request.wording,
+    wording: request.wording.as_shown(),
     author: account.name_of(db, request.author_id),
     posted_at: request.posted_at,
     status: request.status,
@@ -89,7 +89,7 @@ export query one(user: User, now: Now, db: State, id: Text) -> ShownRequest {
 
 fn link_to(db: State, id: Str) -> Link {
   request = db.requests.get(id) else panic("a kept request is deleted with those merged into it")
-  Link { id, title: request.wording.title }
+  Link { id, title: request.wording.shown_title() }
 }
 
 export query trend(now: Now, db: State, id: Text) -> Trend { db.trend(id, now) }
@@ -112,7 +112,7 @@ export mutation post(user: User, edit db: State, edit tx: Tx, wording: Wording) 
 export mutation reword(user: User, edit db: State, id: Text, change: Edit<Wording>) -> Wording {
   if db.why_not_reword(user, id) is some(reason) { fail calls.forbidden(reason) }
   request = db.request(id)
-  reworded = change.over(request.wording)
+  reworded = change.over(request.wording.as_shown())
   check_title(reworded.title)
   if reworded != request.wording {
     db.requests.put(id, Request { ..request, wording: reworded, revision: request.revision + 1 })
@@ -135,7 +135,9 @@ export mutation delete(user: User, edit db: State, seen: Seen<Version>) {
 
   claim if succeeds { db.requests.row(seen.value.id) is none }
   claim if (old db).is_valid() and (old db).is_merged(seen.value.id) {
-    every other: Text { other == seen.value.id or db.requests.row(other) == (old db).requests.row(other) }
+    every other: Text {
+      other == seen.value.id or db.requests.row(other) == (old db).requests.row(other)
+    }
   }
 
   id = seen.value.id

@@ -24,7 +24,9 @@ export query to_title(db: State, title: Text) -> List<Lookalike> {
     request = db.request(id)
     shared = max(shared_words(request.wording.title, wanted), through_merges.get(id) else 0)
     if shared > 0 {
-      found.push((shared, Lookalike { id, title: request.wording.title, status: request.status }))
+      found.push(
+        (shared, Lookalike { id, title: request.wording.shown_title(), status: request.status })
+      )
     }
   }
 

@@ -33,7 +33,7 @@ export query mine(user: User, now: Now, db: State) -> List<MyVote> {
       db.saved_vote(it.request_id, user.id) == it.vote
         and db.requests.row(it.request_id) is some(request)
         and it.points == it.vote.points(request.clock(now))
-        and (it.title, it.status) == (request.wording.title, request.status)
+        and (it.title, it.status) == (request.wording.shown_title(), request.status)
         and it.next_drop
           == if it.status is :planned | :shipped { none } else { it.vote.next_drop(now) }
     }
@@ -45,7 +45,7 @@ export query mine(user: User, now: Now, db: State) -> List<MyVote> {
     request = db.request(request_id)
     MyVote {
       request_id,
-      title: request.wording.title,
+      title: request.wording.shown_title(),
       status: request.status,
       vote,
       points: vote.points(request.clock(now)),
@@ -60,7 +60,7 @@ fn titles_by_kept_id(db: State, ids: [Text]) -> Map<Text, List<Text>> {
   var titles = Map<Text, List<Text>>()
   for id in ids {
     if db.requests.get(id) is some(request) and request.merge is some(merge) {
-      titles.get_or_insert(merge.kept_id, []).push(request.wording.title)
+      titles.get_or_insert(merge.kept_id, []).push(request.wording.shown_title())
     }
   }
 

@@ -15,7 +15,8 @@ type EarlierState {
   names: store.Table<Text, UserName> = store.Table(),
   requests: store.Table<Text, Request, store.InMemory, RequestIndexes> = store.Table(),
   votes: store.Table<(Text, Text), Vote, store.InMemory, VoteIndexes> = store.Table(),
-  history: store.Table<(Text, time.Date, Text), Vote, store.InMemory, HistoryIndexes> = store.Table(),
+  history: store.Table<(Text, time.Date, Text), Vote, store.InMemory, HistoryIndexes> =
+    store.Table(),
 }
 
 EarlierState is store.Tables
