@@ -1,9 +1,7 @@
 # Notes
 
 ## Open questions
-The brief doesn't settle these. Each says what the app does today.
-
-- **Should a customer see the vote label on someone else's comment?** They don't. The ticket for labels asks for one on each comment, but that would show customers whose the votes are, which a rule below forbids. So a product manager sees every label, and a customer only those on their own comments.
+There are none.
 
 ## Rules that must always hold
 ### Votes
@@ -87,7 +85,7 @@ The brief doesn't settle these. Each says what the app does today.
 - A request's chart over time goes by days in UTC. Once it's over 180 days old, its past is drawn from evenly spaced days. If a plan is undone, its past is drawn as though it had never frozen.
 - People can comment on a request whatever its status. A comment that a manager wrote is marked as the product team's.
 - Comments are shown fifty to a page, oldest first.
-- A comment's label gives its writer's vote for that request as it stands now: "Backs this · 4 points" while it's worth something, "Vote faded out" if it's held and worth nothing, or "Let go". There's none if they never voted for it, or under a merged request. It comes after any "Product team" badge, and changes on an open screen when the score does.
+- A comment's label gives its writer's vote for that request as it stands now: "Backs this · 4 points" while it's worth something, "Vote faded out" if it's held and worth nothing, or "Let go". There's none if they never voted for it, or under a merged request. A product manager sees every label, and a customer only those on their own comments. It comes after any "Product team" badge, and changes on an open screen when the score does.
 - At midnight UTC, anyone who has votes worth one or two points on open requests is emailed a list of them, at most once in thirty days. One that an outage holds up is sent when the relay is back, or at the next midnight. They can turn that off.
 - A reminder that's dated more than a day after the present holds back no other, so a wrong clock can bring an extra email. The day that a fast clock showed has no round of its own when it really comes, so its reminders go the next midnight.
 - Disabling an account stops its reminders. Its votes stay, and fade as usual.

@@ -6,7 +6,7 @@ A feature request board whose ranking shows what people still want. A vote start
 - **The board** charts each request's present strength against everyone who ever voted for it. A request's own screen charts its past, and what follows if nobody renews.
 - **Product managers** mark requests as planned, shipped or declined. Planning one freezes its score, and they're warned of what it will lose before they undo that. They also merge a duplicate into the request that's kept, which gets its voters, and can then delete the duplicate. Beside each comment, they see whether its writer still backs the request. A customer only sees that on their own comments.
 
-NOTES.md has all the rules, and the questions that the brief leaves open.
+NOTES.md has all the rules.
 
 ## Starting it
 
