@@ -135,9 +135,8 @@ view DeleteButton(version: Version, warning: Text) {
 }
 
 fn what_goes(request: ShownRequest) -> Text {
-  if request.merge is some(merge) {
-    return "Its wording and comments go for good. "
-      + "Its votes stay with the kept request, “{merge.kept.title}”."
+  if request.merge is not none {
+    return "Its wording and comments go for good. Its votes stay with the kept request."
   }
 
   merged_count = request.merged_in.size

@@ -36,9 +36,8 @@ fn leak() -> Leak {
 fn delete_by_form(manager: TestClient, id: Str) {
   tab = manager.open_tab("/requests/{id}")
   tab.click(css(".byline button", text: "Delete"))
-  expect tab.texts(css("dialog p")) == [
-    "Its wording and comments go for good. Its votes stay with the kept request, “Export to CSV”.",
-  ]
+  expect tab.texts(css("dialog p"))
+    == ["Its wording and comments go for good. Its votes stay with the kept request."]
   tab.click("Delete it")
   tab.close()
 }
