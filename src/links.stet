@@ -12,13 +12,15 @@ pub spec fn State.is_valid(self) -> Bool {
     @votes.row(key) is none or @requests.row(key.0) is not none
   }
 
-  has_no_dead_ends = every id: Text {
+  has_authors_votes and has_no_stray_votes and @has_no_dead_ends()
+}
+
+spec fn State.has_no_dead_ends(self) -> Bool {
+  every id: Text {
     if @requests.row(id)?.merge is some(merge) {
       @requests.row(merge.kept_id) is some(kept) and kept.merge is none
     }
   }
-
-  has_authors_votes and has_no_stray_votes and has_no_dead_ends
 }
 
 pub proof fn a_new_board_is_valid() { claim State {}.is_valid() }

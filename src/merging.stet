@@ -4,6 +4,10 @@ part of state
 
 // The two have to have passed `check_may_merge`.
 pub fn State.merge(edit self, tx: Tx, id: Str, kept_id: Str) {
+  claim if (old self).has_no_dead_ends() and id != kept_id and not (old self).is_merged(kept_id) {
+    @has_no_dead_ends()
+  }
+
   (request, kept) = (@request(id), @request(kept_id))
   merge = Merge { kept_id, manager_id: tx.user_id, made_at: tx.now }
   @lead_on(id, kept_id)
