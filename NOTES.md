@@ -42,7 +42,7 @@ There are none.
 
 ### Accounts
 - Nobody gets a second account for one mailbox by joining, even if the first is disabled or only invited. Two addresses are one mailbox if they match, ignoring case, once everything from the first "+" up to the "@" is dropped.
-- Nobody joins with, or is mailed a code for, an address that has a character outside ASCII after its "@". The refusal is the same whether or not it has an account, and what was typed stays.
+- Nobody joins with, or is mailed a code to join at, an address that has a character outside ASCII after its "@". The refusal is the same whether or not it has an account, and what was typed stays.
 - Only someone who has given the mailed code is told that a mailbox has an account.
 - An invitation can't be accepted once the person behind it has been disabled or given a lower role. That's whoever last sent it or changed its role. One that an earlier release sent has nobody behind it until then, and just expires.
 

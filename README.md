@@ -21,7 +21,7 @@ Joining needs plain ASCII after the "@", since a domain has many other spellings
     stet prove --thorough
     stet test --thorough --scripts
 
-The tests and `--watch` need Node 22.15 or later. Four tests need Chromium, unless you pass `--skip-without-chromium`.
+The tests and `--watch` need Node 22.15 or later. A few tests need Chromium, unless you pass `--skip-without-chromium`.
 
 ## What's proved
 The proofs are about what the server saves and sends, in calls that finish. They trust Stet's own store, and its sign-in to say who is calling and what their role is. The page is only tested, both in what it shows and in telling the server which version of a request someone saw.
@@ -99,7 +99,7 @@ Each of these is accepted when it meets the conditions here, and refused otherwi
 - A request's screen is sent at most fifty comments. Which ones is only tested.
 
 ## What's only tested
-Everything else: that other allowed changes go through, all that the screens show, working out the chart from the history, a manager's list of voters, search and suggestions, the words and order of refusals, the emails, accounts, and who may see what. The tests run the real page and server through months of simulated time, with stale screens, races, lost replies, mail outages and restarts. Two take about 1,700 generated steps, and after each compare the boards, votes, charts and comments' labels with a plain model of the rules.
+Everything else: that other allowed changes go through, all that the screens show, working out the chart from the history, a manager's list of voters, search and suggestions, the words and order of refusals, the emails, accounts, and who may see what. The tests run the real page and server through months of simulated time, with stale screens, races, lost replies, mail outages and restarts. Two take about 1,800 generated steps, and after each compare the boards, votes, charts and comments' labels with a plain model of the rules. Another does the same for invitations, roles and disabling.
 
 Four tests change only whose the votes are, and find no difference in all that a customer or a visitor is sent. They have votes that are fresh, faded, renewed and let go, on requests of every status and through a merge, and voters who have commented. Totals are public, though, and so is who posted a request, so on a quiet one people can guess. A merge's totals also show how many voted for both. Nothing checks how long a reply takes.
 
@@ -120,6 +120,6 @@ Stet's pages are experimental.
 For a hosting service, run `stet release --verify --target x86_64-linux-gnu` and then `stet deploy docker`, which adds a Dockerfile and out/backup. Ship everything in out/, and give it these settings. `stet doc DEPLOY BACKUPS` has the rest.
 - HOST=0.0.0.0 serves other machines, and PORT is 8080 by default. HOSTS lists the names that people call it by, separated by commas, such as notes.example.com or a router's nas.lan or nas.fritz.box. The server refuses any other, apart from an address or a local name such as localhost.
 - STET_BEHIND_PROXY=https says that a proxy in front of it handles TLS. With no proxy, as on a local network, set it to `none`. Passwords and cookies then travel unencrypted.
-- DATA is the folder that it saves in, which has to be on a disk that lasts. After the first start, set DATA_THERE=1, so that it won't start empty if that disk is missing. Back it up with `out/backup --from FOLDER --to NEW_FOLDER`, and never with cp.
+- DATA is the folder that it saves in, which has to be on a disk that lasts. After the first start, set DATA_THERE=1, so that it won't start empty if that disk is missing. Back it up with `out/backup --from FOLDER --to NEW_FOLDER`, and never with cp. What's deleted from the board can stay in that folder's files, and in backups.
 - ADMIN_EMAIL and ADMIN_PASSWORD add an admin. Use an address that's yours, since its mail can reset the password. If no admin can sign in, a new address adds another.
 - SMTP is the mail relay's HOST:PORT, and SMTP_LOGIN is user:password@HOST if it needs a login. MAIL_FROM is the sender's address, and SITE_URL is where a mail's links lead.

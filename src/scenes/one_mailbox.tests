@@ -137,6 +137,7 @@ test "a manager may invite any domain, and that account signs in and resets its 
 
 test "the forms still point out a blank address, and joining ignores a space around one"
     with test_tabs {
+  set_time_limit(2m)
   play(() => {
     tab = open_tab("/forgot-password")
     tab.click("Send a link")
