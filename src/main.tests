@@ -2,8 +2,12 @@
 import server/scenarios
 import ./account { joined }  // so that stet eval has it
 
-// Starts the server and runs a scene.
-pub fn play(autostart: Bool = true, scene: fn()) {
+// Starts the server and runs a scene. `stet eval` runs its lines in this too, but only finds it
+// while the scene is its one parameter.
+pub fn play(scene: fn()) { play_with(autostart: true, scene) }
+
+// Without `autostart`, the scene has to start the server.
+pub fn play_with(autostart: Bool, scene: fn()) {
   settings: [Str] = [
     "ADMIN_EMAIL=admin@example.com",
     "ADMIN_PASSWORD=a-password",

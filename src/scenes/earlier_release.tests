@@ -7,7 +7,7 @@ import server/scenarios { main_host, start }
 import server/store
 import ../../share/fading { Vote }
 import ../../share/wording { Wording }
-import ../main { play }
+import ../main { play_with }
 import ../state { HistoryIndexes, Request, RequestIndexes, UserName, VoteIndexes }
 
 // Some of State's tables, with none of its rules.
@@ -33,7 +33,7 @@ const database = saved_state.Database<EarlierState>.new()
 // Runs a scene on a server whose disk already has eve@example.com, with this name and these
 // requests. The scene is given their ids.
 pub fn play_after_upgrade(name: Str, titles: [Text], scene: fn([Text])) {
-  play(autostart: false, () => {
+  play_with(autostart: false, () => {
     ids = main_host().run_function(() => save(name, titles))
     start([])
     scene(ids)
