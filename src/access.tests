@@ -1,12 +1,11 @@
 import server/access_test { Customer }
 import server/scenarios { anonymous }
 import server/two_worlds
-import ./account { joined, signed_in }
-import ./decisions { mark }
+import ./helpers/accounts { invited, joined, signed_in }
+import ./helpers/actions { mark, posted, seen_by }
 import ./main { play }
 import ./merges
-import ./people { invited }
-import ./requests { posted, seen_by }
+import ./people
 import ./votes
 
 // This fails if a customer can see or change what's another's, or use what's only for staff. It

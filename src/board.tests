@@ -1,10 +1,9 @@
 import server/scenarios { TestClient, anonymous }
-import ./account { joined, signed_in }
-import ./decisions { mark }
-import ./main { play }
-import ./merges { merge_into }
-import ./requests { posted }
 import ./comments
+import ./helpers/accounts { joined, signed_in }
+import ./helpers/actions { mark, merge_into, posted }
+import ./main { play }
+import ./requests
 import ./similar
 
 with scenarios

@@ -1,16 +1,12 @@
 import tasks
 import server/scenarios { TestClient, day, kill, start, wait }
-import ./account { joined, signed_in }
+import ./helpers/accounts { invited, joined, signed_in }
+import ./helpers/actions { mark, posted, seen_by, vote_for }
 import ./main { play }
-import ./people { invited }
-import ./requests { posted, seen_by }
-import ./votes { vote_for }
+import ./requests
+import ./votes
 
 with scenarios
-
-pub fn mark(manager: TestClient, id: Str, status: Status, note: Str = "") {
-  manager.send(Server.decisions.decide(seen_by(manager, id), status, note))
-}
 
 fn strength(reader: TestClient, id: Str) -> Int {
   reader.send(Server.requests.one(id)).support.strength

@@ -3,57 +3,24 @@ import tasks
 import server/scenarios { TestClient, day, kill, move_clock, start, wait }
 import ../share/status { Status }
 import ../share/wording { Wording }
-import ./account { joined, signed_in }
 import ./board
-import ./comments { Subject, comment_on }
-import ./decisions { mark }
+import ./comments { Subject }
+import ./decisions
+import ./helpers/accounts { invited, joined, signed_in }
+import ./helpers/actions { comment_on, mark, merge_into, merged_away, posted, seen_by, vote_for }
+import ./helpers/readings { figures }
+import ./helpers/sample_merges { Duplicates, chain, duplicates }
 import ./main { play }
-import ./people { invited }
-import ./requests { posted, seen_by }
+import ./requests
 import ./similar
-import ./votes { vote_for }
+import ./votes
 
 with scenarios
-
-pub const merged_away = "This request has been merged into another."
-
-pub fn merge_into(manager: TestClient, id: Str, kept_id: Str) {
-  manager.send(Server.merges.merge(seen_by(manager, id), seen_by(manager, kept_id)))
-}
-
-// A request's score, and how many ever voted for it.
-pub fn figures(reader: TestClient, id: Str) -> (Int, Int) {
-  support = reader.send(Server.requests.one(id)).support
-  (support.strength, support.ever_voted)
-}
 
 // The same for each day of its chart.
 fn chart(reader: TestClient, id: Str) -> List<(Int, Int)> {
   reader.send(Server.requests.trend(id)).past
     .map(it => (it.support.strength, it.support.ever_voted))
-}
-
-pub data Duplicates {
-  ann: TestClient,
-  bo: TestClient,
-  cy: TestClient,
-  di: TestClient,
-  pat: TestClient,
-  csv: Text,
-  sheet: Text,
-}
-
-// Ann and Cy vote for one on day 0, and Bo, Cy and Di for the other on day 40. It ends on day 75,
-// May 15, 2027. Pat is a product manager.
-pub fn duplicates() -> Duplicates {
-  (ann, bo, cy, di) = (joined("ann"), joined("bo"), joined("cy"), joined("di"))
-  csv = posted(ann, "Export to CSV")
-  vote_for(cy, csv)
-  wait(day * 40)
-  sheet = posted(bo, "Download as spreadsheet")
-  for voter in [cy, di] { vote_for(voter, sheet) }
-  wait(day * 35)
-  Duplicates { ann, bo, cy, di, pat: invited("pat", :manager).0, csv, sheet }
 }
 
 test "a merge counts each voter once, and their votes go on fading from their own dates" {
@@ -226,19 +193,6 @@ test "a merge that's sent again happens once and is reported as done, even after
     same_call.send(call)
     expect ann.send(Server.requests.one(kept)) == after_one and figures(ann, kept) == (12, 2)
   })
-}
-
-// Ann posts A on day 0, Bo posts B on day 100, and Cy posts C on day 190. That day Pat merges A
-// into B, and the admin merges B into C.
-pub fn chain() -> (Text, Text, Text) {
-  a = posted(joined("ann"), "Apples")
-  wait(day * 100)
-  b = posted(joined("bo"), "Bananas")
-  wait(day * 90)
-  c = posted(joined("cy"), "Cherries")
-  merge_into(invited("pat", :manager).0, a, b)
-  merge_into(signed_in("admin"), b, c)
-  (a, b, c)
 }
 
 test "every request in a chain of merges leads to the last one kept, and is deleted with it" {

@@ -2,12 +2,11 @@ import test_tabs
 import server/scenarios {
   Checkpoint, PeerResponse, checkpoint, day, kill, move_clock, set_peer, start, wait,
 }
-import ./account { joined, signed_in }
-import ./decisions { mark }
+import ./helpers/accounts { invited, joined, signed_in }
+import ./helpers/actions { mark, merge_into, posted }
+import ./helpers/sample_merges { Duplicates, duplicates }
 import ./main { play }
-import ./merges { Duplicates, duplicates, merge_into }
-import ./people { invited }
-import ./requests { posted }
+import ./people
 import ./votes
 
 with scenarios

@@ -1,18 +1,10 @@
-import calls { Seen }
 import test_tabs
 import server/scenarios { TestClient, anonymous, kill, start }
-import ./account { joined }
+import ./helpers/accounts { joined }
+import ./helpers/actions { posted }
 import ./main { play }
 
 with scenarios
-
-pub fn posted(author: TestClient, title: Str, details: Str = "") -> Text {
-  author.send(Server.requests.post(Wording { title, details }))
-}
-
-pub fn seen_by(reader: TestClient, id: Str) -> Seen<Version> {
-  Seen.of(reader.send(Server.requests.one(id)).version)
-}
 
 test "a request is posted once, even if it's sent again after the server is killed" {
   play(() => {

@@ -1,10 +1,10 @@
 import calls { Edit }
 import server/scenarios { served_routes }
 import ../share/wording { Wording }
-import ./account { signed_in }
-import ./comments { comment_on }
+import ./helpers/accounts { signed_in }
+import ./helpers/actions { comment_on, posted }
 import ./main { play }
-import ./requests { posted }
+import ./requests
 
 with scenarios
 

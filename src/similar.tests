@@ -1,10 +1,8 @@
 import test_tabs { css }
 import server/scenarios { wait }
-import ./account { joined, signed_in }
-import ./decisions { mark }
+import ./helpers/accounts { joined, signed_in }
+import ./helpers/actions { mark, merge_into, posted }
 import ./main { play }
-import ./merges { merge_into }
-import ./requests { posted }
 
 test "case, accents, plurals, punctuation and filler make no difference" {
   expect keywords("Please add Résumés (as a PDF)!") == keywords("resume pdf")

@@ -1,11 +1,9 @@
 import server/scenarios { TestClient, day, wait }
-import ./account { joined }
+import ./helpers/accounts { joined }
+import ./helpers/actions { posted, vote_for }
 import ./main { play }
-import ./requests { posted, seen_by }
 
 with scenarios
-
-pub fn vote_for(voter: TestClient, id: Str) { voter.send(Server.votes.back(seen_by(voter, id))) }
 
 fn points_of(voter: TestClient) -> List<Int> {
   voter.send(Server.votes.mine()).map(it => Int(it.points))

@@ -1,11 +1,10 @@
 import test_tabs { BrowserTab, css }
 import server/scenarios { TestClient, day, kill, start, wait }
-import ../account { joined, signed_in }
-import ../comments { comment_on }
-import ../decisions { mark }
+import ../helpers/accounts { joined, signed_in }
+import ../helpers/actions { comment_on, mark, merge_into, merged_away, posted }
+import ../helpers/readings { figures }
+import ../helpers/sample_merges { Duplicates, chain, duplicates }
 import ../main { play }
-import ../merges { Duplicates, chain, duplicates, figures, merge_into, merged_away }
-import ../requests { posted }
 
 with scenarios, test_tabs
 

@@ -1,16 +1,14 @@
 import test_tabs { css }
 import server/scenarios { TestClient, checkpoint, day, wait }
-import ../account { joined, signed_in }
 import ../board
-import ../comments { comment_on }
-import ../decisions { mark }
+import ../helpers/accounts { id_of, joined, signed_in }
+import ../helpers/actions { comment_on, mark, merge_into, posted }
+import ../helpers/earlier_release { play_after_upgrade }
+import ../helpers/readings { figures }
+import ../helpers/screens { about_to_merge }
 import ../main { play }
-import ../merges { figures, merge_into }
-import ../people { id_of }
-import ../requests { posted }
+import ../people
 import ../similar
-import ./earlier_release { play_after_upgrade }
-import ./merge_dialog { about_to_merge }
 
 with scenarios, test_tabs
 

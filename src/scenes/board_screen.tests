@@ -1,10 +1,10 @@
 import test_tabs { css }
 import server/scenarios { becomes_true, day, wait }
-import ../account { joined, signed_in }
-import ../decisions { mark }
+import ../helpers/accounts { joined, signed_in }
+import ../helpers/actions { mark, posted }
+import ../helpers/sample_board { sample_board }
 import ../main { play }
-import ../requests { posted }
-import ./sample_board { sample_board }
+import ../requests
 
 with scenarios, test_tabs
 

@@ -3,13 +3,15 @@ import tasks
 import test_tabs { css }
 import server/scenarios { Call, TestClient, becomes_true, wait }
 import ../../share/wording { Wording }
-import ../account { joined, signed_in }
-import ../comments { comment_on, subject_seen_by }
-import ../decisions { mark }
+import ../comments
+import ../helpers/accounts { joined, signed_in }
+import ../helpers/actions {
+  comment_on, mark, merge_into, merged_away, posted, seen_by, subject_seen_by, vote_for,
+}
+import ../helpers/readings { figures }
 import ../main { play }
-import ../merges { figures, merge_into, merged_away }
-import ../requests { posted, seen_by }
-import ../votes { vote_for }
+import ../requests
+import ../votes
 
 with scenarios, test_tabs
 

@@ -5,14 +5,14 @@ import test_tabs { css }
 import time
 import server/scenarios { TestClient, day, kill, move_clock, start, wait }
 import ../../share/wording { Wording }
-import ../account { joined, signed_in }
 import ../board
-import ../comments { comment_on, subject_seen_by }
-import ../decisions { mark }
+import ../comments
+import ../helpers/accounts { invited, joined, signed_in }
+import ../helpers/actions { comment_on, mark, posted, seen_by, subject_seen_by, vote_for }
 import ../main { play }
-import ../people { invited }
-import ../requests { posted, seen_by }
-import ../votes { vote_for }
+import ../people
+import ../requests
+import ../votes
 
 with scenarios
 

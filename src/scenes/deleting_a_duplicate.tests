@@ -1,13 +1,12 @@
 import test_tabs { css }
 import server/scenarios { TestClient, day, kill, start, wait }
-import ../account { joined, signed_in }
 import ../board
-import ../comments { comment_on }
-import ../decisions { mark }
+import ../comments
+import ../helpers/accounts { invited, joined, signed_in }
+import ../helpers/actions { comment_on, mark, merge_into, merged_away, posted, seen_by }
+import ../helpers/readings { figures }
 import ../main { play }
-import ../merges { figures, merge_into, merged_away }
-import ../people { invited }
-import ../requests { posted, seen_by }
+import ../requests
 import ../similar
 
 with scenarios, test_tabs

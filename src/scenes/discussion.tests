@@ -1,9 +1,10 @@
 import test_tabs { css }
 import server/scenarios { becomes_true, day, wait }
-import ../account { joined, signed_in }
-import ../comments { comment_on, subject_seen_by }
+import ../comments
+import ../helpers/accounts { joined, signed_in }
+import ../helpers/actions { comment_on, posted, seen_by, subject_seen_by }
 import ../main { play }
-import ../requests { posted, seen_by }
+import ../requests
 
 with scenarios, test_tabs
 

@@ -1,11 +1,10 @@
 import random
 import test_tabs { BrowserTab, css }
 import server/scenarios { day, wait }
-import ../account { joined, signed_in }
-import ../decisions { mark }
+import ../helpers/accounts { joined, signed_in }
+import ../helpers/actions { mark, posted, vote_for }
 import ../main { play }
-import ../requests { posted }
-import ../votes { vote_for }
+import ../requests
 
 with scenarios, test_tabs
 

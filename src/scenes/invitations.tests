@@ -2,9 +2,10 @@ import random
 import tasks
 import test_tabs { open_tab }
 import server/scenarios { Call, TestClient, anonymous, checkpoint, kill, start }
-import ../account { address_of, joined, signed_in }
+import ../account
+import ../helpers/accounts { address_of, id_of, invited, joined, link_for, signed_in }
 import ../main { play }
-import ../people { id_of, invited, link_for }
+import ../people
 import ../reset
 import ../roles { Role }
 

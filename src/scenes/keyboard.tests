@@ -1,10 +1,9 @@
 // Whatever a mouse finds by resting on something has to be there for a keyboard too.
 import test_tabs { css }
 import server/scenarios { day, wait }
-import ../account { joined }
-import ../comments { comment_on }
+import ../helpers/accounts { joined }
+import ../helpers/actions { comment_on, posted }
 import ../main { play }
-import ../requests { posted }
 
 with scenarios, test_tabs
 

@@ -2,12 +2,14 @@ import calls { Edit }
 import test_tabs { BrowserTab, css }
 import server/scenarios { TestClient, wait }
 import ../../share/wording { Wording }
-import ../account { joined, signed_in }
-import ../decisions { mark }
+import ../helpers/accounts { joined, signed_in }
+import ../helpers/actions { mark, merge_into, merged_away, posted, vote_for }
+import ../helpers/readings { figures }
+import ../helpers/sample_merges { Duplicates, duplicates }
+import ../helpers/screens { about_to_merge }
 import ../main { play }
-import ../merges { Duplicates, duplicates, figures, merge_into, merged_away }
-import ../requests { posted }
-import ../votes { vote_for }
+import ../merges
+import ../requests
 
 with scenarios, test_tabs
 
@@ -18,15 +20,6 @@ fn offered(tab: BrowserTab) -> List<Text> { tab.texts(css("[role=option] strong"
 
 // The page says this of a form that's taken away, but it mustn't of a search.
 fn warns_of_lost_text(tab: BrowserTab) -> Bool { tab.screen().contains("You had typed") }
-
-// Opens the duplicate's screen, and goes as far as the last question.
-pub fn about_to_merge(manager: TestClient, id: Str, kept_title: Str) -> BrowserTab {
-  tab = manager.open_tab("/requests/{id}")
-  tab.click(start_merging)
-  tab.type(search_box, kept_title)
-  tab.click(css("[role=option] strong", text: kept_title))
-  tab
-}
 
 test "the dialog says what a merge will do, and it does, once, whatever the network does" {
   play(() => {

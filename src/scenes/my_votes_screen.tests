@@ -1,10 +1,10 @@
 import test_tabs { css }
 import server/scenarios { day, wait }
-import ../account { joined, signed_in }
-import ../decisions { mark }
+import ../helpers/accounts { joined, signed_in }
+import ../helpers/actions { mark, vote_for }
+import ../helpers/sample_board { sample_board }
 import ../main { play }
-import ../votes { vote_for }
-import ./sample_board { sample_board }
+import ../votes
 
 with scenarios, test_tabs
 

@@ -2,12 +2,11 @@ import random
 import tasks
 import test_tabs { BrowserTab, css, open_tab }
 import server/scenarios { Reply, anonymous, checkpoint, kill, start, wait }
-import ../account {
-  ask_to_join, code_to_join, join_by_form, join_call, joined, mailed_code, sign_in_by_form,
-  signed_in,
-}
+import ../account
+import ../helpers/accounts { code_to_join, invited, join_call, joined, mailed_code, signed_in }
+import ../helpers/screens { ask_to_join, join_by_form, sign_in_by_form }
 import ../main { play }
-import ../people { invited }
+import ../people
 import ../reset
 
 with scenarios

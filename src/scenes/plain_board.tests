@@ -6,14 +6,14 @@ import time
 import server/scenarios { TestClient, day, kill, start, wait }
 import ../../share/status { Status }
 import ../../share/wording { Wording }
-import ../account { joined, signed_in }
 import ../board
-import ../comments { subject_seen_by }
+import ../comments
 import ../decisions
+import ../helpers/accounts { invited, joined, signed_in }
+import ../helpers/actions { posted, seen_by, subject_seen_by }
 import ../main { play }
 import ../merges
-import ../people { invited }
-import ../requests { posted, seen_by }
+import ../requests
 import ../state { Backing, Support }
 import ../votes
 

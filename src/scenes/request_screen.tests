@@ -1,12 +1,12 @@
 import test_tabs { css }
 import server/scenarios { becomes_true, day, wait }
-import ../account { joined, signed_in }
-import ../decisions { mark }
+import ../decisions
+import ../helpers/accounts { invited, joined, signed_in }
+import ../helpers/actions { mark, posted }
+import ../helpers/sample_board { sample_board }
 import ../main { play }
-import ../people { invited }
-import ../requests { posted }
+import ../requests
 import ../votes
-import ./sample_board { sample_board }
 
 with scenarios, test_tabs
 

@@ -5,14 +5,16 @@ import server/scenarios { Reply, TestClient, anonymous, day, wait }
 import server/two_worlds
 import ../../share/status { Status }
 import ../../share/wording { Wording }
-import ../account { joined, signed_in }
-import ../comments { comment_on, subject_seen_by }
-import ../decisions { mark }
+import ../comments
+import ../decisions
+import ../helpers/accounts { invited, joined, signed_in }
+import ../helpers/actions {
+  comment_on, mark, merge_into, posted, seen_by, subject_seen_by, vote_for,
+}
 import ../main { play }
-import ../merges { merge_into }
-import ../people { invited }
-import ../requests { posted, seen_by }
-import ../votes { vote_for }
+import ../merges
+import ../requests
+import ../votes
 
 with scenarios
 

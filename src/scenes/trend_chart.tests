@@ -1,11 +1,11 @@
 import test_tabs { BrowserTab, css }
 import server/scenarios { day, move_clock, wait }
-import ../account { joined, signed_in }
-import ../decisions { mark }
+import ../helpers/accounts { joined, signed_in }
+import ../helpers/actions { mark, posted, vote_for }
+import ../helpers/sample_board { sample_board }
 import ../main { play }
-import ../requests { posted }
-import ../votes { vote_for }
-import ./sample_board { sample_board }
+import ../requests
+import ../votes
 
 with scenarios, test_tabs
 

@@ -1,16 +1,14 @@
 // The label beside a comment, which says how its writer's vote stands.
 import test_tabs { BrowserTab, css }
 import server/scenarios { TestClient, anonymous, becomes_true, checkpoint, day, kill, start, wait }
-import ../account { address_of, joined, mailed_code, signed_in }
-import ../comments { comment_on }
-import ../decisions { mark }
+import ../comments
+import ../helpers/accounts { address_of, invited, joined, mailed_code, signed_in }
+import ../helpers/actions { comment_on, mark, merge_into, posted, vote_for }
 import ../main { play }
-import ../merges { merge_into }
-import ../people { invited }
-import ../requests { posted }
+import ../people
 import ../reset
 import ../roles { Role }
-import ../votes { vote_for }
+import ../votes
 
 with scenarios, test_tabs
 

@@ -1,8 +1,9 @@
 import test_tabs { css, open_tab }
 import server/scenarios
-import ../account { join_by_form, joined }
+import ../helpers/accounts { joined }
+import ../helpers/actions { posted }
+import ../helpers/screens { join_by_form }
 import ../main { play }
-import ../requests { posted }
 
 with scenarios, test_tabs
 

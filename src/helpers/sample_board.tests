@@ -1,8 +1,8 @@
 // A small board whose figures can be worked out by hand.
 import server/scenarios { TestClient, day, wait }
-import ../account { joined }
-import ../requests { posted }
-import ../votes { vote_for }
+import ../votes
+import ./accounts { joined }
+import ./actions { posted, vote_for }
 
 pub data SampleBoard {
   ann: TestClient,
