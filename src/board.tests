@@ -2,20 +2,12 @@ import server/scenarios { TestClient, anonymous }
 import ./comments
 import ./helpers/accounts { joined, signed_in }
 import ./helpers/actions { mark, merge_into, posted }
+import ./helpers/readings { titles }
 import ./main { play }
 import ./requests
 import ./similar
 
 with scenarios
-
-fn titles(
-  reader: TestClient,
-  status: Status = :open,
-  search: Str = "",
-  page: Int = 1,
-) -> List<Text> {
-  reader.send(Server.board.list(status, :strongest, search, page)).listings.map(it => copy it.title)
-}
 
 test "each request is listed and counted under its own status" {
   play(() => {

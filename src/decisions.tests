@@ -2,15 +2,13 @@ import tasks
 import server/scenarios { TestClient, day, kill, start, wait }
 import ./helpers/accounts { invited, joined, signed_in }
 import ./helpers/actions { mark, posted, seen_by, vote_for }
+import ./helpers/races { race_against }
+import ./helpers/readings { figures }
 import ./main { play }
 import ./requests
 import ./votes
 
 with scenarios
-
-fn strength(reader: TestClient, id: Str) -> Int {
-  reader.send(Server.requests.one(id)).support.strength
-}
 
 test "a planned score stays frozen through time, a new note, shipping and a restart" {
   play(() => {
@@ -20,16 +18,16 @@ test "a planned score stays frozen through time, a new note, shipping and a rest
     vote_for(bo, id)
     wait(day * 35)
     mark(pat, id, :planned)
-    expect strength(ann, id) == 4 + 5
+    expect figures(ann, id) == (4 + 5, 2)
 
     wait(day * 100)
     mark(pat, id, :planned, "It's taking longer than we hoped.")
-    expect strength(ann, id) == 9
+    expect figures(ann, id) == (9, 2)
     wait(day * 100)
     mark(pat, id, :shipped)
     kill()
     start([])
-    expect strength(ann, id) == 9
+    expect figures(ann, id) == (9, 2)
   })
 }
 
@@ -40,12 +38,12 @@ test "a request that's no longer planned counts its votes by their age again" {
     mark(admin, id, :planned)
     wait(day * 65)
     mark(admin, id, each(:open, :declined))
-    expect strength(ann, id) == 4
+    expect figures(ann, id) == (4, 1)
 
     wait(day * 30)
     mark(admin, id, :planned)
     wait(day * 30)
-    expect strength(ann, id) == 3
+    expect figures(ann, id) == (3, 1)
   })
 }
 
@@ -99,7 +97,7 @@ test "a shipped request can only go back to planned, and keeps its score there" 
     }
 
     mark(admin, id, :planned)
-    expect admin.send(Server.requests.one(id)).status == :planned and strength(admin, id) == 5
+    expect admin.send(Server.requests.one(id)).status == :planned and figures(admin, id) == (5, 1)
   })
 }
 
@@ -118,13 +116,12 @@ test "when votes race with a plan, the frozen score has just those that were acc
   play(() => {
     (admin, id) = (signed_in("admin"), posted(joined("ann"), "Dark mode"))
     seen = seen_by(admin, id)
-    var racers = ["bo", "cy", "di"].map(name => joined(name).new_call(Server.votes.back(seen)))
-    place = each(0..4)
-    racers.insert(place, admin.new_call(Server.decisions.decide(seen, :planned, "")))
-    replies = simulate(only: [], () => tasks.map_index(racers.size, i => racers[i].send()))
-    expect replies[place].status() == 200
-    accepted_votes = replies.count(reply => reply.status() == 200) - 1
+    backings = ["bo", "cy", "di"].map(name => joined(name).new_call(Server.votes.back(seen)))
+    (planning, replies) =
+      race_against(admin.new_call(Server.decisions.decide(seen, :planned, "")), backings)
+    expect planning.status() == 200
+    voters = 1 + replies.count(reply => reply.status() == 200)
     wait(day * 200)
-    expect strength(admin, id) == 6 + 6 * accepted_votes
+    expect figures(admin, id) == (6 * voters, voters)
   })
 }

@@ -7,8 +7,11 @@ import ./board
 import ./comments { Subject }
 import ./decisions
 import ./helpers/accounts { invited, joined, signed_in }
-import ./helpers/actions { comment_on, mark, merge_into, merged_away, posted, seen_by, vote_for }
-import ./helpers/readings { figures }
+import ./helpers/actions {
+  comment_on, delete_request, mark, merge_into, merged_away, posted, reword, seen_by, vote_for,
+}
+import ./helpers/races { race, race_against }
+import ./helpers/readings { figures, listings, titles }
 import ./helpers/sample_merges { Duplicates, chain, duplicates }
 import ./main { play }
 import ./requests
@@ -55,11 +58,9 @@ test "after a restart, a merged request is still off the board and found through
     start([])
     expect ann.send(Server.board.counts())
       == [(:open, 1), (:planned, 0), (:shipped, 0), (:declined, 0)]
-    expect ann.send(Server.board.list(:open, :strongest, "", 1)).listings
-        .map(it => (copy it.title, it.standing.support.strength))
+    expect listings(ann).map(it => (copy it.title, it.standing.support.strength))
       == [("Export to CSV", 19)]
-    found = ann.send(Server.board.list(:open, :strongest, "spreadsheet", 1)).listings
-    expect found.map(it => copy it.title) == ["Export to CSV"]
+    expect titles(ann, search: "spreadsheet") == ["Export to CSV"]
     expect ann.send(Server.similar.to_title("Export a spreadsheet")).map(it => copy it.id) == [csv]
   })
 }
@@ -144,8 +145,7 @@ test "a merge is refused if either request has changed since it was seen, except
     (id, other) = (posted(ann, "Export"), posted(ann, "Download"))
     (seen, stale) = (seen_by(admin, id), seen_by(admin, other))
     if each(true, false) {
-      was = Wording { title: "Download", details: "" }
-      _ = ann.send(Server.requests.reword(other, Edit.of(was, Wording { ..was, details: "Music" })))
+      reword(ann, other, "Download", details: "Music")
     } else {
       merge_into(admin, posted(ann, "Save"), other)
     }
@@ -166,16 +166,14 @@ test "when two managers merge a pair in opposite directions at once, just one su
     ids = [posted(joined("ann"), "A"), posted(joined("bo"), "B")]
     seen = ids.map(id => seen_by(pat, id))
     first = each(0, 1)
-    racers = [
+    replies = race([
       admin.new_call(Server.merges.merge(seen[first], seen[1 - first])),
       pat.new_call(Server.merges.merge(seen[1 - first], seen[first])),
-    ]
+    ])
 
-    replies = simulate(only: [], () => tasks.map_index(2, i => racers[i].send()))
     expect replies.map(reply => reply.status() / 100).sorted() == [2, 4]
     kept = ids[if replies[0].status() == 200 { 1 - first } else { first }]
-    expect pat.send(Server.board.list(:open, :strongest, "", 1)).listings
-        .map(it => (copy it.version.id, it.standing.support.strength))
+    expect listings(pat).map(it => (copy it.version.id, it.standing.support.strength))
       == [(kept, 12)]
   })
 }
@@ -208,7 +206,7 @@ test "every request in a chain of merges leads to the last one kept, and is dele
 
     other = posted(ann, "Dates")
     mark(admin, c, :declined)
-    admin.send(Server.requests.delete(seen_by(admin, c)))
+    delete_request(admin, c)
     for id in [a, b, c] {
       expect ann.send(Server.requests.one(id)) fails e and e.kind is :not_found
     }
@@ -276,12 +274,11 @@ test "when votes race with a merge, the kept request has just those that were ac
     (ann, admin) = (joined("ann"), signed_in("admin"))
     (id, kept) = (posted(ann, "Download"), posted(ann, "Export"))
     (seen, seen_kept) = (seen_by(admin, id), seen_by(admin, kept))
-    var racers = ["bo", "cy", "di"].map(name => joined(name).new_call(Server.votes.back(seen)))
-    place = each(0..4)
-    racers.insert(place, admin.new_call(Server.merges.merge(seen, seen_kept)))
-    replies = simulate(only: [], () => tasks.map_index(racers.size, i => racers[i].send()))
-    expect replies[place].status() == 200
-    voters = replies.count(reply => reply.status() == 200)  // The merge's own stands for Ann.
+    backings = ["bo", "cy", "di"].map(name => joined(name).new_call(Server.votes.back(seen)))
+    (merging, replies) =
+      race_against(admin.new_call(Server.merges.merge(seen, seen_kept)), backings)
+    expect merging.status() == 200
+    voters = 1 + replies.count(reply => reply.status() == 200)
     expect figures(ann, kept) == (6 * voters, voters)
   })
 }

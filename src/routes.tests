@@ -2,7 +2,8 @@ import calls { Edit }
 import server/scenarios { served_routes }
 import ../share/wording { Wording }
 import ./helpers/accounts { signed_in }
-import ./helpers/actions { comment_on, posted }
+import ./helpers/actions { comment_on, posted, reword }
+import ./helpers/readings { titles }
 import ./main { play }
 import ./requests
 
@@ -24,8 +25,9 @@ test "the longest wording can be reworded and commented on, and its whole title 
     wanted = Wording { title: "🧊".repeat(100), details: "\u{2}".repeat(4_000) }
     admin = signed_in("admin")
     id = posted(admin, was.title, was.details)
-    expect admin.send(Server.requests.reword(id, Edit.of(was, wanted))) == wanted
+    expect admin.send(Server.requests.one(id)).wording == was
+    reword(admin, id, wanted.title, wanted.details)
     comment_on(admin, id, "\u{3}".repeat(2_000))
-    expect admin.send(Server.board.list(:open, :strongest, wanted.title, 1)).listings.size == 1
+    expect titles(admin, search: wanted.title) == [wanted.title]
   })
 }

@@ -47,17 +47,19 @@ pub fn signed_in(name: Str) -> TestClient {
   as_user(name).with_login(anonymous().post_call(signing_in))
 }
 
-// Returns someone whom the admin has invited, and their account's id.
-pub fn invited(name: Str, role: Role = :customer) -> (TestClient, Text) {
+// Returns someone whom the admin has invited, and their account's id. `shown_as` gives them a name
+// that isn't part of their address.
+pub fn invited(name: Str, role: Role = :customer, shown_as: Str? = none) -> (TestClient, Text) {
   admin = signed_in("admin")
-  anonymous().send(Server.reset.set_password(link_for(admin, name, role), "a-password"))
+  code = link_for(admin, name, role, shown_as)
+  anonymous().send(Server.reset.set_password(code, "a-password"))
   (signed_in(name), id_of(admin, name))
 }
 
 // Has the sender invite someone, and returns the code in the link that's mailed.
-pub fn link_for(sender: TestClient, name: Str, role: Role) -> Text {
+pub fn link_for(sender: TestClient, name: Str, role: Role, shown_as: Str? = none) -> Text {
   since = checkpoint()
-  sender.send(Server.people.invite(name, address_of(name), role))
+  sender.send(Server.people.invite(shown_as else name, address_of(name), role))
   mailed_code(name, since)
 }
 

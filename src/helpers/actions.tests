@@ -1,5 +1,5 @@
 // What people do to a request, each as a call from an up-to-date screen.
-import calls { Seen }
+import calls { Edit, Seen }
 import server/scenarios { TestClient }
 import ../../share/status { Status }
 import ../../share/wording { Wording }
@@ -15,6 +15,20 @@ pub fn posted(author: TestClient, title: Str, details: Str = "") -> Text {
 
 pub fn seen_by(reader: TestClient, id: Str) -> Seen<Version> {
   Seen.of(reader.send(Server.requests.one(id)).version)
+}
+
+// The change from the wording that the reader now sees to this one.
+pub fn rewording(reader: TestClient, id: Str, title: Str, details: Str = "") -> Edit<Wording> {
+  Edit.of(reader.send(Server.requests.one(id)).wording, Wording { title, details })
+}
+
+pub fn reword(author: TestClient, id: Str, title: Str, details: Str = "") {
+  saved = author.send(Server.requests.reword(id, rewording(author, id, title, details)))
+  expect saved == Wording { title, details }
+}
+
+pub fn delete_request(user: TestClient, id: Str) {
+  user.send(Server.requests.delete(seen_by(user, id)))
 }
 
 pub fn vote_for(voter: TestClient, id: Str) { voter.send(Server.votes.back(seen_by(voter, id))) }

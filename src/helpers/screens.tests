@@ -38,3 +38,11 @@ pub fn about_to_merge(manager: TestClient, id: Str, kept_title: Str) -> BrowserT
   tab.click(css("[role=option] strong", text: kept_title))
   tab
 }
+
+// Each line of each row in "Your votes".
+pub fn own_votes(voter: TestClient) -> List<Text> {
+  tab = voter.open_tab("/votes")
+  lines = tab.texts(css(".summary > *"))
+  tab.close()
+  lines
+}

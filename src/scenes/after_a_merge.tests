@@ -4,13 +4,10 @@ import ../helpers/accounts { joined, signed_in }
 import ../helpers/actions { comment_on, mark, merge_into, merged_away, posted }
 import ../helpers/readings { figures }
 import ../helpers/sample_merges { Duplicates, chain, duplicates }
+import ../helpers/screens { own_votes }
 import ../main { play }
 
 with scenarios, test_tabs
-
-fn own_votes(voter: TestClient) -> List<Text> {
-  voter.open_tab("/votes").texts(css(".summary > *"))
-}
 
 test "a voter has one row for the kept request, which names the merged ones that they voted for" {
   play(() => {

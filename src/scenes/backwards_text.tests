@@ -1,10 +1,9 @@
 import test_tabs { css }
 import server/scenarios { TestClient, checkpoint, day, wait }
-import ../board
 import ../helpers/accounts { id_of, joined, signed_in }
 import ../helpers/actions { comment_on, mark, merge_into, posted }
 import ../helpers/earlier_release { play_after_upgrade }
-import ../helpers/readings { figures }
+import ../helpers/readings { figures, titles }
 import ../helpers/screens { about_to_merge }
 import ../main { play }
 import ../people
@@ -60,8 +59,8 @@ fn has_a_code(text: Str) -> Bool {
 
 test "none of the codes reaches a browser or an email, wherever a title or a name goes" {
   set_time_limit(5m)
-  titles: List<Text> = ["Export", "Download", "Print", "Dark mode"].map(it => "{codes}{it}{codes}")
-  play_after_upgrade("E{codes}ve", titles + [Text(codes)], ids => {
+  saved: List<Text> = ["Export", "Download", "Print", "Dark mode"].map(it => "{codes}{it}{codes}")
+  play_after_upgrade("E{codes}ve", saved + [Text(codes)], ids => {
     (admin, eve, since) = (signed_in("admin"), signed_in("eve"), checkpoint())
     admin.send(Server.people.set_role(id_of(admin, "eve"), :admin))
     admin.send(Server.people.invite(each("Bo{codes}", "{codes}"), "bo@example.com", :customer))
@@ -99,7 +98,7 @@ test "none of the codes reaches a browser or an email, wherever a title or a nam
 test "a saved title is searched for and reworded as it's shown" {
   play_after_upgrade("Eve", ["Ex\u{202e}port"], ids => {
     eve = signed_in("eve")
-    expect eve.send(Server.board.list(:open, :strongest, "export", 1)).listings.size == 1
+    expect titles(eve, search: "export") == ["Export"]
     expect eve.send(Server.similar.to_title("Export")).size == 1
 
     tab = eve.open_tab("/requests/{ids[0]}/edit")

@@ -2,6 +2,7 @@ import test_tabs { css }
 import server/scenarios { becomes_true, day, wait }
 import ../helpers/accounts { joined, signed_in }
 import ../helpers/actions { mark, posted }
+import ../helpers/readings { figures }
 import ../helpers/sample_board { sample_board }
 import ../main { play }
 import ../requests
@@ -129,7 +130,7 @@ test "a renewal that arrives just after a plan is refused, with the reason" {
 
     // That answered the page's second try. The first is still on its way, and mustn't count either.
     wait(10s)
-    expect admin.send(Server.requests.one(board.csv)).support.strength == 6
+    expect figures(admin, board.csv) == (6, 3)
   })
 }
 

@@ -6,8 +6,10 @@ import ../../share/wording { Wording }
 import ../comments
 import ../helpers/accounts { joined, signed_in }
 import ../helpers/actions {
-  comment_on, mark, merge_into, merged_away, posted, seen_by, subject_seen_by, vote_for,
+  comment_on, delete_request, mark, merge_into, merged_away, posted, reword, rewording, seen_by,
+  subject_seen_by, vote_for,
 }
+import ../helpers/races { race_against }
 import ../helpers/readings { figures }
 import ../main { play }
 import ../requests
@@ -15,18 +17,11 @@ import ../votes
 
 with scenarios, test_tabs
 
-fn reword(author: TestClient, id: Str, title: Str = "Light mode") {
-  was = author.send(Server.requests.one(id)).wording
-  _ = author.send(Server.requests.reword(id, Edit.of(was, Wording { title, details: "" })))
-}
-
-fn delete(user: TestClient, id: Str) { user.send(Server.requests.delete(seen_by(user, id))) }
-
 // Checks that the page has no buttons for it, and that the server refuses it too.
 fn expect_no_changing(user: TestClient, id: Str, reason: Str) {
   expect user.open_tab("/requests/{id}").count(css(".byline a, .byline button")) == 0
-  expect reword(user, id) fails e and e.message.starts_with(reason)
-  expect delete(user, id) fails e and e.message.starts_with(reason)
+  expect reword(user, id, "Light mode") fails e and e.message.starts_with(reason)
+  expect delete_request(user, id) fails e and e.message.starts_with(reason)
 }
 
 test "an author mends a typo, and later deletes the request" {
@@ -76,11 +71,11 @@ test "a request is fixed while it has someone else's comment" {
     expect_no_changing(ann, id, commented_on)
 
     admin.send(Server.comments.delete(id, admin.send(Server.comments.list(id, 1)).comments[1].id))
-    reword(ann, id)
+    reword(ann, id, "Light mode")
     comment_on(bo, id, "Me too.")
     expect_no_changing(ann, id, commented_on)
     mark(admin, id, :declined)
-    delete(admin, id)
+    delete_request(admin, id)
     expect ann.send(Server.requests.one(id)) fails e and e.kind is :not_found
   })
 }
@@ -96,8 +91,8 @@ test "a request is fixed while it shows a manager's note that isn't blank" {
     expect_no_changing(ann, id, noted)
 
     mark(admin, id, :open, each("", " \n", "\u{3000}\u{200b}"))
-    reword(ann, id)
-    delete(ann, id)
+    reword(ann, id, "Light mode")
+    delete_request(ann, id)
   })
 }
 
@@ -180,7 +175,7 @@ test "a vote isn't counted for wording that the voter never saw" {
     (ann, bo) = (joined("ann"), joined("bo"))
     id = posted(ann, "Dark mode")
     as_it_was = seen_by(bo, id)
-    reword(ann, id)
+    reword(ann, id, "Light mode")
     expect bo.send(Server.votes.back(as_it_was)) fails e and e.code == "changed_elsewhere"
   })
 }
@@ -191,7 +186,7 @@ test "a manager clears away a declined request, and only its own votes go with i
     (spam, wanted) = (posted(ann, "Cheap watches"), posted(ann, "Dark mode"))
     for id in [spam, wanted] { vote_for(bo, id) }
     mark(admin, spam, :declined)
-    delete(admin, spam)
+    delete_request(admin, spam)
     expect bo.send(Server.votes.mine()).map(it => copy it.title) == ["Dark mode"]
   })
 }
@@ -199,21 +194,14 @@ test "a manager clears away a declined request, and only its own votes go with i
 // Sends the rival's call just as the author deletes or rewords their request. Checks that just one
 // of the two goes through, and returns whether it's the rival's.
 fn beats_a_change(author: TestClient, id: Str, rival: Call) -> Bool {
-  was = author.send(Server.requests.one(id)).wording
   change = each(
     author.new_call(Server.requests.delete(seen_by(author, id))),
-    author.new_call(Server.requests.reword(id, Edit.of(was, Wording {
-      ..was,
-      title: "Light mode",
-    }))),
+    author.new_call(Server.requests.reword(id, rewording(author, id, "Light mode"))),
   )
 
-  var racers: List<Call> = [change]
-  place = each(0, 1)
-  racers.insert(place, rival)
-  replies = simulate(only: [], () => tasks.map_index(2, i => racers[i].send()))
-  expect replies.map(reply => reply.status() / 100).sorted() == [2, 4]
-  replies[place].status() == 200
+  (reply, others) = race_against(rival, [change])
+  expect [reply, others[0]].map(it => it.status() / 100).sorted() == [2, 4]
+  reply.status() == 200
 }
 
 test "when a vote races with its author's change to a request, just one of them goes through" {

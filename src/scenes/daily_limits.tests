@@ -8,7 +8,10 @@ import ../../share/wording { Wording }
 import ../board
 import ../comments
 import ../helpers/accounts { invited, joined, signed_in }
-import ../helpers/actions { comment_on, mark, posted, seen_by, subject_seen_by, vote_for }
+import ../helpers/actions {
+  comment_on, delete_request, mark, posted, reword, subject_seen_by, vote_for,
+}
+import ../helpers/races { race }
 import ../main { play }
 import ../people
 import ../requests
@@ -37,7 +40,7 @@ test "a customer's twenty-first request waits for midnight UTC, and nothing else
     expect ann.send(Server.board.counts())[0] == (:open, 20)
     first_tab.close()
 
-    ann.send(Server.requests.delete(seen_by(ann, ids[0])))
+    delete_request(ann, ids[0])
     kill()
     start([])
     wait(until_midnight() - 10m)
@@ -53,8 +56,7 @@ test "a customer's twenty-first request waits for midnight UTC, and nothing else
     vote_for(ann, posted(bo, "Dark mode"))
     ann.send(Server.votes.renew(ids[1]))
     ann.send(Server.votes.let_go(ids[1]))
-    was = ann.send(Server.requests.one(ids[1])).wording
-    _ = ann.send(Server.requests.reword(ids[1], Edit.of(was, Wording { ..was, title: "Fax" })))
+    reword(ann, ids[1], "Fax")
 
     wait(20m)
     tab.click("Post request")
@@ -72,8 +74,7 @@ test "when two comments race for a customer's last of the day, just one is saved
       ann.send(additions[if i < 60 { 0 } else { 1 }])
     }
 
-    racers = additions.map(call => ann.new_call(call))
-    replies = simulate(only: [], () => tasks.map_index(2, i => racers[i].send()))
+    replies = race(additions.map(call => ann.new_call(call)))
     expect replies.count(reply => reply.status() == 200) == 1
     expect replies.count(reply => reply.contains(too_many_comments)) == 1
   })
@@ -167,5 +168,5 @@ fn delete_newest_posts(customer: TestClient, manager: TestClient, discussed_id: 
   if id == discussed_id { return }
   may_delete = customer.send(Server.requests.one(id)).may_delete
   if not may_delete { mark(manager, id, :declined) }
-  (if may_delete { customer } else { manager }).send(Server.requests.delete(seen_by(manager, id)))
+  delete_request(if may_delete { customer } else { manager }, id)
 }

@@ -3,8 +3,9 @@ import server/scenarios { TestClient, day, kill, start, wait }
 import ../board
 import ../comments
 import ../helpers/accounts { invited, joined, signed_in }
-import ../helpers/actions { comment_on, mark, merge_into, merged_away, posted, seen_by }
-import ../helpers/readings { figures }
+import ../helpers/actions { comment_on, delete_request, mark, merge_into, merged_away, posted }
+import ../helpers/readings { figures, titles }
+import ../helpers/screens { own_votes }
 import ../main { play }
 import ../requests
 import ../similar
@@ -41,13 +42,6 @@ fn delete_by_form(manager: TestClient, id: Str) {
   tab.close()
 }
 
-fn own_votes(voter: TestClient) -> List<Text> {
-  tab = voter.open_tab("/votes")
-  lines = tab.texts(css(".summary > *"))
-  tab.close()
-  lines
-}
-
 test "a manager deletes a merged request by itself, and its votes stay with the kept one" {
   play(() => {
     Leak { bo, cy, pat, csv, download, sheet } = leak()
@@ -55,14 +49,13 @@ test "a manager deletes a merged request by itself, and its votes stay with the 
     chart = bo.send(Server.requests.trend(csv))
     tab = bo.open_tab("/requests/{download}")
     expect tab.is_visible("my API key is 123") and tab.count(css(".byline button")) == 0
-    expect bo.send(Server.requests.delete(seen_by(bo, download))) fails e
-      and e.message == merged_away
+    expect delete_request(bo, download) fails e and e.message == merged_away
 
     delete_by_form(pat, download)
     tab.reload()
     expect tab.is_visible("That request isn't on the board. It may have been deleted.")
     expect bo.send(Server.comments.list(download, 1)).comments.is_empty()
-    expect bo.send(Server.board.list(:open, :strongest, "API key", 1)).listings.is_empty()
+    expect titles(bo, search: "API key").is_empty()
     expect bo.send(Server.similar.to_title("Download")).is_empty()
     expect figures(bo, csv) == (17, 3) and bo.send(Server.requests.trend(csv)) == chart
 

@@ -2,9 +2,8 @@ import test_tabs { css }
 import server/scenarios { becomes_true, day, wait }
 import ../comments
 import ../helpers/accounts { joined, signed_in }
-import ../helpers/actions { comment_on, posted, seen_by, subject_seen_by }
+import ../helpers/actions { comment_on, delete_request, posted, subject_seen_by }
 import ../main { play }
-import ../requests
 
 with scenarios, test_tabs
 
@@ -48,7 +47,7 @@ test "a deleted request keeps no comments, and takes no more" {
     id = posted(ann, "Dark mode")
     comment_on(ann, id, "Never mind.")
     as_it_was = subject_seen_by(ann, id)
-    ann.send(Server.requests.delete(seen_by(ann, id)))
+    delete_request(ann, id)
     expect ann.send(Server.comments.list(id, 1)).comments.is_empty()
     expect ann.send(Server.comments.add(as_it_was, "Wait!")) fails e and e.kind is :not_found
   })

@@ -4,6 +4,7 @@ import test_tabs { open_tab }
 import server/scenarios { Call, TestClient, anonymous, checkpoint, kill, start }
 import ../account
 import ../helpers/accounts { address_of, id_of, invited, joined, link_for, signed_in }
+import ../helpers/races { race_against }
 import ../main { play }
 import ../people
 import ../reset
@@ -74,18 +75,10 @@ test "an invitation belongs to whoever last sent it or changed its role" {
 test "an invitation that races with its sender's removal is either refused or withdrawn" {
   play(() => {
     (admin, (eve, eve_id)) = (signed_in("admin"), invited("eve", :admin))
-    var racers: List<Call> = [
-      eve.new_call(Server.people.invite("spare", "spare@example.com", :admin)),
-    ]
-    place = each(0, 1)
-    racers.insert(
-      place,
-      admin.new_call(
-        each(Server.people.set_disabled(eve_id, true), Server.people.set_role(eve_id, :manager))
-      ),
-    )
-    replies = simulate(only: [], () => tasks.map_index(2, i => racers[i].send()))
-    expect replies[place].status() == 200
+    inviting = eve.new_call(Server.people.invite("spare", "spare@example.com", :admin))
+    removal =
+      each(Server.people.set_disabled(eve_id, true), Server.people.set_role(eve_id, :manager))
+    expect race_against(admin.new_call(removal), [inviting]).0.status() == 200
     expect listed(admin) == ["Admin", "eve"]
   })
 }
@@ -94,12 +87,11 @@ test "if a link is used just as its sender is disabled, either the account stays
   play(() => {
     (admin, (eve, eve_id)) = (signed_in("admin"), invited("eve", :admin))
     code = link_for(eve, "spare", :admin)
-    var racers: List<Call> = [anonymous().new_call(Server.reset.set_password(code, "a-password"))]
-    place = each(0, 1)
-    racers.insert(place, admin.new_call(Server.people.set_disabled(eve_id, true)))
-    replies = simulate(only: [], () => tasks.map_index(2, i => racers[i].send()))
-    expect replies[place].status() == 200
-    expect listed(admin).has("spare") == (replies[1 - place].status() == 200)
+    accepting = anonymous().new_call(Server.reset.set_password(code, "a-password"))
+    (disabling, replies) =
+      race_against(admin.new_call(Server.people.set_disabled(eve_id, true)), [accepting])
+    expect disabling.status() == 200
+    expect listed(admin).has("spare") == (replies[0].status() == 200)
   })
 }
 

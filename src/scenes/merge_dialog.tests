@@ -3,7 +3,7 @@ import test_tabs { BrowserTab, css }
 import server/scenarios { TestClient, wait }
 import ../../share/wording { Wording }
 import ../helpers/accounts { joined, signed_in }
-import ../helpers/actions { mark, merge_into, merged_away, posted, vote_for }
+import ../helpers/actions { mark, merge_into, merged_away, posted, reword, vote_for }
 import ../helpers/readings { figures }
 import ../helpers/sample_merges { Duplicates, duplicates }
 import ../helpers/screens { about_to_merge }
@@ -127,9 +127,7 @@ test "a manager is stopped if either request is reworded while the dialog is ope
     (id, kept) = (posted(ann, "Download"), posted(ann, "Export"))
     tab = about_to_merge(admin, id, "Export")
     if each(true, false) { tab.set_network(:offline) }
-    reworded = each(id, kept)
-    was = ann.send(Server.requests.one(reworded)).wording
-    _ = ann.send(Server.requests.reword(reworded, Edit.of(was, Wording { ..was, title: "Music" })))
+    reword(ann, each(id, kept), "Music")
     wait(2s)
     tab.click("Merge")
     tab.set_network(:ok)

@@ -4,6 +4,7 @@ import test_tabs { BrowserTab, css, open_tab }
 import server/scenarios { Reply, anonymous, checkpoint, kill, start, wait }
 import ../account
 import ../helpers/accounts { code_to_join, invited, join_call, joined, mailed_code, signed_in }
+import ../helpers/races { race }
 import ../helpers/screens { ask_to_join, join_by_form, sign_in_by_form }
 import ../main { play }
 import ../people
@@ -64,8 +65,7 @@ test "an address with a + is kept as it is, and a manager may invite another for
 
 test "when two addresses for a mailbox send their codes at once, just one joins" {
   play(() => {
-    racers = ["cy+1", "cy+2"].map(name => join_call(name, code_to_join(name)))
-    replies = simulate(only: [], () => tasks.map_index(2, i => racers[i].send()))
+    replies = race(["cy+1", "cy+2"].map(name => join_call(name, code_to_join(name))))
     expect replies.count(reply => reply.status() == 200) == 1
     expect replies.count(reply => reply.contains(refusal)) == 1
     expect addresses().size == 1

@@ -9,7 +9,7 @@ import ../comments
 import ../decisions
 import ../helpers/accounts { invited, joined, signed_in }
 import ../helpers/actions {
-  comment_on, mark, merge_into, posted, seen_by, subject_seen_by, vote_for,
+  comment_on, mark, merge_into, posted, rewording, seen_by, subject_seen_by, vote_for,
 }
 import ../main { play }
 import ../merges
@@ -58,9 +58,8 @@ fn read_discussion(outsider: TestClient, id: Str) {
 // The test can't make up a write whose id and revision agree, so the scene sends those. Most are
 // refused, and it's the refusals that are compared.
 fn try_each_write(outsider: TestClient, id: Str) {
-  (seen, was) = (seen_by(outsider, id), outsider.send(Server.requests.one(id)).wording)
-  rewording = Edit.of(was, Wording { title: "Reworded", details: "" })
-  _ = outsider.post_call(Server.requests.reword(id, rewording))
+  seen = seen_by(outsider, id)
+  _ = outsider.post_call(Server.requests.reword(id, rewording(outsider, id, "Reworded")))
   _ = outsider.post_call(Server.merges.preview(id, id))
   for call in [
     Server.requests.delete(seen),

@@ -2,6 +2,7 @@ import test_tabs { BrowserTab, css }
 import server/scenarios { day, move_clock, wait }
 import ../helpers/accounts { joined, signed_in }
 import ../helpers/actions { mark, posted, vote_for }
+import ../helpers/readings { figures }
 import ../helpers/sample_board { sample_board }
 import ../main { play }
 import ../requests
@@ -73,7 +74,7 @@ test "a vote that's let go after the clock is set back doesn't stay in the chart
     wait(day * 2)
     ann.send(Server.votes.renew(id))
     move_clock(-day)
-    expect ann.send(Server.requests.one(id)).support.strength == 6
+    expect figures(ann, id) == (6, 1)
 
     ann.send(Server.votes.let_go(id))
     wait(day * 4)

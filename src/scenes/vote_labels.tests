@@ -2,11 +2,10 @@
 import test_tabs { BrowserTab, css }
 import server/scenarios { TestClient, anonymous, becomes_true, checkpoint, day, kill, start, wait }
 import ../comments
-import ../helpers/accounts { address_of, invited, joined, mailed_code, signed_in }
+import ../helpers/accounts { invited, joined, signed_in }
 import ../helpers/actions { comment_on, mark, merge_into, posted, vote_for }
 import ../main { play }
 import ../people
-import ../reset
 import ../roles { Role }
 import ../votes
 
@@ -161,17 +160,9 @@ test "a merge moves a label to the kept request, and leaves none under the merge
   })
 }
 
-// Unlike `invited`, this takes a name that isn't part of their address.
-fn invited_as(name: Str, mailbox: Str, role: Role) -> TestClient {
-  since = checkpoint()
-  signed_in("admin").send(Server.people.invite(name, address_of(mailbox), role))
-  anonymous().send(Server.reset.set_password(mailed_code(mailbox, since), "a-password"))
-  signed_in(mailbox)
-}
-
 test "a label goes by the person and not their name, and follows the team's badge" {
   play(() => {
-    (first, second) = (invited_as("Sam", "sam1", :customer), invited_as("Sam", "sam2", :customer))
+    (first, second) = (invited("sam1", shown_as: "Sam").0, invited("sam2", shown_as: "Sam").0)
     (id, pat) = (posted(joined("ann"), "Export to CSV"), invited("pat", :manager).0)
     for writer in [first, second] { comment_on(writer, id, "Yes, please.") }
     vote_for(second, id)
@@ -191,7 +182,8 @@ test "a label goes by the person and not their name, and follows the team's badg
 test "a label fits on a phone, beside the longest name and the team's badge" {
   set_time_limit(120s)
   play(() => {
-    pat = invited_as(each("W".repeat(100), "Wilhelmina".pad_end(20).repeat(5)), "pat", :manager)
+    name = each("W".repeat(100), "Wilhelmina".pad_end(20).repeat(5))
+    (pat, _) = invited("pat", :manager, shown_as: name)
     id = posted(pat, "Export to CSV")
     comment_on(pat, id, "I want it too.")
     tab = pat.open_tab("/requests/{id}")
