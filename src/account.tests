@@ -1,7 +1,5 @@
 import test_tabs { BrowserTab, open_tab }
-import server/scenarios {
-  Call, Checkpoint, Reply, TestClient, anonymous, as_user, becomes_true, checkpoint, last_as_reply,
-}
+import server/scenarios { TestClient, anonymous, checkpoint, day, wait }
 import ./helpers/accounts { joined, mailed_code, post_join }
 import ./helpers/screens { sign_in_by_form }
 import ./main { play }
@@ -28,5 +26,32 @@ test "nobody joins without the code that was mailed to their address" with scena
     refusal = if anyone_may_join { "That code is wrong" } else { "You need an invitation" }
     expect post_join("bo", code).contains(refusal)
     expect anonymous().send(Server.account.sign_in("bo@example.com", "a-password")) fails _
+  })
+}
+
+fn is_signed_in(client: TestClient) -> Bool {
+  _ = client.send(Server.account.my_name()) catch refusal {
+    expect refusal.kind is :signed_out
+    return false
+  }
+
+  true
+}
+
+test "a sign-in lasts for a year, or 210 days without a visit" with scenarios {
+  play(() => {
+    (ann, bo, cy) = (joined("ann"), joined("bo"), joined("cy"))
+    var today = 0
+    for (visit_day, visitor, is_let_in) in [
+      (180, cy, true),
+      (209, ann, true),
+      (211, bo, false),
+      (364, cy, true),
+      (366, cy, false),
+    ] {
+      wait(day * (visit_day - today))
+      today = visit_day
+      expect is_signed_in(visitor) == is_let_in
+    }
   })
 }

@@ -1,18 +1,34 @@
-import test_tabs
+import test_tabs { css }
 import server/scenarios {
   Checkpoint, PeerResponse, checkpoint, day, kill, move_clock, set_peer, start, wait,
 }
-import ./helpers/accounts { invited, joined, signed_in }
-import ./helpers/actions { mark, merge_into, posted }
+import ./decisions
+import ./helpers/accounts { id_of, invited, joined, signed_in }
+import ./helpers/actions { mark, merge_into, posted, vote_for }
+import ./helpers/readings { figures }
 import ./helpers/sample_merges { Duplicates, duplicates }
 import ./main { play }
 import ./people
+import ./reminders
 import ./votes
 
 with scenarios
 
 fn mail_to(name: Str, since: Checkpoint) -> List<Text> {
   since.outgoing_calls("MAIL {name}@example.com").map(call => copy call.body)
+}
+
+// Waits from this day until the last, and returns the days on which they're emailed. Each ends at
+// 9:00. By day 185, a vote from day 0 has run out.
+fn days_with_mail(name: Str, this_day: Int, last_day: Int = 185) -> List<Int> {
+  var days = List<Int>()
+  for today in this_day + 1..=last_day {
+    since = checkpoint()
+    wait(day, jumps: 4)
+    for _ in mail_to(name, since) { days.push(today) }
+  }
+
+  days
 }
 
 test "one email lists a person's weak votes, and comes at most once in thirty days" {
@@ -75,6 +91,56 @@ test "there's no email for someone who has turned it off, or has been disabled" 
     since = checkpoint()
     wait(day * 125)
     expect ["ann", "bo", "cy"].map(name => mail_to(name, since).size) == [0, 0, 1]
+  })
+}
+
+test "a disabled person's vote goes on fading, and their reminders wait until they're enabled" {
+  set_time_limit(5m)
+  play(() => {
+    (id, admin) = (posted(joined("ann"), "Dark mode"), signed_in("admin"))
+    vote_for(joined("bo"), id)
+    wait(day * 10)
+    admin.send(Server.people.set_disabled(id_of(admin, "bo"), true))
+    expect days_with_mail("bo", 10, last_day: 35).is_empty()
+    expect figures(admin, id) == (10, 2)
+    expect admin.send(Server.decisions.voters(id)).map(it => "{it.name} {it.points}").sorted()
+      == ["ann 5", "bo 5"]
+    expect days_with_mail("bo", 35, last_day: 140).is_empty()
+    admin.send(Server.people.set_disabled(id_of(admin, "bo"), false))
+    expect days_with_mail("bo", 140, last_day: 210) == [141, 172]
+  })
+}
+
+test "someone who turns reminders on again is emailed that night" {
+  set_time_limit(5m)
+  play(() => {
+    ann = joined("ann")
+    (_, since) = (posted(ann, "Dark mode"), checkpoint())
+    ann.send(Server.reminders.turn(false))
+    wait(day * 160)
+    ann.send(Server.reminders.turn(true))
+    expect days_with_mail("ann", 160, last_day: 200) == [161]
+    [only] = mail_to("ann", since) else panic("there should be one email")
+    expect only.lines().has("- Dark mode (1 point left)")
+  })
+}
+
+test "a declined request's votes fade with no reminder, until it's reopened" with test_tabs {
+  set_time_limit(5m)
+  play(() => {
+    (ann, admin) = (joined("ann"), signed_in("admin"))
+    (id, since) = (posted(ann, "Dark mode"), checkpoint())
+    wait(day * 10)
+    mark(admin, id, :declined)
+    wait(day * 120)
+    expect mail_to("ann", since).is_empty()
+    tab = ann.open_tab("/requests/{id}")
+    expect tab.is_visible("2 points") and tab.count(css("aside button")) == 0
+    expect tab.is_visible("Voting is closed, and its votes go on fading.")
+    tab.close()
+
+    mark(admin, id, :open)
+    expect days_with_mail("ann", 130, last_day: 200) == [131, 162]
   })
 }
 
@@ -144,25 +210,13 @@ fn run_fast(by: Duration) {
   move_clock(-by)
 }
 
-// The days on which Ann is emailed, from now until her vote has run out. Each ends at 9:00.
-fn days_with_mail(this_day: Int) -> List<Int> {
-  var days = List<Int>()
-  for today in this_day + 1..=185 {
-    since = checkpoint()
-    wait(day, jumps: 4)
-    for _ in mail_to("ann", since) { days.push(today) }
-  }
-
-  days
-}
-
 test "after ten minutes of a fast clock, reminders come on the days that they would have" {
   set_time_limit(5m)
   play(() => {
     _ = posted(joined("ann"), "Dark mode")
     wait(day * 10)
     run_fast(day * each(150, 125))
-    expect days_with_mail(10) == [121, 152]
+    expect days_with_mail("ann", 10) == [121, 152]
   })
 }
 
@@ -184,7 +238,7 @@ test "however far ahead the clock was, and whatever failed meanwhile, no warning
     wait(day * 108)
 
     // If the clock showed day 121, that night's round has been made, with or without an email.
-    expect days_with_mail(118) == match (days_ahead, relay) {
+    expect days_with_mail("ann", 118) == match (days_ahead, relay) {
       (111, :ok) => [152]
       (111, _) => [122, 153]
       else => [121, 152]
@@ -204,7 +258,7 @@ test "nor is one that an outage was already holding up when the clock jumped" {
     wait(day)
     run_fast(day * days_ahead)
     set_peer("smtp", :ok)
-    expect days_with_mail(121) == [122, second_day]
+    expect days_with_mail("ann", 121) == [122, second_day]
   })
 }
 

@@ -26,6 +26,9 @@ pub fn join_call(name: Str, code: Text?) -> Call {
 
 pub fn post_join(name: Str, code: Text?) -> Reply { join_call(name, code).send() }
 
+// Asks for a code, and sends it back.
+pub fn try_to_join(name: Str) -> Reply { join_call(name, code_to_join(name)).send() }
+
 pub fn code_to_join(name: Str) -> Text {
   since = checkpoint()
   _ = post_join(name, none)

@@ -1,9 +1,10 @@
 import test_tabs { css }
 import server/scenarios { becomes_true, day, wait }
 import ../comments
-import ../helpers/accounts { joined, signed_in }
+import ../helpers/accounts { invited, joined, signed_in }
 import ../helpers/actions { comment_on, delete_request, posted, subject_seen_by }
 import ../main { play }
+import ../people
 
 with scenarios, test_tabs
 
@@ -22,6 +23,35 @@ test "comments appear in order under their own request, and a manager's are mark
     expect tab.texts(css(".discussion strong")) == ["ann", "Admin"]
     expect tab.texts(css(".discussion li:first-child .badge")).is_empty()
     expect tab.texts(css(".discussion li:last-child .badge")) == ["Product team"]
+  })
+}
+
+test "a comment is marked as the product team's by its writer's role when they wrote it" {
+  play(() => {
+    ((pat, pat_id), (ann, ann_id)) = (invited("pat", :manager), invited("ann"))
+    (id, admin) = (posted(ann, "Dark mode"), signed_in("admin"))
+    for writer in [pat, ann] { comment_on(writer, id, "Before.") }
+    admin.send(Server.people.set_role(pat_id, :customer))
+    admin.send(Server.people.set_role(ann_id, :manager))
+    for writer in [pat, ann] { comment_on(writer, id, "After.") }
+    tab = admin.open_tab("/requests/{id}")
+    expect [1, 2, 3, 4].map(n => tab.texts(css(".discussion li:nth-child({n}) .badge")).join(""))
+      == ["Product team", "", "", "Product team"]
+  })
+}
+
+test "a comment can have 2,000 characters, and a longer one stays in its field" {
+  play(() => {
+    (ann, longest) = (joined("ann"), "é".repeat(2_000))
+    tab = ann.open_tab("/requests/{posted(ann, "Dark mode")}")
+    for text in [longest, "{longest}é"] {
+      tab.type("Your comment", text)
+      tab.click("Comment")
+      expect tab.texts(css(".discussion .written")) == [longest]
+    }
+
+    expect tab.is_visible("Write a comment of up to 2,000 characters.")
+    expect tab.value("Your comment") == "{longest}é"
   })
 }
 

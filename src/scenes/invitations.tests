@@ -1,9 +1,9 @@
 import random
 import tasks
 import test_tabs { open_tab }
-import server/scenarios { Call, TestClient, anonymous, checkpoint, kill, start }
+import server/scenarios { Call, TestClient, anonymous, checkpoint, day, kill, start, wait }
 import ../account
-import ../helpers/accounts { address_of, id_of, invited, joined, link_for, signed_in }
+import ../helpers/accounts { address_of, id_of, invited, joined, link_for, signed_in, try_to_join }
 import ../helpers/races { race_against }
 import ../main { play }
 import ../people
@@ -69,6 +69,20 @@ test "an invitation belongs to whoever last sent it or changed its role" {
     admin.send(Server.people.set_role(pat_id, :admin))
     admin.send(Server.people.set_disabled(eve_id, true))
     expect [dis_link, flos_link, guss_link].map(code => accepts(code)) == [false, true, true]
+  })
+}
+
+test "an expired invitation holds its mailbox until it's withdrawn" {
+  play(() => {
+    (admin, (pat, pat_id)) = (signed_in("admin"), invited("pat", :manager))
+    code = link_for(pat, "cy", :customer)
+    wait(day * 8)
+    expect not accepts(code) and listed(admin) == ["Admin", "pat", "cy"]
+    expect try_to_join("cy+1").contains("This mailbox already has an account.")
+
+    admin.send(Server.people.set_role(pat_id, :customer))
+    expect listed(admin) == ["Admin", "pat"]
+    expect try_to_join("cy+1").status() == 200
   })
 }
 

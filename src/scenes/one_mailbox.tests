@@ -3,7 +3,9 @@ import tasks
 import test_tabs { BrowserTab, css, open_tab }
 import server/scenarios { Reply, anonymous, checkpoint, kill, start, wait }
 import ../account
-import ../helpers/accounts { code_to_join, invited, join_call, joined, mailed_code, signed_in }
+import ../helpers/accounts {
+  code_to_join, invited, join_call, joined, mailed_code, signed_in, try_to_join,
+}
 import ../helpers/races { race }
 import ../helpers/screens { ask_to_join, join_by_form, sign_in_by_form }
 import ../main { play }
@@ -13,8 +15,6 @@ import ../reset
 with scenarios
 
 const refusal = "This mailbox already has an account."
-
-fn try_to_join(name: Str) -> Reply { join_call(name, code_to_join(name)).send() }
 
 // In the order that they were added, after the admin's.
 fn addresses() -> List<Text> {

@@ -82,6 +82,23 @@ test "rewriting a note doesn't change who planned a request, or when" {
   })
 }
 
+test "a note can have 1,000 characters, and a longer one stays in its field" {
+  play(() => {
+    (field, longest) = ("Note to customers (optional)", "é".repeat(1_000))
+    (id, (pat, _)) = (posted(joined("ann"), "Dark mode"), invited("pat", :manager))
+    tab = pat.open_tab("/requests/{id}")
+    tab.click("Mark as planned")
+    tab.type(field, "{longest}é")
+    tab.click("Save decision")
+    expect tab.is_visible("Keep the note to 1,000 characters.") and tab.value(field) == "{longest}é"
+    expect pat.send(Server.requests.one(id)).status == :open
+
+    tab.type(field, longest)
+    tab.click("Save decision")
+    expect tab.texts(css(".byline .badge, .decision .written")) == ["Planned", longest]
+  })
+}
+
 test "a click beside the dialog doesn't lose a manager's note" {
   play(() => {
     tab = signed_in("admin").open_tab("/requests/{posted(joined("ann"), "Dark mode")}")
