@@ -10,11 +10,6 @@ pub fn State.request(self, id: Str) -> Request {
     else fail calls.not_found("That request isn't on the board. It may have been deleted.")
 }
 
-// A merged request is in none of the board's tabs.
-pub spec fn State.is_listed(self, id: Str, status: Status) -> Bool {
-  @requests.row(id) is some(request) and request.status == status and request.merge is none
-}
-
 // Oldest first.
 pub fn State.request_ids(self, status: Status) -> List<Text> {
   claim every id: Text { result.has(id) == @is_listed(id, status) }
@@ -39,47 +34,15 @@ pub fn State.merged_wordings(self) -> List<(Text, Wording)> {
   @requests.all_by(it => it.kept).map(row => (row.walk_key(), row.value().wording))
 }
 
-pub fn State.is_merged(self, id: Str) -> Bool { @requests.get(id)?.merge is not none }
-
-const merged_away = "This request has been merged into another."
-
-// This comes before any other refusal about a request.
-pub fn State.check_not_merged(self, id: Str) {
-  if @is_merged(id) { fail calls.invalid(merged_away) }
-}
-
-pub fn State.check_may_merge(self, id: Str, kept_id: Str) {
-  @check_not_merged(id)
-  @check_not_merged(kept_id)
-  if id == kept_id { fail calls.invalid("A request can't be merged into itself.") }
-  check_is_open_to_merge(@request(id))
-  check_is_open_to_merge(@request(kept_id))
-}
-
-fn check_is_open_to_merge(request: Request) {
-  if request.status != :open {
-    fail calls.invalid(
-      "“{request.wording.shown_title()}” has been {request.status.name}, and only open requests can be merged."
-    )
-  }
-}
-
-pub fn State.check_voting_is_open(self, id: Str) {
-  @check_not_merged(id)
-  status = @request(id).status
-  if status != :open {
-    fail calls.invalid("This request has been {status.name}, so voting is closed.")
-  }
-}
-
 // Returns why the user may not reword this request, or none if they may. The page asks this too, so
 // it offers only what the server would allow.
 pub fn State.why_not_reword(self, user: User, id: Str) -> Text? {
   request = @request(id)
-  if request.merge is not none { return merged_away }
+  phase = request.phase()
+  if phase == :merged { return merged_away }
   if request.author_id != user.id { return "Only its author can change a request." }
-  if request.status != :open {
-    return "This request has been {request.status.name}, so it can't be changed."
+  if phase != :open {
+    return "This request has been {phase.name}, so it can't be changed."
   }
 
   // One of the votes is its author's.
@@ -103,11 +66,7 @@ pub fn State.why_not_reword(self, user: User, id: Str) -> Text? {
 }
 
 pub fn State.why_not_delete(self, user: User, id: Str) -> Text? {
-  request = @request(id)
-  if is_manager(user.role) and (request.status == :declined or request.merge is not none) {
-    return none
-  }
-
+  if is_manager(user.role) and @request(id).phase() is :declined | :merged { return none }
   @why_not_reword(user, id)
 }
 
@@ -188,14 +147,11 @@ pub fn State.own_vote(self, user: User, request_id: Str) -> Vote? {
   @votes.get((request_id, user.id))
 }
 
-// By request id.
-pub fn State.own_votes(self, user: User) -> List<(Text, Vote)> {
-  claim every (id, vote) in result { @saved_vote(id, user.id) == vote }
-  claim every id: Text {
-    if @saved_vote(id, user.id) is some(vote) { result.has((id, vote)) }
-  }
+// Those that count, by request id.
+pub fn State.own_votes(self, user: User) -> List<(Text, Vote)> { @counted_votes_of(user.id) }
 
-  @votes.all_with_key(it => it.voter, user.id).map(row => (row.key().0, row.value()))
+pub fn State.own_merged_requests(self, user: User) -> List<(Text, Request)> {
+  @merged_requests_of(user.id)
 }
 
 // How someone's vote for a request stands, in what it adds to the score. A held vote that has
@@ -207,8 +163,7 @@ pub type Backing = held(Points) | let_go
 pub fn State.backing(self, user: User, request_id: Str, voter_id: Str, now: Moment) -> Backing? {
   if voter_id != user.id and not is_manager(user.role) { return none }
   request = try @requests.get(request_id)
-  if request.merge is not none { return none }
-  vote = try @votes.get((request_id, voter_id))
+  vote = try @counted_vote(request_id, request, voter_id)
   if vote is :let_go { Backing.let_go } else { Backing.held(vote.points(request.clock(now))) }
 }
 
@@ -221,8 +176,7 @@ pub fn State.thawed_strength(self, user: User, request_id: Str, now: Moment) -> 
 
 // By voter id. Only an export that refuses customers has a Staff to pass.
 pub fn State.voters(self, _manager: Staff, request_id: Str) -> List<(Text, Vote)> {
-  if @is_merged(request_id) { return [] }
-  @votes.all().under(request_id).map(row => (row.key().1, row.value()))
+  @counted_voters(request_id)
 }
 
 // ## Reminders
@@ -240,7 +194,7 @@ pub fn State.votes_to_remind_of(self, user_id: Str, now: Moment) -> List<WeakVot
   for row in @votes.all_with_key(it => it.voter, user_id) {
     request = @requests.get(row.key().0) else panic("votes are deleted with their request")
     points = row.value().points(now)
-    if request.status == :open and request.merge is none and points is 1 | 2 {
+    if request.phase() == :open and points is 1 | 2 {
       weak_votes.push(WeakVote { title: request.wording.shown_title(), points })
     }
   }

@@ -5,7 +5,7 @@ part of state
 pub data Sample { day: time.Date, support: Support }
 
 // `past` ends with today, or with the day on which the score froze. `forecast` is what follows if
-// nobody votes or renews, and is empty for a frozen score. A merged request has neither.
+// nobody votes or renews, and is empty for a frozen score. Both are empty if no vote counts.
 pub data Trend { past: List<Sample>, forecast: List<Sample> }
 
 // An older request's days are sampled further apart, so that its chart stays small.
@@ -13,12 +13,13 @@ const max_past_samples = 180
 
 pub fn State.trend(self, request_id: Str, now: Moment) -> Trend {
   request = @request(request_id)
-  if request.merge is not none { return Trend { past: [], forecast: [] } }
+  votes = @counted_votes(request_id, request)
+  if votes.is_empty() { return Trend { past: [], forecast: [] } }
   last_day = time.date(request.clock(now))
   var past = @replay(request_id, days_to_sample(time.date(request.posted_at), last_day))
-  past.push(Sample { day: last_day, support: @support(request_id, now) })
+  past.push(Sample { day: last_day, support: tally(votes, request.clock(now)) })
   if request.status.is_frozen() { return Trend { past, forecast: [] } }
-  Trend { past, forecast: forecast(@votes_for(request_id), last_day) }
+  Trend { past, forecast: forecast(votes, last_day) }
 }
 
 // These begin with `first`, and stop short of `last`.

@@ -51,7 +51,7 @@ fn keeps_merged_requests(before: State, after: State) -> Bool {
 
 fn keeps_merged_discussions_closed(before: State, after: State) -> Bool {
   after.comments.all_changes(before.comments, ((id, _), _, comment) => {
-    comment is none or not after.is_merged(id)
+    comment is none or after.requests.get(id)?.merge is none
   })
 }
 

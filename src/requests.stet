@@ -46,13 +46,13 @@ pub data ShownRequest {
   merged_in: List<Link>,
 }
 
-// A merged request's votes have gone to the kept one.
-const no_support = Support { strength: 0, backers: 0, ever_voted: 0 }
-
 export query one(user: User, now: Now, db: State, id: Text) -> ShownRequest {
   claim succeeds == db.requests.has(id)
   claim if succeeds and not db.is_merged(id) { db.has_support(id, now, result.support) }
-  claim if succeeds and db.is_merged(id) { result.support == no_support }
+  claim if succeeds and db.is_merged(id) {
+    result.support == Support { strength: 0, backers: 0, ever_voted: 0 }
+  }
+
   claim if succeeds and result.status == :planned and roles.is_manager(user.role) {
     result.thawed_strength is some(strength) and strength == db.worth_at(id, now)
   }
@@ -74,7 +74,7 @@ export query one(user: User, now: Now, db: State, id: Text) -> ShownRequest {
       }),
     }),
     frozen_at: request.frozen_at,
-    support: if request.merge is none { db.support(id, now) } else { no_support },
+    support: db.support(id, now),
     thawed_strength: db.thawed_strength(user, id, now),
     may_reword: db.why_not_reword(user, id) is none,
     may_delete: db.why_not_delete(user, id) is none,

@@ -31,8 +31,8 @@ spec fn State.saved_votes(self, request_id: Str) -> [Vote] {
   @vote_rows(request_id).map(row => row.1)
 }
 
-// Whether these are the right figures for the request. `Vote.points` and `Request.clock` have
-// claims of their own, from the brief.
+// Whether these are the right figures for a request that's on the board. `Vote.points` and
+// `Request.clock` have claims of their own, from the brief.
 pub spec fn State.has_support(self, request_id: Str, now: Moment, support: Support) -> Bool {
   request = @requests.row(request_id) else return false
   (votes, at) = (@saved_votes(request_id), request.clock(now))

@@ -9,6 +9,7 @@ part posting_rules
 part request_rules
 part rules
 part score_spec
+part state/by_phase
 part vote_rules
 part voting
 
@@ -19,6 +20,7 @@ import server/members
 import server/saved_state { Tx }
 import server/store
 import ../share/fading { Points, Vote }
+import ../share/phase { Phase, phase_of }
 import ../share/status { Status }
 import ../share/wording { CommentText, Note, Wording, is_one_visible_line, shows_something }
 import ./roles { Role, is_manager }
@@ -48,8 +50,7 @@ pub data Request {
   // This goes up with each change, so that nobody acts on a request that they haven't seen.
   revision: Int = 1,
 
-  // A merged request is off the board. Its votes stay as a record of who had voted for it, but
-  // they only count on the kept request.
+  // A merge leaves `status` as it was, so ask `phase()` whether a request is open.
   merge: Merge? = none,
 } where (frozen_at is not none) == status.is_frozen()
 

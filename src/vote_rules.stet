@@ -22,7 +22,10 @@ fn keeps_voters(before: State, after: State) -> Bool {
 
 fn votes_while_open(before: State, after: State) -> Bool {
   after.votes.all_changes(before.votes, ((id, _), _, vote) => {
-    vote is none or (after.requests.get(id)?.status == :open and not after.is_merged(id))
+    vote is none
+      or (after.requests.get(id) is some(request)
+        and request.status == :open
+        and request.merge is none)
   })
 }
 

@@ -5,7 +5,7 @@ import server/backend { Now, Tx, User }
 import ../share/fading { Points, Vote }
 import ../share/status { Status }
 import ./requests { Version }
-import ./state { State }
+import ./state { Request, State }
 
 // `points` is what the vote adds to its request's score, so it's frozen when that is.
 // `merged_titles` names the requests that they had voted for, and that were merged into this one.
@@ -39,9 +39,8 @@ export query mine(user: User, now: Now, db: State) -> List<MyVote> {
     }
   }
 
-  own_votes = db.own_votes(user)
-  merged_titles = titles_by_kept_id(db, own_votes.map(it => copy it.0))
-  own_votes.filter(it => not db.is_merged(it.0)).map(((request_id, vote)) => {
+  merged_titles = titles_by_kept_id(db.own_merged_requests(user))
+  db.own_votes(user).map(((request_id, vote)) => {
     request = db.request(request_id)
     MyVote {
       request_id,
@@ -55,13 +54,10 @@ export query mine(user: User, now: Now, db: State) -> List<MyVote> {
   })
 }
 
-// The titles of those of these requests that have been merged.
-fn titles_by_kept_id(db: State, ids: [Text]) -> Map<Text, List<Text>> {
+fn titles_by_kept_id(merged: [(Text, Request)]) -> Map<Text, List<Text>> {
   var titles = Map<Text, List<Text>>()
-  for id in ids {
-    if db.requests.get(id) is some(request) and request.merge is some(merge) {
-      titles.get_or_insert(merge.kept_id, []).push(request.wording.shown_title())
-    }
+  for (kept_id, request) in merged {
+    titles.get_or_insert(kept_id, []).push(request.wording.shown_title())
   }
 
   titles

@@ -24,10 +24,25 @@ fn State.votes_for(self, request_id: Str) -> List<Vote> {
   found
 }
 
-pub fn State.support(self, request_id: Str, now: Moment) -> Support {
-  claim if @requests.has(request_id) { @has_support(request_id, now, result) }
+// By request id.
+fn State.votes_of(self, voter_id: Str) -> List<(Text, Vote)> {
+  claim every (id, vote) in result { @saved_vote(id, voter_id) == vote }
+  claim every id: Text {
+    if @saved_vote(id, voter_id) is some(vote) { result.has((id, vote)) }
+  }
 
-  tally(@votes_for(request_id), @requests.get(request_id)?.clock(now) else now)
+  @votes.all_with_key(it => it.voter, voter_id).map(row => (row.key().0, row.value()))
+}
+
+pub fn State.support(self, request_id: Str, now: Moment) -> Support {
+  claim if @requests.has(request_id) and not @is_merged(request_id) {
+    @has_support(request_id, now, result)
+  }
+
+  claim if @is_merged(request_id) { result == Support { strength: 0, backers: 0, ever_voted: 0 } }
+
+  request = @requests.get(request_id) else return tally([], now)
+  tally(@counted_votes(request_id, request), request.clock(now))
 }
 
 pub proof fn time_leaves_a_planned_score_alone(db: State, id: Str, now: Moment, later: Moment) {

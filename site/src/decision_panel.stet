@@ -1,17 +1,18 @@
 // A product manager's buttons for a request. Each opens a dialog that asks for a note.
 import calls { Seen }
 import widgets/dialog
+import ../../share/phase { Phase }
 import ../../share/status { Status }
 import ../../share/wording { Note }
 import ../../src/decisions
 import ../../src/requests { ShownRequest, Version }
 import ./words
 
-pub view DecisionPanel(request: ShownRequest) {
+pub view DecisionPanel(request: ShownRequest, phase: Phase) {
   live decision = calls.deciding_on(request.version)
   var chosen: Status? = none
 
-  if request.merge is none {
+  if phase.is_on_board() {
     <div class="card stack decisions">
       <h2>"Decide"</h2>
       for status in choices(request) key status {
@@ -25,7 +26,7 @@ pub view DecisionPanel(request: ShownRequest) {
       status={status}
       on.close={@chosen = none}
       on.save={
-        await Server.decisions.decide(seen_for(request, @decision.seen), status, value)
+        await Server.decisions.decide(seen_for(request, phase, @decision.seen), status, value)
         if @chosen == status { @chosen = none }
       }
     />
@@ -34,8 +35,8 @@ pub view DecisionPanel(request: ShownRequest) {
 
 // The page itself stops a press that follows a change, and says only that there was one. After a
 // merge the press has to reach the server, which gives the real reason.
-fn seen_for(request: ShownRequest, seen: Seen<Version>) -> Seen<Version> {
-  if request.merge is none { return seen }
+fn seen_for(request: ShownRequest, phase: Phase, seen: Seen<Version>) -> Seen<Version> {
+  if phase.is_on_board() { return seen }
 
   // allow(unchecked-edit): the server refuses every decision on a merged request.
   Seen.of(request.version)

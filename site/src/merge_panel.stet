@@ -6,6 +6,7 @@ import extra/data_table/pagination { Pagination }
 import widgets/combobox
 import widgets/dialog
 import widgets/toasts
+import ../../share/phase { Phase }
 import ../../share/wording { Search, longest_search }
 import ../../src/board { Listing }
 import ../../src/merges { Outcome }
@@ -14,11 +15,11 @@ import ./words
 
 type Step = closed | choosing | confirming(kept: Listing)
 
-pub view MergePanel(request: ShownRequest) {
+pub view MergePanel(request: ShownRequest, phase: Phase) {
   live decision = calls.deciding_on(request.version)
   var step = Step.closed
 
-  if request.status == :open and request.merge is none {
+  if phase == :open {
     <button class="start" on.click={@step = :choosing}>"Merge into another request"</button>
   }
   if @step is not :closed {

@@ -4,6 +4,7 @@ import icons { Icon }
 import locale
 import router
 import widgets/dialog
+import ../../share/phase { Phase, phase_of }
 import ../../share/status { Status }
 import ../../src/account
 import ../../src/comments { Subject }
@@ -26,7 +27,7 @@ view RequestScreen(id: Text, edit page: Int = 1) at "/requests/{id}" in Shell {
   live thread = await Server.comments.list(id, @page)
   live my_votes = await Server.votes.mine()
   live is_staff = await Server.account.is_staff()
-  live is_merged = @request.merge is not none
+  live phase = phase_of(@request.status, is_merged: @request.merge is not none)
 
   <title>{@request.wording.title}</title>
   <main class="flow" class.frozen={@request.status.is_frozen()}>
@@ -34,35 +35,39 @@ view RequestScreen(id: Text, edit page: Int = 1) at "/requests/{id}" in Shell {
       <Icon name={icons.arrow_left}/>"{words.status_label(@request.status)} requests"
     </a>
     <div class="request">
-      <article class="stack"><Description request={@request}/></article>
+      <article class="stack"><Description request={@request} phase={@phase}/></article>
       <aside class="stack">
-        if not @is_merged {
-          <ScorePanel request={@request} held={vote_control.held_vote(@my_votes, id)}/>
+        if @phase.is_on_board() {
+          <ScorePanel
+            request={@request}
+            phase={@phase}
+            held={vote_control.held_vote(@my_votes, id)}
+          />
         }
         if @is_staff {
-          <DecisionPanel request={@request}/>
-          <MergePanel request={@request}/>
+          <DecisionPanel request={@request} phase={@phase}/>
+          <MergePanel request={@request} phase={@phase}/>
         }
       </aside>
       <div class="more">
-        if not @is_merged { <TrendChart trend={@trend}/> }
+        if @phase.is_on_board() { <TrendChart trend={@trend}/> }
         <Discussion
           subject={Subject { request_id: id, wording: @request.wording }}
           thread={@thread}
-          is_closed={@is_merged}
+          is_closed={not @phase.is_on_board()}
           on.turn={@page = value}
           on.add={@page = @thread.page_count}
         />
-        if @is_staff and not @is_merged { <VotersTable request_id={id}/> }
+        if @is_staff and @phase.is_on_board() { <VotersTable request_id={id}/> }
       </div>
     </div>
   </main>
 }
 
-view Description(request: ShownRequest) {
+view Description(request: ShownRequest, phase: Phase) {
   <h1>{request.wording.title}</h1>
   <p class="byline">
-    if request.merge is none {
+    if phase.is_on_board() {
       <StatusBadge status={request.status}/>
     } else {
       <span class="badge">"Merged"</span>
@@ -74,7 +79,10 @@ view Description(request: ShownRequest) {
       </a>
     }
     if request.may_delete {
-      <DeleteButton version={request.version} warning={what_goes(request)}/>
+      <DeleteButton
+        version={request.version}
+        warning={what_goes(phase, merged_count: request.merged_in.size)}
+      />
     }
   </p>
   if request.merge is some(merge) { <MergeNotice merge={merge}/> }
@@ -134,12 +142,11 @@ view DeleteButton(version: Version, warning: Text) {
   <button class="small ghost" on.click={await delete()}><Icon name={icons.trash}/>"Delete"</button>
 }
 
-fn what_goes(request: ShownRequest) -> Text {
-  if request.merge is not none {
+fn what_goes(phase: Phase, merged_count: Int) -> Text {
+  if phase == :merged {
     return "Its wording and comments go for good. Its votes stay with the kept request."
   }
 
-  merged_count = request.merged_in.size
   if merged_count == 0 {
     return "Everything that belongs to it goes too, and it can't be brought back."
   }

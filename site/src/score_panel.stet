@@ -1,5 +1,6 @@
 // A request's score, and what the reader can do about it.
 import locale
+import ../../share/phase { Phase }
 import ../../src/requests { ShownRequest }
 import ../../src/votes { MyVote }
 import ./strength_bar { StrengthBar }
@@ -7,8 +8,8 @@ import ./vote_control { BackButton, Embers, LetGoButton, RenewButton }
 import ./vote_stages
 import ./words
 
-pub view ScorePanel(request: ShownRequest, held: MyVote?) {
-  live is_open = request.status == :open
+pub view ScorePanel(request: ShownRequest, phase: Phase, held: MyVote?) {
+  live is_open = phase == :open
 
   <div class="card stack score">
     <StrengthBar support={request.support} most_voters={request.support.ever_voted}/>
