@@ -209,18 +209,7 @@ pub State is saved_state.Stored {
     )
     proved require order
 
-    // These are the harms that the rules above are there to prevent. They're proved, and never run.
-    if not tx.skips_proof {
-      proof other_votes_make_no_difference(before, after)
-      proved require keeps_frozen_scores(before, after, tx.now)
-      proved require remembers_who_decided(before, after)
-      proved require if before.is_valid() { keeps_what_others_backed(before, after, tx) }
-      proved require keeps_what_others_discussed(before, after, tx)
-      proved require keeps_what_managers_noted(before, after)
-      proved require keeps_what_merged_votes_are_worth(before, after)
-      proved require keeps_third_scores(before, after)
-      proved require if before.is_valid() { keeps_moved_votes(before, after) }
-    }
+    rule_out_harms(before, after, tx)
   }
 
   // These are spelled out in links.stet.

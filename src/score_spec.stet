@@ -64,31 +64,6 @@ pub spec fn State.worth_at(self, request_id: Str, at: Moment) -> Int {
   @saved_votes(request_id).sum(vote => Int(vote.points(at)))
 }
 
-// Whether each request that's planned or shipped after a change has, at any time at all, the
-// figures that it had just before that change. That covers the change that plans it, and each one
-// since.
-spec fn keeps_frozen_scores(before: State, after: State, now: Moment) -> Bool {
-  every id: Text, support: Support, later: Moment {
-    if after.requests.row(id)?.status is some(:planned | :shipped) {
-      after.has_support(id, later, support) == before.has_support(id, now, support)
-    }
-  }
-}
-
-spec fn has_same_votes(before: State, after: State, id: Str) -> Bool {
-  every key: (Text, Text) { key.0 != id or after.votes.row(key) == before.votes.row(key) }
-}
-
-proof fn other_votes_make_no_difference(before: State, after: State) {
-  claim every id: Text {
-    if has_same_votes(before, after, id) { identical(after.vote_rows(id), before.vote_rows(id)) }
-  } by {
-    prove every row in before.vote_rows(id) { after.vote_rows(id).has(row) }
-    prove every row in after.vote_rows(id) { before.vote_rows(id).has(row) }
-    same_members_sorted(before.vote_rows(id), after.vote_rows(id), (a, b) => a.0 < b.0)
-  }
-}
-
 // Whether the other board has the same votes for each request, though they may be other people's.
 // The history and the reminders say whose they are too, so those may differ in any way.
 pub spec fn State.differs_only_in_voters(self, other: State) -> Bool {

@@ -2,15 +2,16 @@
 // the reply is sent.
 part access
 part history
-part links
-part merge_rules
+part rules/links
+part rules/merge_rules
 part merging
-part posting_rules
-part request_rules
+part rules/posting_rules
+part rules/request_rules
 part rules
+part rules/harms
 part score_spec
 part state/by_phase
-part vote_rules
+part rules/vote_rules
 part voting
 
 import calls

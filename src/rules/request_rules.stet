@@ -55,19 +55,6 @@ fn decides_as_self(before: State, after: State, tx: Tx) -> Bool {
   })
 }
 
-// The screen says who gave a request its status, and when. That stays true until it has another.
-spec fn remembers_who_decided(before: State, after: State) -> Bool {
-  every id: Text {
-    if before.requests.row(id) is some(earlier)
-        and earlier.decision is some(decision)
-        and after.requests.row(id) is some(request)
-        and request.status == earlier.status {
-      request.decision?.manager_id == decision.manager_id
-        and request.decision?.made_at == decision.made_at
-    }
-  }
-}
-
 // A new request counts as having been open.
 fn is_decided_anew(old_row: Request?, request: Request) -> Bool {
   request.status != (old_row?.status else :open) or request.decision != old_row?.decision
@@ -122,53 +109,6 @@ fn is_theirs_alone(db: State, tx: Tx, id: Str, request: Request) -> Bool {
     and not request.shows_a_note()
     and request.merge is none
     and db.merged_ids(id).is_empty()
-}
-
-// Whoever has voted for a request never finds that someone else has reworded it, or has deleted it
-// without its being declined or merged. This doesn't count votes, as the rules do.
-spec fn keeps_what_others_backed(before: State, after: State, tx: Tx) -> Bool {
-  every id: Text, voter_id: Text {
-    if before.votes.row((id, voter_id)) is not none
-        and voter_id != tx.user_id
-        and before.requests.row(id) is some(backed) {
-      match after.requests.row(id) {
-        some(request) => request.wording == backed.wording
-        none => is_turned_down_or_merged(backed)
-      }
-    }
-  }
-}
-
-spec fn is_turned_down_or_merged(request: Request) -> Bool {
-  request.merge is not none or request.status == :declined
-}
-
-// Nor does anyone whose comment is on a request.
-spec fn keeps_what_others_discussed(before: State, after: State, tx: Tx) -> Bool {
-  every key: (Text, Text) {
-    if before.comments.row(key) is some(comment)
-        and comment.author_id != tx.user_id
-        and before.requests.row(key.0) is some(discussed) {
-      match after.requests.row(key.0) {
-        some(request) => request.wording == discussed.wording
-        none => is_turned_down_or_merged(discussed)
-      }
-    }
-  }
-}
-
-// Nor does a manager whose note is shown on it.
-spec fn keeps_what_managers_noted(before: State, after: State) -> Bool {
-  every id: Text {
-    if before.requests.row(id) is some(noted)
-        and noted.decision is some(decision)
-        and shows_something(decision.note) {
-      match after.requests.row(id) {
-        some(request) => request.wording == noted.wording
-        none => is_turned_down_or_merged(noted)
-      }
-    }
-  }
 }
 
 fn comments_as_self(before: State, after: State, tx: Tx) -> Bool {

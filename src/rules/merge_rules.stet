@@ -99,43 +99,3 @@ fn is_as_fresh(vote: Vote?, other: Vote?) -> Bool {
     some(:held(other_renewal)) => vote is some(:held(renewed_at)) and renewed_at >= other_renewal
   }
 }
-
-// From a merge until they next act, each person's vote is worth just what the stronger of their two
-// would have been. They have one if they had either, and the table has no room for two.
-spec fn keeps_what_merged_votes_are_worth(before: State, after: State) -> Bool {
-  every id: Text, voter_id: Text, at: Moment {
-    if before.requests.row(id)?.merge is none and after.requests.row(id)?.merge is some(merge) {
-      (first, second) =
-        (before.saved_vote(id, voter_id), before.saved_vote(merge.kept_id, voter_id))
-      match after.saved_vote(merge.kept_id, voter_id) {
-        some(vote) => (first is not none or second is not none)
-          and vote.points(at) == max(first?.points(at) else 0, second?.points(at) else 0)
-        none => first is none and second is none
-      }
-    }
-  }
-}
-
-// A merge leaves every other request's votes as they were, along with the moment that they're
-// valued at, and so its score.
-spec fn keeps_third_scores(before: State, after: State) -> Bool {
-  every id: Text, third: Text {
-    if before.requests.row(id)?.merge is none
-        and after.requests.row(id)?.merge is some(merge)
-        and third != merge.kept_id {
-      has_same_votes(before, after, third)
-        and after.requests.row(third)?.frozen_at == before.requests.row(third)?.frozen_at
-    }
-  }
-}
-
-// Whoever voted for a merged request never finds that deleting it has cost them their vote on the
-// kept one, unless that had been declined.
-spec fn keeps_moved_votes(before: State, after: State) -> Bool {
-  every id: Text, voter_id: Text {
-    if before.requests.row(id)?.merge is some(merge) and after.requests.row(id) is none {
-      after.saved_vote(merge.kept_id, voter_id) == before.saved_vote(merge.kept_id, voter_id)
-        or before.requests.row(merge.kept_id)?.status == :declined
-    }
-  }
-}
