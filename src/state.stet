@@ -8,6 +8,7 @@ part merging
 part rules/posting_rules
 part rules/request_rules
 part rules
+part rules/account_rules
 part rules/harms
 part score_spec
 part state/by_phase

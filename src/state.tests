@@ -457,8 +457,8 @@ test "nobody turns another's reminders on or off" {
     == "nobody turns another's reminders on or off"
 }
 
-test "reminders are at least thirty days apart" {
-  rule = "reminders are at least thirty days apart"
+test "a reminder waits thirty days, unless the last is dated over a day ahead" {
+  rule = "a reminder waits thirty days, unless the last is dated over a day ahead"
   expect broken_rule("", db => db.reminded_at.put(each("ann", "cy", "fay"), today)) is none
   expect broken_rule("", db => db.reminded_at.put(each("bo", "ed"), today)) == rule
   expect broken_rule("", db => db.reminded_at.put("cy", long_ago)) == rule

@@ -2,6 +2,44 @@
 // vote is kept, so that one slip can't change both.
 part of state
 
+fn check_merges(before: State, after: State, edit tx: Tx) {
+  only_managers_merge = tx.keeps_rule(
+    "only a manager merges, in their own name and dated now",
+    merges_as_manager(before, after, tx),
+  )
+  proved require only_managers_merge
+
+  both_were_open = tx.keeps_rule(
+    "a merge is of two open requests, and leaves the rest of each as it was",
+    merges_open_requests(before, after),
+  )
+  proved require both_were_open
+
+  fresher_votes_are_kept = tx.keeps_rule(
+    "a merge gives each voter their fresher vote, and changes no other",
+    moves_votes(before, after),
+  )
+  proved require fresher_votes_are_kept
+
+  merged_requests_are_fixed = tx.keeps_rule(
+    "a merged request only changes to lead to the last one kept",
+    only_redirects_merged_requests(before, after),
+  )
+  proved require merged_requests_are_fixed
+
+  merged_discussions_are_closed = tx.keeps_rule(
+    "nobody comments on a merged request",
+    keeps_merged_discussions_closed(before, after),
+  )
+  proved require merged_discussions_are_closed
+
+  other_requests_are_spared = tx.keeps_rule(
+    "deleting a merged request changes no request that stays",
+    spares_remaining_requests(before, after),
+  )
+  proved require other_requests_are_spared
+}
+
 // The merge that this change gives a request, if it does.
 fn new_merge(old_row: Request?, new_row: Request?) -> Merge? {
   if old_row?.merge is none { new_row?.merge } else { none }
@@ -36,7 +74,7 @@ fn merges_open_requests(before: State, after: State) -> Bool {
 }
 
 // A merged request only changes to follow the one that it led to, when that's merged too.
-fn keeps_merged_requests(before: State, after: State) -> Bool {
+fn only_redirects_merged_requests(before: State, after: State) -> Bool {
   after.requests.all_changes(before.requests, (_, old_row, new_row) => {
     (some(earlier), some(request)) = (old_row, new_row) else return true
     merge = earlier.merge else return true

@@ -2,6 +2,24 @@
 // in access.stet can't pass.
 part of state
 
+fn check_posting(before: State, after: State, edit tx: Tx) {
+  posts_are_counted =
+    tx.keeps_rule("each new request or comment is counted", counts_new_posts(before, after, tx))
+  proved require posts_are_counted
+
+  counts_only_go_up = tx.keeps_rule(
+    "a count only goes up, on its own day and by its owner's doing",
+    only_raises_own_counts(before, after, tx),
+  )
+  proved require counts_only_go_up
+
+  limits_are_kept = tx.keeps_rule(
+    "a customer posts at most 20 requests and 100 comments a day",
+    is_manager(tx.role) or stays_within_limits(before, after),
+  )
+  proved require limits_are_kept
+}
+
 fn counts_new_posts(before: State, after: State, tx: Tx) -> Bool {
   today = time.date(tx.now)
   (earlier, counts) = (before.posts_on(today, tx.user_id), after.posts_on(today, tx.user_id))

@@ -2,6 +2,72 @@
 // added, and after it's removed.
 part of state
 
+fn check_requests_and_comments(before: State, after: State, edit tx: Tx) {
+  authors_are_real =
+    tx.keeps_rule("nobody posts a request in another's name", posts_as_self(before, after, tx))
+  proved require authors_are_real
+
+  titles_are_legible =
+    tx.keeps_rule("a title is one line that can be seen", has_legible_titles(before, after))
+  proved require titles_are_legible
+
+  only_managers_decide = tx.keeps_rule(
+    "only a manager decides on a request",
+    is_manager(tx.role) or decides_nothing(before, after),
+  )
+  proved require only_managers_decide
+
+  clocks_stay_stopped = tx.keeps_rule(
+    "a request's clock stops when it's planned, and stays there",
+    keeps_clocks_stopped(before, after, tx),
+  )
+  proved require clocks_stay_stopped
+
+  decisions_are_signed = tx.keeps_rule(
+    "a decision is in its maker's name, and dated now",
+    decides_as_self(before, after, tx),
+  )
+  proved require decisions_are_signed
+
+  shipping_is_in_order = tx.keeps_rule(
+    "only a planned request is shipped, and it only goes back to planned",
+    ships_in_order(before, after),
+  )
+  proved require shipping_is_in_order
+
+  rewording_is_allowed = tx.keeps_rule(
+    "only its author rewords a request, before anyone else acts on it",
+    rewords_only_what_is_theirs_alone(before, after, tx),
+  )
+  proved require rewording_is_allowed
+
+  deleting_is_allowed = tx.keeps_rule(
+    "a request that others want isn't deleted unless it's declined or merged",
+    deletes_only_own_or_set_aside_requests(before, after, tx),
+  )
+  proved require deleting_is_allowed
+
+  bylines_are_fixed = tx.keeps_rule(
+    "a request keeps its author and the time that it was posted",
+    keeps_bylines(before, after, tx),
+  )
+  proved require bylines_are_fixed
+
+  revisions_go_up =
+    tx.keeps_rule("each change to a request raises its revision", raises_revisions(before, after))
+  proved require revisions_go_up
+
+  comments_are_signed =
+    tx.keeps_rule("nobody puts words in another's mouth", comments_as_self(before, after, tx))
+  proved require comments_are_signed
+
+  comment_deleting_is_allowed = tx.keeps_rule(
+    "only its author or a manager deletes a comment",
+    deletes_comments_as_author_or_manager(before, after, tx),
+  )
+  proved require comment_deleting_is_allowed
+}
+
 fn posts_as_self(before: State, after: State, tx: Tx) -> Bool {
   after.requests.all_new_values(before.requests, it => it.author_id, id => id == tx.user_id)
 }
@@ -78,7 +144,7 @@ fn keeps_clocks_stopped(before: State, after: State, tx: Tx) -> Bool {
   })
 }
 
-fn keeps_wording(before: State, after: State, tx: Tx) -> Bool {
+fn rewords_only_what_is_theirs_alone(before: State, after: State, tx: Tx) -> Bool {
   after.requests.all_changes(before.requests, (id, old_row, new_row) => {
     request = old_row else return true
     new_row is none
@@ -87,7 +153,8 @@ fn keeps_wording(before: State, after: State, tx: Tx) -> Bool {
   })
 }
 
-fn keeps_requests(before: State, after: State, tx: Tx) -> Bool {
+// Its author may while it's theirs alone, and a manager once it's declined or merged.
+fn deletes_only_own_or_set_aside_requests(before: State, after: State, tx: Tx) -> Bool {
   after.requests.all_changes(before.requests, (id, old_row, new_row) => {
     request = old_row else return true
     new_row is not none
@@ -121,7 +188,8 @@ fn comments_as_self(before: State, after: State, tx: Tx) -> Bool {
   })
 }
 
-fn keeps_comments(before: State, after: State, tx: Tx) -> Bool {
+// Anyone's comments also go with their request.
+fn deletes_comments_as_author_or_manager(before: State, after: State, tx: Tx) -> Bool {
   after.comments.all_changes(before.comments, ((request_id, _), old_row, new_row) => {
     new_row is not none
       or old_row?.author_id == tx.user_id

@@ -1,7 +1,47 @@
 // What rules.stet asks of a change to the votes. A vote is none once it's removed.
 part of state
 
-// `keeps_voters` says when a vote may be removed.
+fn check_votes(before: State, after: State, edit tx: Tx) {
+  votes_are_own = tx.keeps_rule(
+    "nobody changes another's vote",
+    votes_as_self(before, after, tx) or is_a_merge(before, after),
+  )
+  proved require votes_are_own
+
+  renewals_are_dated_now = tx.keeps_rule(
+    "a renewal is dated now",
+    dates_renewals_now(before, after, tx) or is_a_merge(before, after),
+  )
+  proved require renewals_are_dated_now
+
+  voters_are_remembered = tx.keeps_rule(
+    "a request remembers everyone who voted",
+    removes_votes_only_with_their_request(before, after),
+  )
+  proved require voters_are_remembered
+
+  voting_is_open =
+    tx.keeps_rule("votes only change while their request is open", votes_while_open(before, after))
+  proved require voting_is_open
+
+  earlier_days_are_fixed = tx.keeps_rule(
+    "the history only records today's votes",
+    rewrites_history_only_from_today(before, after, tx),
+  )
+  proved require earlier_days_are_fixed
+
+  votes_are_recorded =
+    tx.keeps_rule("each change to a vote is in the history", records_votes(before, after, tx))
+  proved require votes_are_recorded
+
+  latest_votes_come_last = tx.keeps_rule(
+    "a vote's latest change is the last in its history",
+    records_votes_last(before, after, tx),
+  )
+  proved require latest_votes_come_last
+}
+
+// `removes_votes_only_with_their_request` says when a vote may be removed.
 fn votes_as_self(before: State, after: State, tx: Tx) -> Bool {
   after.votes.all_changes(before.votes, ((_, voter_id), _, vote) => {
     vote is none or voter_id == tx.user_id
@@ -14,7 +54,7 @@ fn dates_renewals_now(before: State, after: State, tx: Tx) -> Bool {
   })
 }
 
-fn keeps_voters(before: State, after: State) -> Bool {
+fn removes_votes_only_with_their_request(before: State, after: State) -> Bool {
   after.votes.all_changes(before.votes, ((id, _), _, vote) => {
     vote is not none or not after.requests.has(id)
   })
@@ -29,9 +69,10 @@ fn votes_while_open(before: State, after: State) -> Bool {
   })
 }
 
-// A row for a later day is from before the clock was set back, and its voter's next change replaces
-// it. So does a merge that moves their vote.
-fn keeps_history(before: State, after: State, tx: Tx) -> Bool {
+// A row is only written for today, and only removed with its request or if it's for a later day.
+// Such a row is from before the clock was set back, and its voter's next change replaces it. So
+// does a merge that moves their vote.
+fn rewrites_history_only_from_today(before: State, after: State, tx: Tx) -> Bool {
   (today, is_merging) = (time.date(tx.now), is_a_merge(before, after))
   after.history.all_changes(before.history, ((id, day, voter_id), _, vote) => {
     if vote is not none {
