@@ -1,5 +1,5 @@
 // What a request's figures mean, in terms of the saved rows. Only claims use this. It goes through
-// the whole table and calls nothing in voting.stet, so that one slip can't change both.
+// the whole table and calls nothing in state/scores.stet, so that one slip can't change both.
 part of state
 
 spec fn State.vote_rows(self, request_id: Str) -> [((Text, Text), Vote)] {

@@ -1,19 +1,26 @@
 // What the server saves. Rows are held in memory, and each change is synced to a log on disk before
 // the reply is sent.
+//
+// Only this module can reach the votes, so the code that reads or changes them is in its parts.
 part access
-part history
-part rules/links
-part rules/merge_rules
-part merging
-part rules/posting_rules
-part rules/request_rules
 part rules
 part rules/account_rules
 part rules/harms
+part rules/links
+part rules/merge_rules
+part rules/posting_rules
+part rules/request_rules
+part rules/vote_rules
 part score_spec
 part state/by_phase
-part rules/vote_rules
-part voting
+part state/daily_counts
+part state/delete_request
+part state/lookups
+part state/save_merge
+part state/save_vote
+part state/scores
+part state/trend
+part state/weak_votes
 
 import calls
 import time
@@ -158,61 +165,4 @@ pub const store_options: saved_state.Options = saved_state.Options {
     idle_timeout: fading.day * 210,
     top_role: Role.admin.rank(),  // So that an admin who leaves can be removed by another.
   },
-}
-
-fn State.posts_on(self, day: time.Date, user_id: Str) -> PostCounts {
-  @post_counts.get((user_id, day)) else PostCounts {}
-}
-
-// The requests that were merged into it go too.
-pub fn State.remove_request(edit self, id: Str) {
-  var ids = @merged_ids(id)
-  ids.push(id)
-  @remove_requests(ids)
-}
-
-fn State.remove_requests(edit self, ids: [Text]) {
-  claim @is_without(old self, ids)
-  claim every id in ids {
-    @votes.count_in(:under(id)) == 0
-      and @history.count_in(:under(id)) == 0
-      and @comments.count_in(:under(id)) == 0
-  }
-
-  spec before = self
-  for done, id in ids {
-    invariant @is_without(before, ids[..done])
-
-    @remove_rows_of(id)
-  }
-}
-
-// Whether this is the earlier board, less these requests and all that belongs to them.
-spec fn State.is_without(self, before: State, ids: [Text]) -> Bool {
-  identical(self, State {
-    ..before,
-    requests: @requests,
-    comments: @comments,
-    votes: @votes,
-    history: @history,
-  })
-    and (every id: Text {
-      @requests.row(id) == if ids.has(id) { none } else { before.requests.row(id) }
-    })
-    and (every key: (Text, Text) {
-      @comments.row(key) == if ids.has(key.0) { none } else { before.comments.row(key) }
-    })
-    and (every key: (Text, Text) {
-      @votes.row(key) == if ids.has(key.0) { none } else { before.votes.row(key) }
-    })
-    and (every key: (Text, time.Date, Text) {
-      @history.row(key) == if ids.has(key.0) { none } else { before.history.row(key) }
-    })
-}
-
-fn State.remove_rows_of(edit self, id: Str) {
-  @requests.remove(id)
-  _ = @comments.remove_range(:under(id))
-  _ = @votes.remove_range(:under(id))
-  _ = @history.remove_range(:under(id))
 }

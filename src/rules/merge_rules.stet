@@ -1,5 +1,5 @@
-// What rules.stet asks of a merge. This calls nothing in merging.stet, and spells out again which
-// vote is kept, so that one slip can't change both.
+// What rules.stet asks of a merge. This calls nothing in state/save_merge.stet, and spells out
+// again which vote is kept, so that one slip can't change both.
 part of state
 
 fn check_merges(before: State, after: State, edit tx: Tx) {

@@ -1,5 +1,5 @@
 // What rules.stet asks of the daily counts. The limits are spelled out again here, so that a slip
-// in access.stet can't pass.
+// in state/daily_counts.stet can't pass.
 part of state
 
 fn check_posting(before: State, after: State, edit tx: Tx) {

@@ -94,3 +94,34 @@ fn State.merged_requests_of(self, voter_id: Str) -> List<(Text, Request)> {
 
   found
 }
+
+// ## The saved votes, whether or not they count
+
+fn State.votes_for(self, request_id: Str) -> List<Vote> {
+  claim result == @saved_votes(request_id)
+
+  spec rows = @vote_rows(request_id)
+  var found = List<Vote>()
+  for row in @votes.all().under(request_id) {
+    invariant found.size <= rows.size
+    invariant every i in 0..rows.size { _rest.rows_left().has(rows[i].0) == (i >= found.size) }
+    invariant every i in 0..found.size { found[i] == rows[i].1 }
+
+    prove rows.has((row.key(), row.value()))
+    prove found.size < rows.size
+    prove rows[found.size].0 == row.key()
+    found.push(row.value())
+  }
+
+  found
+}
+
+// By request id.
+fn State.votes_of(self, voter_id: Str) -> List<(Text, Vote)> {
+  claim every (id, vote) in result { @saved_vote(id, voter_id) == vote }
+  claim every id: Text {
+    if @saved_vote(id, voter_id) is some(vote) { result.has((id, vote)) }
+  }
+
+  @votes.all_with_key(it => it.voter, voter_id).map(row => (row.key().0, row.value()))
+}

@@ -1,5 +1,4 @@
-// Merging one request into another. It's the only time that a vote is saved by anyone but its
-// owner.
+// What a merge does to the tables. It's the only time that a vote is saved by anyone but its owner.
 part of state
 
 // The two have to have passed `check_may_merge`.
