@@ -1,6 +1,27 @@
-// Who may see and do what. Queries and mutations get their rows from these functions, and don't
-// test the user themselves.
+// Who may see and do what. Queries and mutations ask these functions, and don't test the user
+// themselves, except by taking `Staff` to refuse every customer.
 part of state
+
+// ## Roles and accounts
+
+// Product managers and admins.
+pub fn is_on_the_team(user: User) -> Bool { is_manager(user.role) }
+
+pub fn may_give_roles(user: User) -> Bool { user.role >= Role.admin.rank() }
+
+pub fn check_may_give_roles(staff: Staff) { roles.check_at_least(staff.role, :admin) }
+
+pub fn check_may_invite(staff: Staff, role: Role) {
+  if role is not :customer { check_may_give_roles(staff) }
+}
+
+// Staff can change those of a lower rank, and admins can also demote or disable each other. Nobody
+// can change their own account, so an admin is always left. This is what the People screen offers,
+// and `members.as_staff` is what enforces it.
+pub fn may_change_account(staff: Staff, member: members.Member) -> Bool {
+  member.role < staff.role
+    or (member.role == staff.role and staff.role >= Role.admin.rank() and member.id != staff.id)
+}
 
 // ## Requests
 // Everyone who is signed in may read every request.
@@ -81,7 +102,7 @@ pub fn State.backing(self, user: User, request_id: Str, voter_id: Str, now: Mome
 }
 
 // What a planned request would score if its freeze ended now. Only a manager can end one, so only
-// they're told.
+// they're told. A planned request can't be merged, so all of its votes count.
 pub fn State.thawed_strength(self, user: User, request_id: Str, now: Moment) -> Int? {
   if not is_manager(user.role) or @request(request_id).status != :planned { return none }
   tally(@votes_for(request_id), now).strength

@@ -5,8 +5,7 @@ import ../share/joining { anyone_may_join }
 import ../share/wording { without_direction_codes }
 import ./account_mail
 import ./mailboxes
-import ./roles { Role }
-import ./state { database, State }
+import ./state { State, database, is_on_the_team, may_give_roles }
 
 pub type UserName = state.UserName
 
@@ -16,8 +15,8 @@ pub fn name_of(db: State, user_id: Str) -> Text {
 
 export query my_name(user: User, db: State) -> Text { name_of(db, user.id) }
 
-export query is_staff(user: User) -> Bool { roles.is_manager(user.role) }
-export query is_admin(user: User) -> Bool { user.role >= Role.admin.rank() }
+export query is_staff(user: User) -> Bool { is_on_the_team(user) }
+export query is_admin(user: User) -> Bool { may_give_roles(user) }
 
 // The page calls this twice: the first call mails a code, and the second brings it. Without that, a
 // stranger could take someone's address, and be given their records by staff who go by it. The

@@ -5,7 +5,7 @@ import ../share/wording { CommentText, Wording }
 import ./account
 import ./paging
 import ./roles
-import ./state { Backing, Comment, State }
+import ./state { Backing, Comment, State, is_on_the_team }
 
 pub data ShownComment {
   key id: Text,
@@ -89,7 +89,7 @@ export mutation add(
   db.count_post(tx, :comment)
   db.comments.insert((request_id, tx.new_id()), Comment {
     author_id: user.id,
-    is_from_manager: roles.is_manager(user.role),
+    is_from_manager: is_on_the_team(user),
     posted_at: tx.now,
     text,
   })
