@@ -5,7 +5,8 @@ import server/scenarios {
 import ./decisions
 import ./helpers/accounts { id_of, invited, joined, signed_in }
 import ./helpers/actions { mark, merge_into, posted, vote_for }
-import ./helpers/readings { figures }
+import ./helpers/earlier_release { play_after_upgrade }
+import ./helpers/readings { figures, titles }
 import ./helpers/sample_merges { Duplicates, duplicates }
 import ./main { play }
 import ./people
@@ -144,10 +145,15 @@ test "a declined request's votes fade with no reminder, until it's reopened" wit
   })
 }
 
-test "a title can't add lines of its own to an email" {
-  title: Text = "Dark{each("\n\n", "\r", "\u{85}", "\u{2028}")}mode"
-  text = reminder_text([WeakVote { title, points: 1 }], "https://app.example")
-  expect text.lines().has("- Dark mode (1 point left)")
+test "an old title can't add lines of its own to an email, though a screen is sent it as it is" {
+  saved = ["\n\n", "\r", "\u{85}", "\u{2028}"].map(it => "Dark{it}mode")
+  play_after_upgrade("Eve", saved, _ => {
+    expect titles(signed_in("eve")) == saved
+    since = checkpoint()
+    wait(day * 122)
+    [only] = mail_to("eve", since) else panic("there should be one email")
+    expect only.lines().count(line => line == "- Dark mode (2 points left)") == 4
+  })
 }
 
 test "an email that an outage delayed isn't followed by another within thirty days" {

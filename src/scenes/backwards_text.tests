@@ -111,7 +111,10 @@ test "a saved title is searched for and reworded as it's shown" {
 
 test "a saved title that has nothing else can still be opened and commented on" {
   play_after_upgrade("Eve", [each("\u{202e}", " \u{2067} ")], _ => {
-    tab = joined("bo").open_tab("/")
+    bo = joined("bo")
+    expect titles(bo, search: "untitled").is_empty()  // That word isn't its author's.
+    expect bo.send(Server.similar.to_title("Untitled")).is_empty()
+    tab = bo.open_tab("/")
     tab.click("Untitled")
     tab.type("Your comment", "What's this?")
     tab.click("Comment")
