@@ -8,14 +8,14 @@ pub type Title = Text
 // A title is the link to its request, and a line in other people's email. This isn't in Title's
 // `where`, since a title that's already saved has to stay readable even if it fails.
 pub fn is_one_visible_line(title: Str) -> Bool {
-  claim if result { leaves_other_words_alone(title) }
+  claim if result { has_no_direction_codes(title) }
 
-  shows_something(title) and not title.chars.any(disturbs_a_line)
+  shows_something(title) and not title.chars.any(is_control_or_line_break)
 }
 
-// Whether it's without Unicode's embeddings, overrides and isolates, which can turn the words that
-// follow it backwards.
-pub spec fn leaves_other_words_alone(text: Str) -> Bool {
+// Those are Unicode's embeddings, overrides and isolates, which can turn the words that follow them
+// backwards.
+pub spec fn has_no_direction_codes(text: Str) -> Bool {
   text.chars.all(c => not (0x202a <= Int(c) <= 0x202e or 0x2066 <= Int(c) <= 0x2069))
 }
 
@@ -29,7 +29,8 @@ fn is_visible(c: Char) -> Bool {
     and not unicode.is_default_ignorable(c)
 }
 
-fn disturbs_a_line(c: Char) -> Bool {
+// A direction code counts as a control, and a tab doesn't.
+fn is_control_or_line_break(c: Char) -> Bool {
   is_direction_code(c)
     or (c != '\t' and unicode.category(c) is :control | :line_separator | :paragraph_separator)
 }
@@ -38,8 +39,8 @@ fn is_direction_code(c: Char) -> Bool { c is '\u{202a}'..='\u{202e}' | '\u{2066}
 
 // Names and titles are shown among our own words, so they go through this first.
 pub fn without_direction_codes(text: Str) -> Text {
-  claim leaves_other_words_alone(result)
-  claim if leaves_other_words_alone(text) { result == text }
+  claim has_no_direction_codes(result)
+  claim if has_no_direction_codes(text) { result == text }
 
   if not text.chars.any(is_direction_code) { return text }
   var kept = ""
@@ -53,17 +54,6 @@ pub fn without_direction_codes(text: Str) -> Text {
 pub type Details = Text where it.char_count() <= 4_000, "Keep the details to 4,000 characters."
 
 pub data Wording { title: Title, details: Details }
-
-// An earlier release may have saved a title that has direction codes, or even nothing else.
-pub fn Wording.shown_title(self) -> Title {
-  claim leaves_other_words_alone(result)
-  claim if leaves_other_words_alone(@title) { result == @title }
-
-  Title.of(without_direction_codes(@title)) else "Untitled"
-}
-
-// A page is sent this, so it's also what a comment or a rewording has to have seen.
-pub fn Wording.as_shown(self) -> Wording { Wording { ..self, title: @shown_title() } }
 
 // A product manager's reason for a decision.
 pub type Note = Text where it.char_count() <= 1_000, "Keep the note to 1,000 characters."

@@ -8,7 +8,7 @@ import ./account
 import ./paging
 import ./ranking { Standing }
 import ./requests { Version }
-import ./state { State }
+import ./state { State, shown_title }
 
 pub type Order = strongest | most_voters | newest
 
@@ -50,7 +50,7 @@ export query list(
   claim if succeeds {
     every it in result.listings {
       db.requests.row(it.version.id) is some(request)
-        and (request.status, request.wording.shown_title()) == (status, it.title)
+        and (request.status, shown_title(request.wording)) == (status, it.title)
         and db.has_support(it.version.id, now, it.standing.support)
     }
   }
@@ -76,8 +76,9 @@ export query list(
   if not search.is_blank() {
     folded_search = text_search.fold(search)
     kept_ids = found_through_merges(db, folded_search)
-    found =
-      all.filter(it => kept_ids.has(it.id) or matches(db.request(it.id).wording, folded_search))
+    found = all.filter(
+      it => kept_ids.has(it.id) or matches(db.saved_request(it.id).wording, folded_search)
+    )
   }
 
   match order {
@@ -114,12 +115,12 @@ fn matches(wording: Wording, folded_search: Str) -> Bool {
 fn listing(db: State, standing: Standing) -> Listing {
   proved require db.requests.row(standing.id) is not none
   claim (result.version.id, result.standing) == (standing.id, standing)
-  claim db.requests.row(standing.id)?.wording.shown_title() == result.title
+  claim db.requests.row(standing.id) is some(saved) and shown_title(saved.wording) == result.title
 
-  request = db.requests.get(standing.id) else panic("the ranking came from the table")
+  request = db.find_request(standing.id) else panic("the ranking came from the table")
   Listing {
     version: Version { id: standing.id, revision: request.revision },
-    title: request.wording.shown_title(),
+    title: request.wording.title,
     author: account.name_of(db, request.author_id),
     posted_at: request.posted_at,
     standing,

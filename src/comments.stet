@@ -5,7 +5,7 @@ import ../share/wording { CommentText, Wording }
 import ./account
 import ./paging
 import ./roles
-import ./state { Backing, Comment, State, is_on_the_team }
+import ./state { Backing, Comment, State, is_on_the_team, shown_title }
 
 pub data ShownComment {
   key id: Text,
@@ -74,7 +74,9 @@ export mutation add(
   text: CommentText,
 ) {
   claim succeeds
-    == ((old db).requests.row(seen.value.request_id)?.wording.as_shown() == seen.value.wording
+    == ((old db).requests.row(seen.value.request_id) is some(request)
+      and shown_title(request.wording) == seen.value.wording.title
+      and request.wording.details == seen.value.wording.details
       and not (old db).is_merged(seen.value.request_id)
       and (old db).may_post(tx, :comment))
   claim db.has_same_votes_as(old db)
@@ -82,7 +84,7 @@ export mutation add(
   request_id = seen.value.request_id
   db.check_not_merged(request_id)
   seen.check_unchanged(
-    Subject { request_id, wording: db.request(request_id).wording.as_shown() },
+    Subject { request_id, wording: db.request(request_id).wording },
     message: "This request has been reworded. Read it again before you send your comment.",
   )
 

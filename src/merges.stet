@@ -16,7 +16,7 @@ export query preview(staff: Staff, now: Now, db: State, id: Text, kept_id: Text)
   kept = db.request(kept_id)
   :possible(Outcome {
     version: Version { id: kept_id, revision: kept.revision },
-    title: kept.wording.shown_title(),
+    title: kept.wording.title,
     before: db.support(kept_id, now),
     after: db.support_if_merged(staff, id, kept_id, now),
   })

@@ -7,7 +7,9 @@ import ./board
 import ./comments { Subject }
 import ./decisions
 import ./helpers/accounts { invited, joined, signed_in }
-import ./helpers/actions { comment_on, delete_request, mark, merge_into, merged_away, posted, reword, seen_by, vote_for }
+import ./helpers/actions {
+  comment_on, delete_request, mark, merge_into, merged_away, posted, reword, seen_by, vote_for,
+}
 import ./helpers/races { race, race_against }
 import ./helpers/readings { figures, listings, titles }
 import ./helpers/sample_merges { Duplicates, chain, duplicates }

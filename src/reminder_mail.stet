@@ -2,7 +2,6 @@
 // stopped caring, and not because they forgot.
 import logging
 import smtp
-import unicode
 import server/backend
 import server/jobs
 import server/mail
@@ -78,11 +77,7 @@ fn remind(user_id: Str) -> Outcome {
 }
 
 fn reminder_text(weak_votes: [WeakVote], site_url: Href) -> Text {
-  // A title that was saved by an earlier release may have line breaks.
-  lines = weak_votes.map(it => {
-    "- {unicode.words(it.title).join(" ")} ({it.points.with_noun("point", "points")} left)"
-  })
-
+  lines = weak_votes.map(it => "- {it.title} ({it.points.with_noun("point", "points")} left)")
   votes_link: Href = "{site_url}/votes"
   account_link: Href = "{site_url}/account"
   """

@@ -15,9 +15,9 @@ pub spec fn is_current(db: State, version: Version) -> Bool {
   db.requests.row(version.id)?.revision == version.revision
 }
 
-// Returns the request, unless it has changed since they saw it.
+// Returns the saved request, unless it has changed since they saw it.
 pub fn as_seen(db: State, seen: Seen<Version>) -> Request {
-  request = db.request(seen.value.id)
+  request = db.saved_request(seen.value.id)
   seen.check_unchanged(Version { id: seen.value.id, revision: request.revision })
   request
 }
@@ -60,7 +60,7 @@ export query one(user: User, now: Now, db: State, id: Text) -> ShownRequest {
   request = db.request(id)
   ShownRequest {
     version: Version { id, revision: request.revision },
-    wording: request.wording.as_shown(),
+    wording: request.wording,
     author: account.name_of(db, request.author_id),
     posted_at: request.posted_at,
     status: request.status,
@@ -88,8 +88,8 @@ export query one(user: User, now: Now, db: State, id: Text) -> ShownRequest {
 }
 
 fn link_to(db: State, id: Str) -> Link {
-  request = db.requests.get(id) else panic("a kept request is deleted with those merged into it")
-  Link { id, title: request.wording.shown_title() }
+  request = db.find_request(id) else panic("a kept request is deleted with those merged into it")
+  Link { id, title: request.wording.title }
 }
 
 export query trend(now: Now, db: State, id: Text) -> Trend { db.trend(id, now) }
@@ -111,9 +111,9 @@ export mutation post(user: User, edit db: State, edit tx: Tx, wording: Wording) 
 
 export mutation reword(user: User, edit db: State, id: Text, change: Edit<Wording>) -> Wording {
   if db.why_not_reword(user, id) is some(reason) { fail calls.forbidden(reason) }
-  request = db.request(id)
-  reworded = change.over(request.wording.as_shown())
+  reworded = change.over(db.request(id).wording)
   check_title(reworded.title)
+  request = db.saved_request(id)
   if reworded != request.wording {
     db.requests.put(id, Request { ..request, wording: reworded, revision: request.revision + 1 })
   }

@@ -28,7 +28,20 @@ pub State is saved_state.Stored {
     check_posting(before, after, edit tx)
     check_merges(before, after, edit tx)
     check_votes(before, after, edit tx)
-    rule_out_harms(before, after, tx)
+
+    // These are spelled out in rules/harms.stet, and never run. Keep the list here: the rules above
+    // are only proved for each change while this function has a `proved require` of its own.
+    if not tx.skips_proof {
+      proof other_votes_make_no_difference(before, after)
+      proved require keeps_frozen_scores(before, after, tx.now)
+      proved require remembers_who_decided(before, after)
+      proved require if before.is_valid() { keeps_what_others_backed(before, after, tx) }
+      proved require keeps_what_others_discussed(before, after, tx)
+      proved require keeps_what_managers_noted(before, after)
+      proved require keeps_what_merged_votes_are_worth(before, after)
+      proved require keeps_third_scores(before, after)
+      proved require if before.is_valid() { keeps_moved_votes(before, after) }
+    }
   }
 
   // These are spelled out in rules/links.stet. A new release also tests them on the rows it finds.

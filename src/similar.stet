@@ -19,20 +19,19 @@ export query to_title(db: State, title: Text) -> List<Lookalike> {
     most = max(most, shared_words(wording.title, wanted))
   }
 
-  var found = List<(Int, Lookalike)>()
+  var found = List<(Int, Text)>()
   for id in Status.all.flat_map(status => db.request_ids(status)) {
-    request = db.request(id)
-    shared = max(shared_words(request.wording.title, wanted), through_merges.get(id) else 0)
-    if shared > 0 {
-      found.push(
-        (shared, Lookalike { id, title: request.wording.shown_title(), status: request.status })
-      )
-    }
+    saved = db.saved_request(id).wording
+    shared = max(shared_words(saved.title, wanted), through_merges.get(id) else 0)
+    if shared > 0 { found.push((shared, id)) }
   }
 
   found.sort_by(((shared, _)) => -shared)
   found.truncate(max_suggestions)
-  found.map(((_, lookalike)) => copy lookalike)
+  found.map(((_, id)) => {
+    request = db.request(id)
+    Lookalike { id, title: request.wording.title, status: request.status }
+  })
 }
 
 fn shared_words(title: Str, wanted: Set<Text>) -> Int {

@@ -24,6 +24,7 @@ part state/weak_votes
 
 import calls
 import time
+import unicode
 import server/backend { Staff, User }
 import server/members
 import server/saved_state { Tx }
@@ -31,7 +32,10 @@ import server/store
 import ../share/fading { Points, Vote }
 import ../share/phase { Phase, phase_of }
 import ../share/status { Status }
-import ../share/wording { CommentText, Note, Wording, is_one_visible_line, shows_something }
+import ../share/wording {
+  CommentText, Note, Title, Wording, has_no_direction_codes, is_one_visible_line, shows_something,
+  without_direction_codes,
+}
 import ./roles { Role, is_manager }
 
 pub type UserName = Text
@@ -128,7 +132,7 @@ pub type State {
   // its role. The row stays once it's accepted. Earlier releases didn't save one.
   pub inviters: store.Table<Text, Text, store.InMemory, InviterIndexes> = store.Table(),
 
-  // By id, which sorts by age.
+  // By id, which sorts by age. Read one with `request`, which mends an old title.
   pub requests: store.Table<Text, Request, store.InMemory, RequestIndexes> = store.Table(),
 
   // By request id and comment id.

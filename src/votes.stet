@@ -5,7 +5,7 @@ import server/backend { Now, Tx, User }
 import ../share/fading { Points, Vote }
 import ../share/status { Status }
 import ./requests { Version }
-import ./state { Request, State }
+import ./state { Request, State, shown_title }
 
 // `points` is what the vote adds to its request's score, so it's frozen when that is.
 // `merged_titles` names the requests that they had voted for, and that were merged into this one.
@@ -33,7 +33,7 @@ export query mine(user: User, now: Now, db: State) -> List<MyVote> {
       db.saved_vote(it.request_id, user.id) == it.vote
         and db.requests.row(it.request_id) is some(request)
         and it.points == it.vote.points(request.clock(now))
-        and (it.title, it.status) == (request.wording.shown_title(), request.status)
+        and (it.title, it.status) == (shown_title(request.wording), request.status)
         and it.next_drop
           == if it.status is :planned | :shipped { none } else { it.vote.next_drop(now) }
     }
@@ -44,7 +44,7 @@ export query mine(user: User, now: Now, db: State) -> List<MyVote> {
     request = db.request(request_id)
     MyVote {
       request_id,
-      title: request.wording.shown_title(),
+      title: request.wording.title,
       status: request.status,
       vote,
       points: vote.points(request.clock(now)),
@@ -57,7 +57,7 @@ export query mine(user: User, now: Now, db: State) -> List<MyVote> {
 fn titles_by_kept_id(merged: [(Text, Request)]) -> Map<Text, List<Text>> {
   var titles = Map<Text, List<Text>>()
   for (kept_id, request) in merged {
-    titles.get_or_insert(kept_id, []).push(request.wording.shown_title())
+    titles.get_or_insert(kept_id, []).push(request.wording.title)
   }
 
   titles

@@ -1,20 +1,6 @@
 // The harms that the rules are there to prevent, worded from the side of whoever would suffer them.
-// Nothing here runs. `stet prove` shows that no change does any of them.
+// Nothing here runs. rules.stet has `stet prove` show that no change does any of them.
 part of state
-
-fn rule_out_harms(before: State, after: State, tx: Tx) {
-  if not tx.skips_proof {
-    proof other_votes_make_no_difference(before, after)
-    proved require keeps_frozen_scores(before, after, tx.now)
-    proved require remembers_who_decided(before, after)
-    proved require if before.is_valid() { keeps_what_others_backed(before, after, tx) }
-    proved require keeps_what_others_discussed(before, after, tx)
-    proved require keeps_what_managers_noted(before, after)
-    proved require keeps_what_merged_votes_are_worth(before, after)
-    proved require keeps_third_scores(before, after)
-    proved require if before.is_valid() { keeps_moved_votes(before, after) }
-  }
-}
 
 // ## Deciding
 

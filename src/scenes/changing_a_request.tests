@@ -5,7 +5,10 @@ import server/scenarios { Call, TestClient, becomes_true, wait }
 import ../../share/wording { Wording }
 import ../comments
 import ../helpers/accounts { joined, signed_in }
-import ../helpers/actions { comment_on, delete_request, mark, merge_into, merged_away, posted, reword, rewording, seen_by, subject_seen_by, vote_for }
+import ../helpers/actions {
+  comment_on, delete_request, mark, merge_into, merged_away, posted, reword, rewording, seen_by,
+  subject_seen_by, vote_for,
+}
 import ../helpers/races { race_against }
 import ../helpers/readings { figures }
 import ../main { play }

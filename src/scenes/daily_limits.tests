@@ -8,7 +8,9 @@ import ../../share/wording { Wording }
 import ../board
 import ../comments
 import ../helpers/accounts { invited, joined, signed_in }
-import ../helpers/actions { comment_on, delete_request, mark, posted, reword, subject_seen_by, vote_for }
+import ../helpers/actions {
+  comment_on, delete_request, mark, posted, reword, subject_seen_by, vote_for,
+}
 import ../helpers/races { race }
 import ../main { play }
 import ../people

@@ -3,7 +3,9 @@ import tasks
 import test_tabs { BrowserTab, css, open_tab }
 import server/scenarios { Reply, anonymous, checkpoint, kill, start, wait }
 import ../account
-import ../helpers/accounts { code_to_join, invited, join_call, joined, mailed_code, signed_in, try_to_join }
+import ../helpers/accounts {
+  code_to_join, invited, join_call, joined, mailed_code, signed_in, try_to_join,
+}
 import ../helpers/races { race }
 import ../helpers/screens { ask_to_join, join_by_form, sign_in_by_form }
 import ../main { play }

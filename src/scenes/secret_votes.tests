@@ -8,7 +8,9 @@ import ../../share/wording { Wording }
 import ../comments
 import ../decisions
 import ../helpers/accounts { invited, joined, signed_in }
-import ../helpers/actions { comment_on, mark, merge_into, posted, rewording, seen_by, subject_seen_by, vote_for }
+import ../helpers/actions {
+  comment_on, mark, merge_into, posted, rewording, seen_by, subject_seen_by, vote_for,
+}
 import ../main { play }
 import ../merges
 import ../requests

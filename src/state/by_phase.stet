@@ -39,6 +39,8 @@ pub fn State.check_voting_is_open(self, id: Str) {
 }
 
 pub fn State.check_may_merge(self, id: Str, kept_id: Str) {
+  claim succeeds == (id != kept_id and @is_listed(id, :open) and @is_listed(kept_id, :open))
+
   @check_not_merged(id)
   @check_not_merged(kept_id)
   if id == kept_id { fail calls.invalid("A request can't be merged into itself.") }
@@ -50,7 +52,7 @@ fn check_is_open_to_merge(request: Request) {
   phase = request.phase()
   if phase != :open {
     fail calls.invalid(
-      "“{request.wording.shown_title()}” has been {phase.name}, and only open requests can be merged."
+      "“{request.wording.title}” has been {phase.name}, and only open requests can be merged."
     )
   }
 }
@@ -87,7 +89,8 @@ fn State.counted_votes_of(self, voter_id: Str) -> List<(Text, Vote)> {
 fn State.merged_requests_of(self, voter_id: Str) -> List<(Text, Request)> {
   var found = List<(Text, Request)>()
   for row in @votes.all_with_key(it => it.voter, voter_id) {
-    if @requests.get(row.key().0) is some(request) and request.merge is some(merge) {
+    id = row.key().0
+    if @is_merged(id) and @find_request(id) is some(request) and request.merge is some(merge) {
       found.push((merge.kept_id, request))
     }
   }

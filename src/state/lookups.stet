@@ -1,10 +1,44 @@
 // Finding requests and comments. Everyone who is signed in may read them all.
 part of state
 
+// ## A request, and which title it has
+// An earlier release saved titles that are now refused, with direction codes or line breaks in
+// them. The table keeps those as they are, and they're only mended here.
+
+// Use this one unless you have one of `saved_request`'s reasons. Its title is safe to show.
 pub fn State.request(self, id: Str) -> Request {
-  @requests.get(id)
-    else fail calls.not_found("That request isn't on the board. It may have been deleted.")
+  @find_request(id) else fail calls.not_found(not_on_the_board)
 }
+
+pub fn State.find_request(self, id: Str) -> Request? {
+  var request = try @requests.get(id)
+  request.wording.title = shown_title(request.wording)
+  request
+}
+
+// Never show this one's title. It's for two jobs:
+// - A change that puts the row back, since the rules would take a mended title for a rewording.
+// - Search and suggestions. They fold the text, which drops direction codes anyway, and they
+//   mustn't match "Untitled", which isn't the author's word.
+pub fn State.saved_request(self, id: Str) -> Request {
+  @requests.get(id) else fail calls.not_found(not_on_the_board)
+}
+
+const not_on_the_board = "That request isn't on the board. It may have been deleted."
+
+// A title is shown among our own words, which a direction code could turn backwards. This is only
+// public for the claims about what's sent.
+pub fn shown_title(saved: Wording) -> Title {
+  claim has_no_direction_codes(result)
+  claim if has_no_direction_codes(saved.title) { result == saved.title }
+
+  Title.of(without_direction_codes(saved.title)) else "Untitled"
+}
+
+// A screen draws a line break as a space. In an email, it would let a title add lines of its own.
+fn title_for_email(request: Request) -> Text { unicode.words(request.wording.title).join(" ") }
+
+// ## Lists of requests
 
 // Oldest first.
 pub fn State.request_ids(self, status: Status) -> List<Text> {
@@ -25,10 +59,13 @@ pub fn State.merged_ids(self, kept_id: Str) -> List<Text> {
   @requests.all_with_key(it => it.kept, kept_id).keys()
 }
 
-// Each merged request's wording, with the id of the request that it leads to.
+// For search and suggestions, each merged request's saved wording, with the id of the request that
+// it leads to.
 pub fn State.merged_wordings(self) -> List<(Text, Wording)> {
   @requests.all_by(it => it.kept).map(row => (row.walk_key(), row.value().wording))
 }
+
+// ## Comments
 
 // Oldest first.
 pub fn State.comment_keys(self, request_id: Str) -> List<(Text, Text)> {

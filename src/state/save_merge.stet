@@ -7,7 +7,17 @@ pub fn State.merge(edit self, tx: Tx, id: Str, kept_id: Str) {
     @has_no_dead_ends()
   }
 
-  (request, kept) = (@request(id), @request(kept_id))
+  // The proof of the rule on moving votes is too slow without this.
+  claim if succeeds {
+    every key: (Text, Text) {
+      kept_key: (Text, Text) = (kept_id, key.1)
+      if key.0 == id and (old @votes).row(key) is not none {
+        is_the_fresher(@votes.row(kept_key), (old @votes).row(key), (old @votes).row(kept_key))
+      }
+    }
+  }
+
+  (request, kept) = (@saved_request(id), @saved_request(kept_id))
   merge = Merge { kept_id, manager_id: tx.user_id, made_at: tx.now }
   @lead_on(id, kept_id)
   @requests.put(id, Request { ..request, merge, revision: request.revision + 1 })

@@ -12,10 +12,11 @@ pub fn State.votes_to_remind_of(self, user_id: Str, now: Moment) -> List<WeakVot
   var weak_votes = List<WeakVote>()
   if not @wants_reminders(user_id) { return weak_votes }
   for row in @votes.all_with_key(it => it.voter, user_id) {
-    request = @requests.get(row.key().0) else panic("votes are deleted with their request")
     points = row.value().points(now)
-    if request.phase() == :open and points is 1 | 2 {
-      weak_votes.push(WeakVote { title: request.wording.shown_title(), points })
+    if points is not 1 | 2 { continue }
+    request = @find_request(row.key().0) else panic("votes are deleted with their request")
+    if request.phase() == :open {
+      weak_votes.push(WeakVote { title: title_for_email(request), points })
     }
   }
 
