@@ -6,6 +6,7 @@ import widgets/menus
 import ../../src/account
 import ../../src/people { Person }
 import ../../src/roles { Role }
+import ./email_fields { InviteeEmailField }
 import ./layout { Field, Shell }
 
 view PeopleScreen() at "/people" in Shell {
@@ -88,7 +89,7 @@ view InviteDialog(is_admin: Bool, on.close) {
     >
       <h2>"Invite someone"</h2>
       <Field label="Their name" name="name" required autocomplete="off"/>
-      <Field label="Their email" name="email" type="email" required autocomplete="off"/>
+      <InviteeEmailField/>
       <label>
         "Their role"
         <select name="role">

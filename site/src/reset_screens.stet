@@ -1,33 +1,24 @@
 // A form that asks for a link by email, and the form that a reset link or an invitation opens.
 import router
 import ../../src/reset
+import ./email_fields { AccountEmailForm }
 import ./layout { Field, VisitorPage }
-import ./sign_in { stumps_browsers }
 
 view ForgotPassword() at "/forgot-password" in VisitorPage {
   var is_sent = false
-  var typed_email = ""
 
   <title>"Forgot your password?"</title>
   <h1>"Forgot your password?"</h1>
-  <form
+  <AccountEmailForm
     class="card"
-    novalidate={stumps_browsers(@typed_email)}
+    email_autocomplete="email"
+    takes_focus={true}
     on.submit={
       @is_sent = false
       await Server.reset.send_link(form)
       @is_sent = true
     }
   >
-    <Field
-      label="Email"
-      name="email"
-      type="email"
-      required
-      autocomplete="email"
-      autofocus
-      on.input={@typed_email = value}
-    />
     <button class="primary">"Send a link"</button>
     <p role="status">
       if @is_sent {
@@ -35,7 +26,7 @@ view ForgotPassword() at "/forgot-password" in VisitorPage {
       }
     </p>
     <a href="/">"Back"</a>
-  </form>
+  </AccountEmailForm>
 }
 
 // The mailed link is /reset#CODE. Opening a second one in the same tab changes only the code.

@@ -2,14 +2,12 @@
 import calls
 import ../../share/joining { anyone_may_join }
 import ../../src/account
+import ./email_fields { AccountEmailForm, JoiningEmailField }
 import ./layout { Field }
-
-// An account can have a letter like "é" before its "@", but a browser's email field refuses that.
-pub fn stumps_browsers(address: Str) -> Bool { not address.cut('@').0.is_ascii() }
 
 pub view SignInForm() {
   var is_joining = false
-  var typed_email = ""
+  var typed_email = ""  // This outlasts a switch to the join form and back.
 
   <div class="card stack sign-in">
     <h2>
@@ -18,18 +16,11 @@ pub view SignInForm() {
     if @is_joining {
       <JoinForm/>
     } else {
-      <form
-        novalidate={stumps_browsers(@typed_email)}
+      <AccountEmailForm
+        typed={edit @typed_email}
+        email_autocomplete="username"
         on.submit={await Server.account.sign_in(form)}
       >
-        <Field
-          label="Email"
-          name="email"
-          type="email"
-          required
-          autocomplete="username"
-          on.input={@typed_email = value}
-        />
         <Field
           label="Password"
           name="password"
@@ -40,7 +31,7 @@ pub view SignInForm() {
         <button class="primary">"Sign in"</button>
         // This loads a new page, so that SignInAgain doesn't stay over it.
         <a href="/forgot-password" rel="external">"Forgot your password?"</a>
-      </form>
+      </AccountEmailForm>
     }
     if anyone_may_join {
       <button on.click={@is_joining = not @is_joining}>
@@ -69,18 +60,7 @@ view JoinForm() {
   }
 
   <form on.submit={join(form)}>
-    // An email field would respell the domain unasked, and refuse an "é" before the "@".
-    <Field
-      label="Email"
-      name="email"
-      inputmode="email"
-      autocapitalize="none"
-      spellcheck="false"
-      required
-      readonly={@needs_code}
-      autocomplete="username"
-      autofocus
-    />
+    <JoiningEmailField readonly={@needs_code} autocomplete="username" autofocus/>
     <Field label="Name" name="name" required autocomplete="name"/>
     <Field label="Password" name="password" type="password" required autocomplete="new-password"/>
     <fieldset name="code">
