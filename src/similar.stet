@@ -21,8 +21,8 @@ export query to_title(db: State, title: Text) -> List<Lookalike> {
 
   var found = List<(Int, Text)>()
   for id in Status.all.flat_map(status => db.request_ids(status)) {
-    saved = db.saved_request(id).wording
-    shared = max(shared_words(saved.title, wanted), through_merges.get(id) else 0)
+    saved = db.saved_request(id)
+    shared = max(shared_words(saved.wording.title, wanted), through_merges.get(id) else 0)
     if shared > 0 { found.push((shared, id)) }
   }
 
