@@ -71,8 +71,9 @@
 
 ### Accounts and reminders
 - A sign-in lasts for a year, or 210 days without a visit, so that it outlasts a vote.
+- An invitation's link works for a week. An expired one stays on the People screen until it's withdrawn.
 - At midnight UTC, anyone who has votes worth one or two points on open requests is emailed a list of them, at most once in thirty days. One that an outage holds up is sent when the relay is back, or at the next midnight. They can turn that off.
-- Disabling an account stops its reminders. Its votes stay, and fade as usual.
+- Disabling an account stops its reminders until it's enabled. Its votes go on fading.
 
 ### A wrong clock
 - Scores, charts and reminders all go by the dates that the server's clock gave. So a vote that was renewed while it ran fast stays at six until thirty days after the wrong date. Once it's set back, a change to a vote, or a merge that moves it, replaces that vote's history for later days. A reminder that's dated more than a day after the present holds back no other, which can bring an extra email. The day that a fast clock showed has no round of reminders when it really comes, so those go the next midnight.

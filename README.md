@@ -1,33 +1,52 @@
 # Votes That Fade
 
-A feature request board whose ranking shows what people still want. A vote starts at six points, and loses one every thirty days until its owner renews it.
+Votes That Fade is a web app where customers ask for features and a product team decides which to build. Its ranking shows what people still want, because a vote starts at six points and loses one every thirty days until its owner renews it.
 
 - **Customers** post, back and discuss requests, with up to 20 requests and 100 comments a day. They see which of their votes are fading, renew them or let them go, and get an email before one runs out.
 - **The board** charts each request's present strength against everyone who ever voted for it. A request's own screen charts its past, and what follows if nobody renews.
-- **Product managers** mark requests as planned, shipped or declined. Planning one freezes its score, and they're warned of what it will lose before they undo that. They also merge a duplicate into the request that's kept, which gets its voters, and can then delete the duplicate. Beside each comment, they see whether its writer still backs the request. A customer only sees that on their own comments.
+- **Product managers** vote like anyone else, and mark requests as planned, shipped or declined. Planning one freezes its score, and they're warned of what it will lose before they undo that. They also merge a duplicate into the request that's kept, which gets its voters, and can then delete the duplicate. Beside each comment, they see whether its writer still backs the request. A customer only sees that on their own comments.
+- **Admins** are product managers who also appoint others, on the People screen. They can demote or disable each other.
 
-NOTES.md has all the rules.
+SPEC.md is the owner's brief, and NOTES.md has the rules in full.
 
-## Starting it
+## Trying it
+You need Stet, and Node 22.15 or later. Run this in the project's folder. The two settings add an admin.
 
     ADMIN_EMAIL=you@example.com ADMIN_PASSWORD=choose-a-password stet run --watch
 
-Then open http://127.0.0.1:8081. The two settings add an admin, who is also a product manager and appoints others on the People screen. Admins can demote or disable each other, and anyone who is demoted or disabled loses the invitations that they have out. Anyone else can join as a customer, with a mailed code that `stet run` prints. To allow only invitations, change share/joining.stet.
+Once it prints "Open http://127.0.0.1:8081", follow these steps.
 
-A mailbox can join once, so ann+1@example.com is refused if ann@example.com has an account. Only case and a "+" tag are ignored. No other alias is guessed at, so someone who also has a.nn@example.com or ann@example.org can join with each, and vote with each.
+1. **Join.** Open that address and press "Create an account". Enter ann@example.com, the name Ann and the password another-password, and press "Join". No mail is sent, so the terminal prints the code under "Your code to join". Enter it, and press "Join" again.
+2. **Post a request.** Press "New request", type "Dark mode" and press "Post request". Posting a request also votes for it, so it has **6 points**.
+3. **Back it as the admin.** Choose "Sign out" from the menu under Ann's name, and sign in as you@example.com with choose-a-password. Press "Back this" beside Dark mode. It now has **12 points**, and 2 ever voted.
+4. **Plan it.** Open Dark mode, press "Mark as planned" and then "Save decision". Its score is frozen at **12 points**. If it had stayed open and nobody renewed, it would have had 10 points after thirty days, and none after 180.
 
-Joining needs plain ASCII after the "@", since a domain has many other spellings. A manager can still invite an address such as cy@bücher.example, and accounts that have one keep working. But those accounts aren't matched with their plain spelling, so their owner can also join as cy@xn--bcher-kva.example, and vote with both.
+The board is saved in the folder data/, so to start again, stop the server and delete that. Anyone can join as a customer. To allow only invitations, change share/joining.stet.
+
+These two commands check the proofs and run the tests. A few tests need Chromium, unless you pass `--skip-without-chromium`.
 
     stet prove --thorough
     stet test --thorough --scripts
 
-The tests and `--watch` need Node 22.15 or later. A few tests need Chromium, unless you pass `--skip-without-chromium`.
+## Known limits
+- **Email.** Backers get no email when a request is decided or merged, even if undoing an old plan leaves their vote with nothing. A reminder that the relay refuses, as for a full mailbox, isn't tried again for thirty days.
+- **Merging.** A duplicate can't be merged into a planned request without ending its freeze. A merge can bring back a vote that was let go, if its owner still held one for the other request.
+- **Addresses in Chromium.** The invitation form refuses éva@example.com, though she can join by herself. An account saved as cy@bücher.example can't sign in there.
+- **Extra votes.** Joining refuses ann+1@example.com if ann@example.com has an account, but it doesn't guess at other aliases, such as a.nn@example.com. Nor does it match an account at bücher.example with xn--bcher-kva.example. A manager can invite any address, even several of their own. Disabling an account doesn't take its votes away.
+- **Names.** Two people can have the same name, and a name can be invisible, so a manager can't always tell which account wrote something. Only comments have the "Product team" badge, so a customer named Admin can post a request that looks like the team's.
+- **Privacy.** Totals and authors are public, so on a quiet request people can work out how its author voted. A merge's totals also show how many voted for both requests.
+- **Rewording.** If a request is reworded while someone is typing a comment and their screen follows, the comment is saved under the new wording.
+- **A wrong clock.** A vote that was renewed while the server's clock ran fast stays too strong after it's put right.
+- **Search.** Quotes and commas are taken literally, so `"export to csv"` with its quotes doesn't find Export to CSV.
+- **Screens.** "Your votes" has no pages, so it's slow with thousands of votes, and nothing has the keyboard's focus there after "Let go". On a phone, a very long word runs out of a toast or the "Delete this comment?" dialog. The merge dialog's last page says that no other request was found if the duplicate is alone on it.
 
 ## What's proved
+Stet's prover has checked the server's main rules for every possible input. A vote's points and a request's score are worked out as the brief says, and planning a request freezes its score. Nobody can change another person's vote, except that a merge moves votes, and a merge loses no voter and counts nobody twice. Only a product manager can decide on a request or merge it. The screens, the emails, search and signing in are only tested. The rest of this part gives the exact promises, and you can skip it until you change the code.
+
 The proofs are about what the server saves and sends, in calls that finish. They trust Stet's own store, and its sign-in to say who is calling and what their role is. The page is only tested, both in what it shows and in telling the server which version of a request someone saw.
 
 ### Every change to the saved data keeps these rules
-They're in src/rules.stet, and no change may skip their proof.
+They're in src/rules.stet and src/rules/, and no change may skip their proof.
 
 **Votes**
 - Except in a merge, nobody casts, renews or lets go of another person's vote, and a renewal is dated when it's saved.
@@ -61,7 +80,7 @@ They're in src/rules.stet, and no change may skip their proof.
 - Every request has its author's vote, and no vote, comment or history outlives its request.
 - Every merged request leads to exactly one that's on the board.
 
-The store also checks these rules before it saves a change. When a new release starts, it checks only the last two on the data that it finds.
+The store also checks each change before it saves it, against all but the claims in src/rules/harms.stet, which are only proved. When a new release starts, it checks only the last two on the data that it finds.
 
 ### These hold for every input
 **Scores**
@@ -99,14 +118,19 @@ Each of these is accepted when it meets the conditions here, and refused otherwi
 - A request's screen is sent at most fifty comments. Which ones is only tested.
 
 ## What's only tested
-Everything else: that other allowed changes go through, all that the screens show, working out the chart from the history, a manager's list of voters, search and suggestions, the words and order of refusals, the emails, accounts, and who may see what. The tests run the real page and server through months of simulated time, with stale screens, races, lost replies, mail outages and restarts. Two take about 1,800 generated steps, and after each compare the boards, votes, charts and comments' labels with a plain model of the rules. Another does the same for invitations, roles and disabling.
+Everything else is only tested. That includes whether other allowed changes go through, all that the screens show, working out the chart from the history, a manager's list of voters, search and suggestions, the words and order of refusals, the emails, accounts, and who may see what. The tests run the real page and server through months of simulated time, with stale screens, races, lost replies, mail outages and restarts. Two take about 1,800 generated steps, and after each compare the boards, votes, charts and comments' labels with a plain model of the rules. Another does the same for invitations, roles and disabling.
 
-Four tests change only whose the votes are, and find no difference in all that a customer or a visitor is sent. They have votes that are fresh, faded, renewed and let go, on requests of every status and through a merge, and voters who have commented. Totals are public, though, and so is who posted a request, so on a quiet one people can guess. A merge's totals also show how many voted for both. Nothing checks how long a reply takes.
-
-The history goes by the server's dates. If its clock is set back, a change to a vote replaces what the history has for that vote on later days. Scores don't use the history.
+Four tests change only whose the votes are, and find no difference in all that a customer or a visitor is sent. They have votes that are fresh, faded, renewed and let go, on requests of every status and through a merge, and voters who have commented. Nothing checks how long a reply takes.
 
 ## Reading the code
-Start at share/fading.stet, which says what a vote is worth. src/state.stet has the saved data, src/rules.stet how it may change, and src/access.stet who may see and do what. src/score_spec.stet says what a score is, for the proofs. Most other files in src/ export what the screens in site/src/ call, and src/scenes/ tests those screens.
+The server is in src/, the page is in site/src/, and what both use is in share/.
+
+- Start at share/fading.stet, which says what a vote is worth, and share/phase.stet, which says what "open" and "merged" mean.
+- src/state.stet has the saved types. The files in src/state/ read and change them, one job to a file. There, by_phase.stet says which votes count, and lookups.stet says which title to use.
+- src/access.stet says who may see and do what.
+- src/rules.stet checks every change, with a file in src/rules/ for each subject. src/rules/harms.stet and src/score_spec.stet never run, and are there for the proofs.
+- Most other files in src/ export what the screens call, as votes.stet and merges.stet do.
+- The tests are beside the code and in src/scenes/, and the helpers that they share are in src/helpers/.
 
 The page uses Stet's look, data table, pagination, combobox, tabs, dialogs, menus, toasts and tooltips. Stet has no part for charts, so those are drawn here. Two parts that might fit are left out:
 - The ranking isn't a data table, since it's a chart whose rows share a scale, and has no columns to sort or choose.
