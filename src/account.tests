@@ -1,4 +1,4 @@
-import test_tabs { BrowserTab, open_tab }
+import test_tabs { open_tab }
 import server/scenarios { TestClient, anonymous, checkpoint, day, wait }
 import ./helpers/accounts { joined, mailed_code, post_join }
 import ./helpers/screens { sign_in_by_form }

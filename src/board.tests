@@ -1,4 +1,4 @@
-import server/scenarios { TestClient, anonymous }
+import server/scenarios { anonymous }
 import ./comments
 import ./helpers/accounts { joined, signed_in }
 import ./helpers/actions { mark, merge_into, posted }

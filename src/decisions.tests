@@ -1,5 +1,4 @@
-import tasks
-import server/scenarios { TestClient, day, kill, start, wait }
+import server/scenarios { day, kill, start, wait }
 import ./helpers/accounts { invited, joined, signed_in }
 import ./helpers/actions { mark, posted, seen_by, vote_for }
 import ./helpers/races { race_against }

@@ -1,5 +1,4 @@
 import calls { Edit }
-import tasks
 import server/scenarios { TestClient, day, kill, move_clock, start, wait }
 import ../share/status { Status }
 import ../share/wording { Wording }

@@ -1,5 +1,5 @@
 import test_tabs
-import server/scenarios { TestClient, anonymous, kill, start }
+import server/scenarios { anonymous, kill, start }
 import ./helpers/accounts { joined }
 import ./helpers/actions { posted }
 import ./main { play }

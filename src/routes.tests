@@ -1,4 +1,3 @@
-import calls { Edit }
 import server/scenarios { served_routes }
 import ../share/wording { Wording }
 import ./helpers/accounts { signed_in }

@@ -1,8 +1,6 @@
 import calls { Edit }
-import tasks
 import test_tabs { css }
 import server/scenarios { Call, TestClient, becomes_true, wait }
-import ../../share/wording { Wording }
 import ../comments
 import ../helpers/accounts { joined, signed_in }
 import ../helpers/actions {

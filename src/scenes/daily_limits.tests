@@ -1,6 +1,4 @@
-import calls { Edit }
 import random
-import tasks
 import test_tabs { css }
 import time
 import server/scenarios { TestClient, day, kill, move_clock, start, wait }

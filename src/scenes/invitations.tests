@@ -1,7 +1,6 @@
 import random
-import tasks
 import test_tabs { open_tab }
-import server/scenarios { Call, TestClient, anonymous, checkpoint, day, kill, start, wait }
+import server/scenarios { TestClient, anonymous, day, kill, start, wait }
 import ../account
 import ../helpers/accounts { address_of, id_of, invited, joined, link_for, signed_in, try_to_join }
 import ../helpers/races { race_against }

@@ -1,7 +1,5 @@
-import calls { Edit }
 import test_tabs { BrowserTab, css }
-import server/scenarios { TestClient, wait }
-import ../../share/wording { Wording }
+import server/scenarios { wait }
 import ../helpers/accounts { joined, signed_in }
 import ../helpers/actions { mark, merge_into, merged_away, posted, reword, vote_for }
 import ../helpers/readings { figures }

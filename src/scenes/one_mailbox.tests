@@ -1,7 +1,6 @@
 import random
-import tasks
 import test_tabs { BrowserTab, css, open_tab }
-import server/scenarios { Reply, anonymous, checkpoint, kill, start, wait }
+import server/scenarios { anonymous, checkpoint, kill, start, wait }
 import ../account
 import ../helpers/accounts {
   code_to_join, invited, join_call, joined, mailed_code, signed_in, try_to_join,

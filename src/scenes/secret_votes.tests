@@ -1,10 +1,8 @@
 // Each of these plays a scene twice, changing only whose the votes are, and fails if a customer or
 // a visitor is then sent anything different. access.tests does the same for one fresh vote.
-import calls { Edit }
 import server/scenarios { Reply, TestClient, anonymous, day, wait }
 import server/two_worlds
 import ../../share/status { Status }
-import ../../share/wording { Wording }
 import ../comments
 import ../decisions
 import ../helpers/accounts { invited, joined, signed_in }

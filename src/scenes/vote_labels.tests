@@ -1,12 +1,11 @@
 // The label beside a comment, which says how its writer's vote stands.
 import test_tabs { BrowserTab, css }
-import server/scenarios { TestClient, anonymous, becomes_true, checkpoint, day, kill, start, wait }
+import server/scenarios { TestClient, becomes_true, day, kill, start, wait }
 import ../comments
 import ../helpers/accounts { invited, joined, signed_in }
 import ../helpers/actions { comment_on, mark, merge_into, posted, vote_for }
 import ../main { play }
 import ../people
-import ../roles { Role }
 import ../votes
 
 with scenarios, test_tabs
