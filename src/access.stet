@@ -29,7 +29,7 @@ pub fn may_change_account(staff: Staff, member: members.Member) -> Bool {
 // Returns why the user may not reword this request, or none if they may. The page asks this too, so
 // it offers only what the server would allow.
 pub fn State.why_not_reword(self, user: User, id: Str) -> Text? {
-  request = @request(id)
+  request = @saved_request(id)
   phase = request.phase()
   if phase == :merged { return merged_away }
   if request.author_id != user.id { return "Only its author can change a request." }
@@ -58,7 +58,7 @@ pub fn State.why_not_reword(self, user: User, id: Str) -> Text? {
 }
 
 pub fn State.why_not_delete(self, user: User, id: Str) -> Text? {
-  if is_manager(user.role) and @request(id).phase() is :declined | :merged { return none }
+  if is_manager(user.role) and @saved_request(id).phase() is :declined | :merged { return none }
   @why_not_reword(user, id)
 }
 
@@ -104,7 +104,7 @@ pub fn State.backing(self, user: User, request_id: Str, voter_id: Str, now: Mome
 // What a planned request would score if its freeze ended now. Only a manager can end one, so only
 // they're told. A planned request can't be merged, so all of its votes count.
 pub fn State.thawed_strength(self, user: User, request_id: Str, now: Moment) -> Int? {
-  if not is_manager(user.role) or @request(request_id).status != :planned { return none }
+  if not is_manager(user.role) or @saved_request(request_id).status != :planned { return none }
   tally(@votes_for(request_id), now).strength
 }
 

@@ -14,7 +14,7 @@ pub data Voter { key id: Text, name: Text, points: Int, renewed_at: Moment? }
 pub Voter is fields.Fields
 
 export query voters(staff: Staff, now: Now, db: State, id: Text) -> List<Voter> {
-  at = db.request(id).clock(now)
+  at = db.saved_request(id).clock(now)
   db.voters(staff, id).map(((voter_id, vote)) => Voter {
     id: voter_id,
     name: account.name_of(db, voter_id),

@@ -32,7 +32,7 @@ pub fn State.check_not_merged(self, id: Str) {
 
 pub fn State.check_voting_is_open(self, id: Str) {
   @check_not_merged(id)
-  phase = @request(id).phase()
+  phase = @saved_request(id).phase()
   if phase != :open {
     fail calls.invalid("This request has been {phase.name}, so voting is closed.")
   }

@@ -16,7 +16,8 @@ pub fn State.find_request(self, id: Str) -> Request? {
   request
 }
 
-// Never show this one's title. It's for two jobs:
+// Never show this one's title. It's for three jobs:
+// - Code that has no use for the title, and needn't spend time on it.
 // - A change that puts the row back, since the rules would take a mended title for a rewording.
 // - Search and suggestions. They fold the text, which drops direction codes anyway, and they
 //   mustn't match "Untitled", which isn't the author's word.

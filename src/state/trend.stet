@@ -12,7 +12,7 @@ pub data Trend { past: List<Sample>, forecast: List<Sample> }
 const max_past_samples = 180
 
 pub fn State.trend(self, request_id: Str, now: Moment) -> Trend {
-  request = @request(request_id)
+  request = @saved_request(request_id)
   votes = @counted_votes(request_id, request)
   if votes.is_empty() { return Trend { past: [], forecast: [] } }
   last_day = time.date(request.clock(now))
