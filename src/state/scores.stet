@@ -6,11 +6,13 @@ part of state
 pub data Support { strength: Int, backers: Int, ever_voted: Int }
 
 pub fn State.support(self, request_id: Str, now: Moment) -> Support {
-  claim if @requests.has(request_id) and not @is_merged(request_id) {
+  claim if @requests.row(request_id) is some(request) and request.merge is none {
     @has_support(request_id, now, result)
   }
 
-  claim if @is_merged(request_id) { result == Support { strength: 0, backers: 0, ever_voted: 0 } }
+  claim if @requests.row(request_id)?.merge is not none {
+    result == Support { strength: 0, backers: 0, ever_voted: 0 }
+  }
 
   request = @requests.get(request_id) else return tally([], now)
   tally(@counted_votes(request_id, request), request.clock(now))
