@@ -24,26 +24,13 @@ pub view InviteeEmailField() {
   <Field label="Their email" name="email" type="email" required autocomplete="off"/>
 }
 
-// A form that starts with the address of an account. It has the browser's own field, since accounts
-// have been saved as that respelled them. Only a whole form can turn off the browser's checks,
-// which this does while they'd refuse the letters before the "@".
-pub view AccountEmailForm(
-  edit typed: Text = "",
-  email_autocomplete: Literal,
-  takes_focus: Bool = false,
-  children: view(),
-  ...form,
-) {
-  <form novalidate={not @typed.cut('@').0.is_ascii()} ...>
-    <Field
-      label="Email"
-      name="email"
-      type="email"
-      required
-      autocomplete={email_autocomplete}
-      autofocus={takes_focus}
-      on.input={@typed = value}
-    />
-    children()
-  </form>
-}
+// For naming an account, as in signing in. This is the browser's own field too, since accounts have
+// been saved as that respelled them. Give its form `novalidate={stumps_browsers(…)}` of what's
+// typed, because only a whole form can turn off the browser's checks.
+//
+// Leave the `<form>` tag in the view that makes the call. If it's drawn from here, the HTML that
+// the server sends ahead of the script no longer says which call it makes.
+pub view AccountEmailField(...input) {<Field label="Email" name="email" type="email" required .../>}
+
+// Whether the browser's field would refuse this address for the letters before its "@".
+pub fn stumps_browsers(address: Str) -> Bool { not address.cut('@').0.is_ascii() }

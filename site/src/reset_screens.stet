@@ -1,24 +1,25 @@
 // A form that asks for a link by email, and the form that a reset link or an invitation opens.
 import router
 import ../../src/reset
-import ./email_fields { AccountEmailForm }
+import ./email_fields { AccountEmailField, stumps_browsers }
 import ./layout { Field, VisitorPage }
 
 view ForgotPassword() at "/forgot-password" in VisitorPage {
   var is_sent = false
+  var typed_email = ""
 
   <title>"Forgot your password?"</title>
   <h1>"Forgot your password?"</h1>
-  <AccountEmailForm
+  <form
     class="card"
-    email_autocomplete="email"
-    takes_focus={true}
+    novalidate={stumps_browsers(@typed_email)}
     on.submit={
       @is_sent = false
       await Server.reset.send_link(form)
       @is_sent = true
     }
   >
+    <AccountEmailField autocomplete="email" autofocus on.input={@typed_email = value}/>
     <button class="primary">"Send a link"</button>
     <p role="status">
       if @is_sent {
@@ -26,7 +27,7 @@ view ForgotPassword() at "/forgot-password" in VisitorPage {
       }
     </p>
     <a href="/">"Back"</a>
-  </AccountEmailForm>
+  </form>
 }
 
 // The mailed link is /reset#CODE. Opening a second one in the same tab changes only the code.

@@ -2,12 +2,12 @@
 import calls
 import ../../share/joining { anyone_may_join }
 import ../../src/account
-import ./email_fields { AccountEmailForm, JoiningEmailField }
+import ./email_fields { AccountEmailField, JoiningEmailField, stumps_browsers }
 import ./layout { Field }
 
 pub view SignInForm() {
   var is_joining = false
-  var typed_email = ""  // This outlasts a switch to the join form and back.
+  var typed_email = ""
 
   <div class="card stack sign-in">
     <h2>
@@ -16,11 +16,11 @@ pub view SignInForm() {
     if @is_joining {
       <JoinForm/>
     } else {
-      <AccountEmailForm
-        typed={edit @typed_email}
-        email_autocomplete="username"
+      <form
+        novalidate={stumps_browsers(@typed_email)}
         on.submit={await Server.account.sign_in(form)}
       >
+        <AccountEmailField autocomplete="username" on.input={@typed_email = value}/>
         <Field
           label="Password"
           name="password"
@@ -31,7 +31,7 @@ pub view SignInForm() {
         <button class="primary">"Sign in"</button>
         // This loads a new page, so that SignInAgain doesn't stay over it.
         <a href="/forgot-password" rel="external">"Forgot your password?"</a>
-      </AccountEmailForm>
+      </form>
     }
     if anyone_may_join {
       <button on.click={@is_joining = not @is_joining}>
